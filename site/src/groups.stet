@@ -1,0 +1,112 @@
+// Which alignments make the same combined pattern. A loop has no beginning, so two count as the
+// same even if one starts further round than the other.
+import ./pattern { Chord, Lead, Pattern, combined }
+
+// Whether `echo` plays each chord of `original`, `delay` steps later.
+fn is_echo(original: [Chord], echo: [Chord], delay: Size) -> Bool {
+  require original.size == echo.size and delay < echo.size
+  claim result == echoes(original, echo, delay)
+
+  for step, chord in original {
+    if echo[(step + delay) % echo.size] != chord { return false }
+  }
+
+  true
+}
+
+spec fn echoes(original: [Chord], echo: [Chord], delay: Int) -> Bool {
+  original.size == echo.size
+    and 0 <= delay < echo.size
+    and every step in 0..echo.size { echo[wrapped(step + delay, echo.size)] == original[step] }
+}
+
+spec fn wrapped(step: Int, size: Int) -> Int {
+  if step < size { step } else { step - size }
+}
+
+spec fn sound_alike(pattern: Pattern, a: Lead, b: Lead) -> Bool {
+  any delay in 0..pattern.size { echoes(combined(pattern, a), combined(pattern, b), delay) }
+}
+
+// How many steps later alignment `b` plays what `a` does, or none if it plays something else.
+pub fn echo_delay(pattern: Pattern, a: Lead, b: Lead) -> Size? {
+  claim (result is not none) == sound_alike(pattern, a, b)
+  claim if result is some(delay) { echoes(combined(pattern, a), combined(pattern, b), delay) }
+
+  (original, echo) = (combined(pattern, a), combined(pattern, b))
+  for delay in 0..pattern.size {
+    if is_echo(original, echo, delay) { return delay }
+  }
+
+  none
+}
+
+// A group is named by its first alignment.
+pub fn group_of(pattern: Pattern, lead: Lead) -> Lead {
+  claim sound_alike(pattern, result, lead)
+  claim every earlier in 0..result { not sound_alike(pattern, earlier, lead) }
+
+  for earlier in 0..lead {
+    if echo_delay(pattern, earlier, lead) is not none { return earlier }
+  }
+
+  prove echoes(combined(pattern, lead), combined(pattern, lead), 0)
+  lead
+}
+
+pub data Group { key first: Lead, leads: List<Lead> }
+
+pub fn groups(pattern: Pattern) -> List<Group> {
+  leads: List<Lead> = List.filled_by(pattern.size, lead => lead)
+  leads.filter(lead => group_of(pattern, lead) == lead).map(first => gather(pattern, first))
+}
+
+fn gather(pattern: Pattern, first: Lead) -> Group {
+  claim every lead in 0..pattern.size {
+    result.leads.has(lead) == (group_of(pattern, lead) == first)
+  }
+
+  var leads = List<Lead>()
+  for lead in 0..pattern.size {
+    if group_of(pattern, lead) == first { leads.push(lead) }
+  }
+
+  Group { first, leads }
+}
+
+// Two alignments are in one group exactly when they make the same combined pattern.
+pub proof fn alike_alignments_share_a_group(pattern: Pattern, a: Lead, b: Lead) {
+  claim (group_of(pattern, a) == group_of(pattern, b)) == sound_alike(pattern, a, b)
+
+  (first_a, first_b) = (group_of(pattern, a), group_of(pattern, b))
+  if first_a == first_b {
+    alike_is_mutual(pattern, first_a, a)
+    alike_passes_on(pattern, a, first_a, b)
+  }
+
+  if sound_alike(pattern, a, b) {
+    alike_is_mutual(pattern, a, b)
+    alike_passes_on(pattern, first_a, a, b)
+    alike_passes_on(pattern, first_b, b, a)
+  }
+}
+
+proof fn alike_is_mutual(pattern: Pattern, a: Lead, b: Lead) {
+  require sound_alike(pattern, a, b)
+  claim sound_alike(pattern, b, a)
+
+  delay = echo_delay(pattern, a, b) else 0
+  prove echoes(
+    combined(pattern, b),
+    combined(pattern, a),
+    wrapped(pattern.size - delay, pattern.size),
+  )
+}
+
+proof fn alike_passes_on(pattern: Pattern, a: Lead, b: Lead, c: Lead) {
+  require sound_alike(pattern, a, b) and sound_alike(pattern, b, c)
+  claim sound_alike(pattern, a, c)
+
+  delay = (echo_delay(pattern, a, b) else 0) + (echo_delay(pattern, b, c) else 0)
+  prove echoes(combined(pattern, a), combined(pattern, c), wrapped(delay, pattern.size))
+}

@@ -1,0 +1,124 @@
+// Where the two generators are, and how one gains on the other. It's all whole numbers, so there's
+// no rounding error to build up.
+//
+// The steady generator is the clock. During a slip of 48 steps the drifting one plays 49, so each
+// step is cut into 49 ticks, and the drifting generator strikes on every 48th.
+import ./pattern { Lead, max_steps, min_steps }
+
+pub type LoopSize = Int where min_steps <= it <= max_steps
+
+// The fewest steps that a slip takes. Even a brisk one is only a 24th faster.
+pub table Drift | title: Str | steps: SlipSteps {
+  brisk         | "Brisk"    | 24
+  gentle        | "Gentle"   | 48
+  glacial       | "Glacial"  | 144
+}
+
+pub type SlipSteps = Int where 24 <= it < 144 + max_steps
+
+// The longest stay that can be asked for. A lock that's held for longer stops counting here.
+pub const max_loops = 16
+
+pub type Loops = Int where 0 <= it <= max_loops
+
+pub type Stage = locked(loops_done: Loops) | slipping(done: Size, length: SlipSteps)
+
+// One step of the steady generator. During a slip, `lead` is the alignment that's being left.
+pub type Phase {
+  pub readonly size: LoopSize,
+  pub readonly step: Size,
+  pub readonly lead: Lead,
+  pub readonly stage: Stage,
+}
+  claim @step < @size and @lead < @size
+  claim if @stage is :slipping(done, length) { done < length }
+
+pub fn Phase.locked_at(size: LoopSize, lead: Lead) -> Phase {
+  Phase { size, step: 0, lead: lead % size, stage: :locked(0) }
+}
+
+pub fn Phase.is_locked(self) -> Bool { @stage is :locked(_) }
+
+pub fn Phase.next_lead(self) -> Lead { (@lead + 1) % @size }
+
+// If the pattern has changed length, the generators start this alignment again.
+pub fn Phase.fitted(self, size: LoopSize) -> Phase {
+  claim result.size == size
+
+  if size == @size { self } else { Phase.locked_at(size, @lead) }
+}
+
+// The step after this one. A lock lasts for `lock_loops`, or for ever if that's none, and a slip
+// for the drift's steps, rounded up to whole loops.
+pub fn Phase.next(self, lock_loops: Loops?, drift: Drift) -> Phase {
+  claim result.size == @size and result.step == (@step + 1) % @size
+
+  // A slip gains exactly one step, and nothing else changes the alignment.
+  claim result.lead
+    == if result.is_locked() and not @is_locked() { (@lead + 1) % @size } else { @lead }
+
+  step = (@step + 1) % @size
+  match @stage {
+    :locked(_) if step > 0 => Phase { ..self, step }
+    :locked(loops_done) if lock_loops is some(loops) and loops_done + 1 >= loops => Phase {
+      ..self,
+      step,
+      stage: :slipping(0, drift.steps.ceil_div(@size) * @size),
+    }
+    :locked(loops_done) => Phase { ..self, step, stage: :locked(min(loops_done + 1, max_loops)) }
+    :slipping(done, length) if done + 1 < length => Phase {
+      ..self,
+      step,
+      stage: :slipping(done + 1, length),
+    }
+    :slipping(_, _) => Phase { ..self, step, lead: @next_lead(), stage: :locked(0) }
+  }
+}
+
+pub fn Phase.ticks_per_step(self) -> Int {
+  if @stage is :slipping(_, length) { length + 1 } else { 1 }
+}
+
+// The drifting generator reaches `step` of the pattern, `tick` ticks after the beat.
+pub data Hit { step: Size, tick: Int }
+
+// What the drifting generator reaches during this step. The first step of a slip has two.
+pub fn Phase.drifting_hits(self) -> List<Hit> {
+  claim 1 <= result.size <= 2
+  claim every hit in result { hit.step < @size and 0 <= hit.tick < @ticks_per_step() }
+
+  // At a lock it's exactly on the beat, and a whole number of steps ahead.
+  claim if @is_locked() { result == [Hit { step: (@step + @lead) % @size, tick: 0 }] }
+
+  on_the_beat = Hit { step: (@step + @lead) % @size, tick: 0 }
+  :slipping(done, length) = @stage else return [on_the_beat]
+  early = Hit { step: (on_the_beat.step + 1) % @size, tick: length - done }
+  if done == 0 { [on_the_beat, early] } else { [early] }
+}
+
+// The drifting generator really plays its way to each lock. It never skips or repeats a step, and
+// its pace is even right up to the lock, so no error is hidden by a jump.
+pub proof fn drifts_without_a_jump(phase: Phase, lock_loops: Loops?, drift: Drift) {
+  spec pace = if phase.is_locked() { phase.ticks_per_step() } else { phase.ticks_per_step() - 1 }
+  spec hits = phase.drifting_hits()
+  spec last = hits[hits.size - 1]
+  spec following = phase.next(lock_loops, drift)
+  spec coming = following.drifting_hits()[0]
+
+  claim every i in 1..hits.size {
+    hits[i].step == (hits[i - 1].step + 1) % phase.size and hits[i].tick == hits[i - 1].tick + pace
+  }
+
+  claim coming.step == (last.step + 1) % phase.size
+  claim phase.ticks_per_step() + coming.tick == last.tick + pace
+
+  // Ticks change their length only at a moment when both generators are on the beat.
+  claim following.ticks_per_step() == phase.ticks_per_step() or coming.tick == 0
+}
+
+// How many steps ahead the drifting generator is, `part` of the way through this step. It's only
+// for drawing.
+pub fn Phase.gap(self, part: F64) -> F64 {
+  :slipping(done, length) = @stage else return F64(@lead)
+  F64(@lead) + (F64(done) + part) / F64(length)
+}

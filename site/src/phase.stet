@@ -16,6 +16,9 @@ pub table Drift | title: Str | steps: SlipSteps {
 
 pub type SlipSteps = Int where 24 <= it < 144 + max_steps
 
+// A slip is rounded up to whole loops, so that each lock begins at the top of the pattern.
+pub fn Drift.slip_steps(self, size: LoopSize) -> SlipSteps { @steps.ceil_div(size) * size }
+
 // The longest stay that can be asked for. A lock that's held for longer stops counting here.
 pub const max_loops = 16
 
@@ -48,8 +51,7 @@ pub fn Phase.fitted(self, size: LoopSize) -> Phase {
   if size == @size { self } else { Phase.locked_at(size, @lead) }
 }
 
-// The step after this one. A lock lasts for `lock_loops`, or for ever if that's none, and a slip
-// for the drift's steps, rounded up to whole loops.
+// The step after this one. A lock lasts for `lock_loops`, or for ever if that's none.
 pub fn Phase.next(self, lock_loops: Loops?, drift: Drift) -> Phase {
   claim result.size == @size and result.step == (@step + 1) % @size
 
@@ -58,21 +60,16 @@ pub fn Phase.next(self, lock_loops: Loops?, drift: Drift) -> Phase {
     == if result.is_locked() and not @is_locked() { (@lead + 1) % @size } else { @lead }
 
   step = (@step + 1) % @size
-  match @stage {
-    :locked(_) if step > 0 => Phase { ..self, step }
-    :locked(loops_done) if lock_loops is some(loops) and loops_done + 1 >= loops => Phase {
-      ..self,
-      step,
-      stage: :slipping(0, drift.steps.ceil_div(@size) * @size),
-    }
-    :locked(loops_done) => Phase { ..self, step, stage: :locked(min(loops_done + 1, max_loops)) }
-    :slipping(done, length) if done + 1 < length => Phase {
-      ..self,
-      step,
-      stage: :slipping(done + 1, length),
-    }
-    :slipping(_, _) => Phase { ..self, step, lead: @next_lead(), stage: :locked(0) }
+  slip_steps = drift.slip_steps(@size)
+  stage: Stage = match @stage {
+    :locked(_) if step > 0 => @stage
+    :locked(done) if lock_loops is some(loops) and done + 1 >= loops => :slipping(0, slip_steps)
+    :locked(done) => :locked(min(done + 1, max_loops))
+    :slipping(done, length) if done + 1 < length => :slipping(done + 1, length)
+    :slipping(_, _) => return Phase { ..self, step, lead: @next_lead(), stage: :locked(0) }
   }
+
+  Phase { ..self, step, stage }
 }
 
 pub fn Phase.ticks_per_step(self) -> Int {

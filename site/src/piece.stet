@@ -1,0 +1,85 @@
+// Everything that the listener has chosen.
+import ./pattern { Lead, Pattern, Pitch, max_steps, min_steps }
+import ./phase { Drift, Loops, max_loops }
+import ./scales { Scale }
+import ./tunes { Tune }
+
+// Even an alignment that isn't lingered on is locked for long enough to hear it come round.
+pub const passing_loops = 2
+
+pub const min_tempo = 120
+pub const max_tempo = 480
+
+// In steps a minute.
+pub type Tempo = Int where min_tempo <= it <= max_tempo
+
+pub type LingerLoops = Int where passing_loops < it <= max_loops
+
+// What to do at one alignment.
+pub data Stop { lingers: Bool = false, tune: Tune? = none }
+
+pub data Settings {
+  scale: Scale = :dusk,
+  tempo: Tempo = 300,
+  drift: Drift = :gentle,
+  linger_loops: LingerLoops = 6,
+}
+
+// There's a stop for each alignment, at the position of its lead.
+pub type Piece {
+  pub readonly pattern: Pattern,
+  pub readonly stops: List<Stop>,
+  pub settings: Settings,
+}
+  claim @stops.size == @pattern.size
+
+pub fn Piece.new(pattern: Pattern, settings: Settings = Settings {}) -> Piece {
+  Piece { pattern, stops: List.filled(pattern.size, Stop {}), settings }
+}
+
+// Puts a note on a step in place of whatever is there, or takes it off if it's there already.
+pub fn Piece.toggle_note(edit self, step: Size, pitch: Pitch) {
+  @pattern[step] = if @pattern[step] == pitch { none } else { pitch }
+}
+
+pub fn Piece.can_add_step(self) -> Bool { @pattern.size < max_steps }
+
+pub fn Piece.add_step(edit self) {
+  if not @can_add_step() { return }
+  @pattern.push(none)
+  @stops.push(Stop {})
+}
+
+pub fn Piece.can_remove_step(self) -> Bool { @pattern.size > min_steps }
+
+pub fn Piece.remove_step(edit self) {
+  if not @can_remove_step() { return }
+  @pattern.truncate(@pattern.size - 1)
+  @stops.truncate(@pattern.size)
+}
+
+pub fn Piece.toggle_linger(edit self, lead: Lead) {
+  @stops[lead].lingers = not @stops[lead].lingers
+}
+
+// Brings a tune forward in place of any other, or lets it go if it's the one that was chosen.
+pub fn Piece.toggle_tune(edit self, lead: Lead, tune: Tune) {
+  @stops[lead].tune = if @stops[lead].tune == tune { none } else { tune }
+}
+
+pub fn Piece.loops_at(self, lead: Lead) -> Loops {
+  if @stops[lead].lingers { @settings.linger_loops } else { passing_loops }
+}
+
+pub fn Piece.step_seconds(self) -> F64 { 60.0 / F64(@settings.tempo) }
+
+// How long it takes to pass every alignment and come back to unison.
+pub fn Piece.lap_steps(self) -> Int {
+  size = @pattern.size
+  var steps = 0
+  for lead in 0..size {
+    steps += @loops_at(lead) * size + @settings.drift.slip_steps(size)
+  }
+
+  steps
+}

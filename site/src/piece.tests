@@ -1,0 +1,33 @@
+import ./pattern { write_steps, written }
+
+test "a step holds one note, and a second press clears it" {
+  var piece = Piece(written("12.4"))
+  piece.toggle_note(0, 5)
+  piece.toggle_note(1, 1)
+  piece.toggle_note(2, 7)
+  expect write_steps(piece.pattern) == "6.84"
+}
+
+test "a pattern grows by rests to 16 steps, and shrinks to 4" {
+  var piece = Piece(written("12345"))
+  for _ in 0..20 { piece.add_step() }
+  expect write_steps(piece.pattern) == "12345..........."
+  for _ in 0..20 { piece.remove_step() }
+  expect write_steps(piece.pattern) == "1234"
+}
+
+test "an alignment has at most one tune" {
+  var piece = Piece(written("1234"))
+  piece.toggle_tune(2, :high)
+  piece.toggle_tune(2, :low)
+  expect piece.stops == [Stop {}, Stop {}, Stop { tune: :low }, Stop {}]
+  piece.toggle_tune(2, :low)
+  expect piece.stops[2].tune is none
+}
+
+test "a lap counts every lock and every slip" {
+  var piece = Piece(written("12345"))
+  expect piece.lap_steps() == 5 * (10 + 50)
+  piece.toggle_linger(3)
+  expect piece.lap_steps() == 4 * 10 + 6 * 5 + 5 * 50
+}

@@ -32,9 +32,12 @@ main {
   max-width: 78rem;
   margin: 0 auto;
   padding: 1rem clamp(0.75rem, 2.5vw, 2rem) 3rem;
+  color: inherit;
+  background: none;
 }
 
-h1, h2 { font-weight: 400; letter-spacing: 0 }
+h1, h2, h3, p { margin: 0 }
+h1, h2 { font-family: var(--font-heading); font-weight: 400; letter-spacing: 0 }
 h1 { font-size: 1.9rem }
 h2 { font-size: 1.35rem }
 

@@ -1,3 +1,4 @@
+import ./atlas { Atlas }
 import ./editor { Editor }
 
 view Page() {
@@ -11,5 +12,6 @@ view Page() {
       </div>
     </header>
     <Editor/>
+    <Atlas/>
   </main>
 }

@@ -67,6 +67,12 @@ pub fn Piece.toggle_tune(edit self, lead: Lead, tune: Tune) {
   @stops[lead].tune = if @stops[lead].tune == tune { none } else { tune }
 }
 
+// The notes of the tune that's chosen for an alignment. They're all rests if there isn't one.
+pub fn Piece.featured(self, lead: Lead) -> List<Pitch?> {
+  tune = @stops[lead].tune else return List.filled(@pattern.size, none)
+  tunes.extract(@pattern, lead, tune)
+}
+
 pub fn Piece.loops_at(self, lead: Lead) -> Loops {
   if @stops[lead].lingers { @settings.linger_loops } else { passing_loops }
 }

@@ -9,3 +9,6 @@ circle { scale: var(--note-scale, 1); transform-box: fill-box; transform-origin:
 
 .roll .thread line { stroke: var(--bell); stroke-width: calc(2.5px * var(--note-scale, 1)) }
 .roll .bead { fill: color-mix(in srgb, var(--bell) 30%, var(--well)); stroke: var(--bell); stroke-width: 2 }
+
+.contour line { stroke: currentColor; stroke-width: 1.25 }
+.contour .bead { fill: currentColor; scale: 0.18 }

@@ -40,6 +40,11 @@ pub view Roll(pattern: Pattern, gap: F64, tune: [Pitch?] = []) {
   </svg>
 }
 
+// A tune's shape by itself.
+pub view Contour(notes: [Pitch?]) {
+  <svg class="contour" aria-hidden="true"><Thread notes={notes}/></svg>
+}
+
 // A tune's notes, joined up.
 view Thread(notes: [Pitch?]) {
   live beads = spots(notes)

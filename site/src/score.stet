@@ -52,9 +52,7 @@ spec fn due_at_lock(piece: Piece, phase: Phase, voice: Voice) -> Pitch? {
 
 // The bell rests during a slip, when no alignment's tune is really there.
 fn bell_note(piece: Piece, phase: Phase) -> Pitch? {
-  if not phase.is_locked() { return none }
-  tune = try piece.stops[phase.lead].tune
-  tunes.extract(piece.pattern, phase.lead, tune)[phase.step]
+  if phase.is_locked() { piece.featured(phase.lead)[phase.step] } else { none }
 }
 
 const softest_bell = 0.3

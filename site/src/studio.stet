@@ -1,9 +1,12 @@
 // The piece that the listener is working on.
-import ./pattern { Pitch }
+import ./pattern { Lead, Pitch }
 import ./presets { Preset }
+import ./tunes { Tune }
 
 pub var piece = Preset.night_shift.piece()
 
 pub fn toggle_note(step: Size, pitch: Pitch) { @piece.toggle_note(step, pitch) }
 pub fn add_step() { @piece.add_step() }
 pub fn remove_step() { @piece.remove_step() }
+pub fn toggle_linger(lead: Lead) { @piece.toggle_linger(lead) }
+pub fn toggle_tune(lead: Lead, tune: Tune) { @piece.toggle_tune(lead, tune) }

@@ -1,0 +1,40 @@
+.atlas { display: grid; gap: 0.75rem; margin-top: 1rem }
+
+/* Each alignment gets one column, so a group is as wide as it has members. */
+.groups {
+  --columns: 4;
+  display: grid;
+  grid-template-columns: repeat(var(--columns), minmax(0, 1fr));
+  grid-auto-flow: dense;
+  gap: 1rem;
+}
+
+.group { gap: 0.5rem; align-content: start }
+.pair { grid-column: span 2 }
+.crowd { grid-column: 1 / -1 }
+
+.members { display: grid; grid-template-columns: repeat(auto-fit, minmax(13.5rem, 1fr)); gap: 1.25rem }
+
+.caption {
+  padding-bottom: 0.4rem;
+  border-bottom: 1px solid var(--edge);
+  color: var(--faint-ink);
+  font-size: 0.8rem;
+}
+
+article { display: grid; gap: 0.4rem }
+h3 { font-size: 1rem }
+h3::first-letter { text-transform: uppercase }
+
+.picture { --note-scale: 0.48; height: 6rem; padding: 0.4rem; border-radius: 6px; background: var(--well) }
+
+.linger { margin: 0; font-size: 0.875rem }
+
+@media (max-width: 72rem) {
+  .groups { --columns: 2 }
+}
+
+@media (max-width: 36rem) {
+  .groups { --columns: 1 }
+  .pair { grid-column: auto }
+}

@@ -1,0 +1,67 @@
+// Every alignment with its tunes, grouped by the combined pattern that it makes.
+import ./groups { Group }
+import ./pattern { Lead }
+import ./roll { Roll }
+import ./studio
+import ./tune_choices { TuneChoices }
+import ./wording
+
+pub view Atlas() {
+  live found = groups.groups(studio.piece.pattern)
+
+  <section class="atlas" aria-labelledby="atlas-title">
+    <header>
+      <h2 id="atlas-title">
+        "{studio.piece.pattern.size} alignments, "
+        {@found.size.with_noun("combined pattern", "combined patterns")}
+      </h2>
+      <p class="hint">
+        "Tick the ones to linger on, and pick a tune for the bell to bring forward."
+      </p>
+    </header>
+    <div class="groups">
+      for group in @found { <GroupPanel group={group}/> }
+    </div>
+  </section>
+}
+
+view GroupPanel(group: Group) {
+  live caption = wording.group_caption(studio.piece.pattern, group)
+
+  <div
+    class="panel group"
+    class.pair={group.leads.size == 2}
+    class.crowd={group.leads.size > 2}
+    role="group"
+    aria-label={@caption}
+  >
+    <p class="caption">{@caption}</p>
+    <div class="members">
+      for lead in group.leads { <Alignment lead={lead}/> }
+    </div>
+  </div>
+}
+
+view Alignment(lead: Lead) {
+  live name = wording.alignment(lead)
+
+  <article id="alignment-{lead}">
+    <header class="spread"><h3>{@name}</h3><LingerBox lead={lead}/></header>
+    <div class="picture">
+      <Roll pattern={studio.piece.pattern} gap={F64(lead)} tune={studio.piece.featured(lead)}/>
+    </div>
+    <TuneChoices lead={lead}/>
+  </article>
+}
+
+pub view LingerBox(lead: Lead) {
+  <label class="linger">
+    <input
+      type="checkbox"
+      aria-label="Linger at {wording.alignment(lead)}"
+      checked={studio.piece.stops[lead].lingers}
+      on.change={studio.toggle_linger(lead)}
+    />
+    "Linger"
+  </label>
+}

@@ -1,0 +1,69 @@
+import test_tabs { BrowserTab, css, open_tab }
+import ./reading { drawn }
+
+with test_tabs
+
+fn grouping(tab: BrowserTab) -> List<Text> {
+  List.filled_by(
+    tab.count(css(".group")),
+    i => tab.texts(css(".group:nth-child({i + 1}) h3")).join(", "),
+  )
+}
+
+test "each alignment is grouped with its mirror image" {
+  tab = open_tab("/")
+  expect tab.is_visible("12 alignments, 7 combined patterns")
+  expect grouping(tab) == [
+    "unison", "1 ahead, 11 ahead", "2 ahead, 10 ahead", "3 ahead, 9 ahead", "4 ahead, 8 ahead",
+    "5 ahead, 7 ahead", "6 ahead",
+  ]
+  expect tab.texts(css(".group .caption"))[..3] == [
+    "One of a kind",
+    "The same combined pattern, 1 step later at 11 ahead",
+    "The same combined pattern, 2 steps later at 10 ahead",
+  ]
+}
+
+test "the groups follow the pattern as it's edited" {
+  tab = open_tab("/")
+  for _ in 0..6 { tab.click("Remove a step") }
+  tab.click("A4 on step 5")
+  tab.click("D5 on step 6")
+  expect drawn(tab, ".editor .roll .steady", 6) == "146146"
+  expect grouping(tab) == ["unison, 3 ahead", "1 ahead, 2 ahead, 4 ahead, 5 ahead"]
+  expect tab.texts(css(".group .caption"))
+    == ["The same combined pattern at 2 alignments", "The same combined pattern at 4 alignments"]
+}
+
+test "an alignment shows both generators' notes and its three tunes" {
+  tab = open_tab("/")
+  expect drawn(tab, "#alignment-5 .steady", 12) == "1461.8416.74"
+  expect drawn(tab, "#alignment-5 .drifting", 12) == "8416.741461."
+  expect drawn(tab, "#alignment-5 .high .bead", 12) == "8.66.8..667."
+  expect drawn(tab, "#alignment-5 .low .bead", 12) == "1411..414.14"
+  expect drawn(tab, "#alignment-5 .doubled .bead", 12) == ".4....41...."
+  expect tab.attribute(css("#alignment-5 .doubled"), "aria-description")
+    == "rest A4 rest rest rest rest A4 D4 rest rest rest rest"
+}
+
+test "choosing a tune traces it at that alignment alone, and choosing it again lets it go" {
+  tab = open_tab("/")
+  low = css("#alignment-3 .low")
+  tab.click(css("#alignment-3 .high"))
+  tab.click(low)
+  expect tab.texts(css("#alignment-3 .tune[aria-pressed='true']")) == ["Low"]
+  expect drawn(tab, "#alignment-3 .roll .bead", 12) == "14.11.414144"
+  expect drawn(tab, "#alignment-4 .roll .bead", 12) == "............"
+  tab.click(low)
+  expect drawn(tab, "#alignment-3 .roll .bead", 12) == "............"
+}
+
+test "a tune with no notes can't be chosen, but one that an edit has emptied can be let go" {
+  tab = open_tab("/")
+  doubled = css("#alignment-3 .doubled")
+  tab.click(doubled)
+  tab.click("D4 on step 1")
+  expect tab.has_text(doubled, "no notes here") and tab.is_enabled(doubled)
+  tab.click(doubled)
+  expect tab.is_disabled(doubled)
+}

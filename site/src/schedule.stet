@@ -1,0 +1,78 @@
+// Turns steps into times, in seconds on the speakers' clock. All three instruments take their
+// times from the same beat, so a rounding error or a stall moves them together.
+import ./phase { Phase }
+import ./piece { Piece }
+import ./score { Voice }
+
+// Notes are booked this far ahead, since a tab in the background may only wake once a second.
+const lookahead = 1.5
+
+// A note that's due sooner than this is too late to book or to cancel cleanly.
+pub const notice = 0.05
+
+// The ear can be this far behind the clock, as with wireless headphones.
+const longest_latency = 2.0
+
+pub data Beat { phase: Phase, start: F64, seconds: F64 }
+
+fn Beat.end(self) -> F64 { @start + @seconds }
+
+// How far through the beat `time` is, from 0 to 1.
+pub fn Beat.part_at(self, time: F64) -> F64 { ((time - @start) / @seconds).clamp(0.0, 1.0) }
+
+pub data Note { voice: Voice, hertz: F64, start: F64, seconds: F64, level: F64 = 1.0 }
+
+pub fn Beat.notes(self, piece: Piece, is_held: Bool) -> List<Note> {
+  tick_seconds = @seconds / F64(@phase.ticks_per_step())
+  score.strikes(piece, @phase).map(strike => Note {
+    voice: strike.voice,
+    hertz: piece.settings.scale.hertz(strike.pitch),
+    start: @start + F64(strike.tick) * tick_seconds,
+    seconds: @seconds,
+    level: if strike.voice == :bell { score.swell(piece, @phase, is_held) } else { 1.0 },
+  })
+}
+
+// The beats that have been booked, in order.
+pub type Schedule { opening: Phase, beats: List<Beat> = [] }
+
+pub fn Schedule.new(opening: Phase) -> Schedule { Schedule { opening } }
+
+// Books beats until the lookahead is full, and returns the new ones.
+pub fn Schedule.extend(edit self, piece: Piece, is_held: Bool, now: F64) -> List<Beat> {
+  var added = List<Beat>()
+  while (@beats.last()?.end() else now) < now + lookahead {
+    beat = @following(piece, is_held, now)
+    @beats.push(beat)
+    added.push(beat)
+  }
+
+  @beats.retain(beat => beat.end() > now - longest_latency)
+  added
+}
+
+fn Schedule.following(self, piece: Piece, is_held: Bool, now: F64) -> Beat {
+  (size, seconds) = (piece.pattern.size, piece.step_seconds())
+  last = @beats.last()
+    else return Beat { phase: @opening.fitted(size), start: now + notice, seconds }
+
+  // After a stall, the music goes on from where it stopped, and doesn't rush to catch up.
+  start = if last.end() < now { now + notice } else { last.end() }
+  if last.phase.size != size {
+    return Beat { phase: last.phase.fitted(size), start, seconds }
+  }
+
+  loops = if is_held { none } else { some(piece.loops_at(last.phase.lead)) }
+  Beat { phase: last.phase.next(loops, piece.settings.drift), start, seconds }
+}
+
+// Takes back the beats that haven't begun, so that a change is heard at once. Returns when the
+// first of them was due.
+pub fn Schedule.retract(edit self, now: F64) -> F64? {
+  first = try @beats.find_where(beat => beat.start >= now + notice)
+  due = @beats[first].start
+  @beats.truncate(first)
+  due
+}
+
+pub fn Schedule.beat_at(self, time: F64) -> Beat? { @beats.last_where(beat => beat.start <= time) }

@@ -47,7 +47,8 @@ pub fn Schedule.extend(edit self, piece: Piece, is_held: Bool, now: F64) -> List
     added.push(beat)
   }
 
-  @beats.retain(beat => beat.end() > now - longest_latency)
+  // One old beat always stays, so that there's a place to go on from if the rest are taken back.
+  @beats.remove_range(0, @beats.find_last_where(beat => beat.start < now - longest_latency) else 0)
   added
 }
 

@@ -24,6 +24,14 @@ test "after a stall it goes on from the next step, and books nothing in the past
     == ["3 at 60.05", "0 at 60.55", "1 at 61.05"]
 }
 
+test "a change just after a stall doesn't lose the place" {
+  var schedule = Schedule(Phase.locked_at(4, 0))
+  _ = schedule.extend(slow_piece(), false, 0.0)
+  _ = schedule.extend(slow_piece(), false, 60.0)
+  _ = schedule.retract(60.0)
+  expect timetable(schedule.extend(slow_piece(), false, 60.0))[0] == "3 at 60.05"
+}
+
 test "a new tempo begins with the first beat that was taken back" {
   var schedule = Schedule(Phase.locked_at(4, 0))
   _ = schedule.extend(slow_piece(), false, 0.0)

@@ -1,5 +1,9 @@
 import ./atlas { Atlas }
+import ./browser_speakers { BrowserSpeakers }
+import ./speakers { Speakers }
 import ./editor { Editor }
+
+with Speakers = BrowserSpeakers {}
 
 view Page() {
   <main class="dark">

@@ -24,7 +24,6 @@
 
 article { display: grid; gap: 0.4rem }
 h3 { font-size: 1rem }
-h3::first-letter { text-transform: uppercase }
 
 .picture { --note-scale: 0.48; height: 6rem; padding: 0.4rem; border-radius: 6px; background: var(--well) }
 

@@ -1,7 +1,9 @@
 import test_tabs { BrowserTab, css, open_tab }
+import ./listening { FakeSpeakers }
 import ./reading { drawn }
+import ./speakers { Speakers }
 
-with test_tabs
+with test_tabs, Speakers = FakeSpeakers {}
 
 fn grouping(tab: BrowserTab) -> List<Text> {
   List.filled_by(
@@ -14,7 +16,7 @@ test "each alignment is grouped with its mirror image" {
   tab = open_tab("/")
   expect tab.is_visible("12 alignments, 7 combined patterns")
   expect grouping(tab) == [
-    "unison", "1 ahead, 11 ahead", "2 ahead, 10 ahead", "3 ahead, 9 ahead", "4 ahead, 8 ahead",
+    "Unison", "1 ahead, 11 ahead", "2 ahead, 10 ahead", "3 ahead, 9 ahead", "4 ahead, 8 ahead",
     "5 ahead, 7 ahead", "6 ahead",
   ]
   expect tab.texts(css(".group .caption"))[..3] == [
@@ -30,7 +32,7 @@ test "the groups follow the pattern as it's edited" {
   tab.click("A4 on step 5")
   tab.click("D5 on step 6")
   expect drawn(tab, ".editor .roll .steady", 6) == "146146"
-  expect grouping(tab) == ["unison, 3 ahead", "1 ahead, 2 ahead, 4 ahead, 5 ahead"]
+  expect grouping(tab) == ["Unison, 3 ahead", "1 ahead, 2 ahead, 4 ahead, 5 ahead"]
   expect tab.texts(css(".group .caption"))
     == ["The same combined pattern at 2 alignments", "The same combined pattern at 4 alignments"]
 }

@@ -1,7 +1,9 @@
 import test_tabs { css, open_tab }
+import ./listening { FakeSpeakers }
 import ./reading { drawn }
+import ./speakers { Speakers }
 
-with test_tabs
+with test_tabs, Speakers = FakeSpeakers {}
 
 test "pressing squares places, moves and clears notes, for both generators" {
   tab = open_tab("/")

@@ -1,6 +1,7 @@
 // The grid that the pattern is written on.
 import widgets/list_keys
 import ./pattern { Pitch, pitch_count }
+import ./player
 import ./studio
 
 // `children` is drawn over the cells.
@@ -44,7 +45,7 @@ pub view NoteGrid(children: view()) {
                 @last_step = step
                 @cursor_pitch = pitch
               }
-              on.click={studio.toggle_note(step, pitch)}
+              on.click={press(step, pitch)}
             ></button>
           }
         </div>
@@ -52,6 +53,11 @@ pub view NoteGrid(children: view()) {
       <div class="overlay">children()</div>
     </div>
   </div>
+}
+
+fn press(step: Size, pitch: Pitch) {
+  studio.toggle_note(step, pitch)
+  if studio.piece.pattern[step] == pitch { player.audition(pitch) }
 }
 
 fn moved(move: list_keys.Move, from: Size, count: Size) -> Size {

@@ -4,7 +4,7 @@ import ./pattern { Lead, Pattern, Pitch }
 import ./scales { Scale }
 
 pub fn alignment(lead: Lead) -> Text {
-  if lead == 0 { "unison" } else { "{lead} ahead" }
+  if lead == 0 { "Unison" } else { "{lead} ahead" }
 }
 
 pub fn spell(notes: [Pitch?], scale: Scale) -> Text {

@@ -1,0 +1,26 @@
+// What the player needs from the browser's sound. It's a port, so that tests can listen in.
+import ./schedule { Note }
+
+pub port Speakers {
+  // Call this from a click or a key press, before anything else. It returns false if this browser
+  // can't make sound.
+  open() -> Bool
+
+  // In seconds, on the clock that notes are booked by.
+  now() -> F64
+
+  // How far the ear is behind that clock.
+  latency() -> F64
+
+  book(note: Note)
+
+  // Cancels the notes that start at `time` or later.
+  cancel_from(time: F64)
+
+  set_humming(is_humming: Bool)
+
+  // From `time` on, the drifting generator hums at this multiple of the steady one's pitch.
+  set_hum_speed(speed: F64, time: F64)
+
+  set_volume(volume: F64)
+}

@@ -2,6 +2,7 @@ import ./atlas { Atlas }
 import ./browser_speakers { BrowserSpeakers }
 import ./speakers { Speakers }
 import ./editor { Editor }
+import ./transport { Transport }
 
 with Speakers = BrowserSpeakers {}
 
@@ -15,6 +16,7 @@ view Page() {
         </p>
       </div>
     </header>
+    <Transport/>
     <Editor/>
     <Atlas/>
   </main>

@@ -1,8 +1,18 @@
 // Speakers that make no sound, and run on the test's clock.
+import test_tabs { wait }
+import ./pattern { pitch_count }
+import ./scales { Scale }
 import ./schedule { Note }
+import ./score { Voice }
 import ./speakers { Speakers }
 
-pub data FakeSpeakers { can_open: Bool = true, opened: Moment? = none, notes: List<Note> = [] }
+pub data FakeSpeakers {
+  can_open: Bool = true,
+  opened: Moment? = none,
+  notes: List<Note> = [],
+  is_humming: Bool = false,
+  volume: F64 = 1.0,
+}
 
 pub FakeSpeakers is Speakers {
   fn open(edit self) -> Bool {
@@ -17,7 +27,29 @@ pub FakeSpeakers is Speakers {
   fn latency(self) -> F64 { 0.0 }
   fn book(edit self, note: Note) { @notes.push(note) }
   fn cancel_from(edit self, time: F64) { @notes.retain(note => note.start < time) }
-  fn set_humming(self, _is_humming: Bool) {}
+  fn set_humming(edit self, is_humming: Bool) { @is_humming = is_humming }
   fn set_hum_speed(self, _speed: F64, _time: F64) {}
-  fn set_volume(self, _volume: F64) {}
+  fn set_volume(edit self, volume: F64) { @volume = volume }
+}
+
+// What one voice plays exactly on the beat, for the twelve steps of the first preset that begin at
+// `start`. It's written as a pattern is.
+pub fn played(notes: [Note], voice: Voice, start: F64) -> Text {
+  scale = List.filled_by(pitch_count, pitch => Scale.dusk.hertz(pitch))
+  var text = ""
+  for step in 0..12 {
+    time = start + 0.2 * F64(step)
+    found = notes.filter(note => note.voice == voice and (note.start - time).abs() < 0.000001)
+    if found.is_empty() { text.add(".") }
+    for note in found {
+      text.add("{(scale.find(note.hertz) else panic("it's off the scale")) + 1}")
+    }
+  }
+
+  text
+}
+
+// The fake's clock only moves when a wait ends, so this waits a little at a time.
+pub fn listen(time: Duration, slice: Duration = 25ms) {
+  for _ in 0..time.ms() / slice.ms() { wait(slice) }
 }

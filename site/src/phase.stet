@@ -119,3 +119,8 @@ pub fn Phase.gap(self, part: F64) -> F64 {
   :slipping(done, length) = @stage else return F64(@lead)
   F64(@lead) + (F64(done) + part) / F64(length)
 }
+
+// The drifting generator's speed, as a multiple of the steady one's.
+pub fn Phase.speed(self) -> F64 {
+  if @stage is :slipping(_, length) { F64(length + 1) / F64(length) } else { 1.0 }
+}

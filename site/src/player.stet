@@ -1,12 +1,109 @@
 // Plays the piece, and knows where it has got to.
-import ./pattern { Pitch }
-import ./schedule { Note, notice }
+import ./pattern { Lead, Pitch }
+import ./phase { Phase }
+import ./schedule { Note, Schedule, notice }
 import ./speakers { Speakers }
 import ./studio
 
-// Sounds a note as it's placed.
+pub var is_playing = false
+
+// While this is on, a lock doesn't end.
+pub var is_held = false
+
+pub var has_no_sound = false
+pub var volume_percent = 80
+
+// The step that's being heard, and how far through it we are.
+var heard = Phase.locked_at(studio.piece.pattern.size, 0)
+pub live place = @heard.fitted(studio.piece.pattern.size)
+pub var part = 0.0
+
+pub live gap = @place.gap(@part)
+
+var booked = Schedule(@heard)
+
+pub fn toggle_play() {
+  if @is_playing { pause() } else { play() }
+}
+
+pub fn toggle_hold() { @is_held = not @is_held }
+
+pub fn set_volume(percent: Int) {
+  @volume_percent = percent
+  Speakers.set_volume(F64(percent) / 100.0)
+}
+
+// Moves to the start of a lock, and goes on playing if it was.
+pub fn go_to(lead: Lead) {
+  @heard = Phase.locked_at(studio.piece.pattern.size, lead)
+  @part = 0.0
+  if @is_playing { play() }
+}
+
+pub fn listen_at(lead: Lead) {
+  go_to(lead)
+  if not @is_playing { play() }
+}
+
+// Sounds a note as it's placed, unless the generators are about to play it anyway.
 pub fn audition(pitch: Pitch) {
-  if not Speakers.open() { return }
+  if @is_playing or not open_speakers() { return }
   hertz = studio.piece.settings.scale.hertz(pitch)
   Speakers.book(Note { voice: :steady, hertz, start: Speakers.now() + notice, seconds: 0.3 })
+}
+
+fn open_speakers() -> Bool {
+  if not Speakers.open() { return false }
+  set_volume(@volume_percent)
+  true
+}
+
+fn play() {
+  @is_playing = open_speakers()
+  @has_no_sound = not @is_playing
+  if @has_no_sound { return }
+
+  Speakers.cancel_from(Speakers.now() + notice)
+  Speakers.set_humming(true)
+  @booked = Schedule(@place)
+  book_ahead()
+}
+
+fn pause() {
+  @is_playing = false
+  Speakers.cancel_from(Speakers.now() + notice)
+  Speakers.set_humming(false)
+}
+
+fn book_ahead() {
+  beats = @booked.extend(studio.piece, @is_held, Speakers.now())
+  for beat in beats {
+    Speakers.set_hum_speed(beat.phase.speed(), beat.start)
+    for note in beat.notes(studio.piece, @is_held) { Speakers.book(note) }
+  }
+}
+
+// This goes by a timer and not by frames, which a hidden tab doesn't get.
+task keep_booking {
+  run while @is_playing
+  restart on studio.piece, @is_held
+
+  if @booked.retract(Speakers.now()) is some(due) { Speakers.cancel_from(due) }
+  loop {
+    book_ahead()
+    await sleep(200ms)
+  }
+}
+
+// The picture follows the sound's clock, so the two can't come apart.
+task follow_sound {
+  run while @is_playing
+
+  loop {
+    _ = await Window.next_frame()
+    time = Speakers.now() - Speakers.latency()
+    beat = @booked.beat_at(time) else continue
+    @heard = beat.phase
+    @part = beat.part_at(time)
+  }
 }

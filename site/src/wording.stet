@@ -1,6 +1,8 @@
 // How the page puts things into words.
 import ./groups { Group }
 import ./pattern { Lead, Pattern, Pitch }
+import ./phase { Phase }
+import ./piece { Piece }
 import ./scales { Scale }
 
 pub fn alignment(lead: Lead) -> Text {
@@ -19,4 +21,22 @@ pub fn group_caption(pattern: Pattern, group: Group) -> Text {
     }
     else => "The same combined pattern at {group.leads.size} alignments"
   }
+}
+
+pub fn headline(phase: Phase) -> Text {
+  if not phase.is_locked() {
+    return "Slipping toward {alignment(phase.next_lead()).lower_ascii()}"
+  }
+
+  if phase.lead == 0 { return "Locked in unison" }
+  "Locked {phase.lead.with_noun("step", "steps")} apart"
+}
+
+pub fn progress(piece: Piece, phase: Phase, is_held: Bool) -> Text {
+  :locked(loops_done) =
+    phase.stage else return "Running {((phase.speed() - 1.0) * 100.0).to_fixed(1)}% fast"
+
+  // A lock that was held past its time ends with the loop that it's on.
+  loops = piece.loops_at(phase.lead)
+  if is_held { "Held until you let go" } else { "Loop {min(loops_done + 1, loops)} of {loops}" }
 }

@@ -1,0 +1,46 @@
+// The bar that starts and stops the machines, and says what they're doing.
+import icons { Icon }
+import ./player
+import ./studio
+import ./wording
+
+pub view Transport() {
+  <div class="panel transport" class.slipping={not player.place.is_locked()}>
+    <button class="primary play" on.click={player.toggle_play()}>
+      if player.is_playing {
+        <Icon name={icons.pause}/> "Pause"
+      } else {
+        <Icon name={icons.play}/> "Play"
+      }
+    </button>
+    <div class="readout">
+      <strong>{wording.headline(player.place)}</strong>
+      <span class="hint">{wording.progress(studio.piece, player.place, player.is_held)}</span>
+    </div>
+    <div class="controls">
+      <button class="hold" aria-pressed={player.is_held} on.click={player.toggle_hold()}>
+        <Icon name={if player.is_held { icons.lock } else { icons.lock_open }}/>
+        if player.place.is_locked() { "Hold this lock" } else { "Hold next lock" }
+      </button>
+      <button class="ghost" on.click={player.go_to(0)}>
+        <Icon name={icons.skip_back}/>"Restart"
+      </button>
+      <label class="volume">
+        <Icon name={icons.volume_2}/>
+        <input
+          type="range"
+          aria-label="Volume"
+          min="0"
+          max="100"
+          value={player.volume_percent}
+          on.input={player.set_volume(value)}
+        />
+      </label>
+    </div>
+  </div>
+  if player.has_no_sound {
+    <p class="alert warning" role="alert">
+      "This browser can't make sound, but you can still see the tunes."
+    </p>
+  }
+}

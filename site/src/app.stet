@@ -2,6 +2,7 @@ import ./atlas { Atlas }
 import ./browser_speakers { BrowserSpeakers }
 import ./speakers { Speakers }
 import ./editor { Editor }
+import ./spotlight { Spotlight }
 import ./transport { Transport }
 
 with Speakers = BrowserSpeakers {}
@@ -17,7 +18,7 @@ view Page() {
       </div>
     </header>
     <Transport/>
-    <Editor/>
+    <div class="bench"><Editor/><Spotlight/></div>
     <Atlas/>
   </main>
 }

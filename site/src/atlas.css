@@ -23,7 +23,12 @@
 }
 
 article { display: grid; gap: 0.4rem }
-h3 { font-size: 1rem }
+article header { display: flex; gap: 0.5rem; align-items: center }
+h3 { flex: 1; font-size: 1rem }
+.listen { border-radius: 50% }
+
+[aria-current="true"] .listen { color: var(--night); background: var(--drifting) }
+[aria-current="true"] .picture { box-shadow: 0 0 0 1.5px var(--drifting), 0 0 1.2rem -0.3rem var(--drifting) }
 
 .picture { --note-scale: 0.48; height: 6rem; padding: 0.4rem; border-radius: 6px; background: var(--well) }
 

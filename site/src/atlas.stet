@@ -1,6 +1,8 @@
 // Every alignment with its tunes, grouped by the combined pattern that it makes.
+import icons { Icon }
 import ./groups { Group }
 import ./pattern { Lead }
+import ./player
 import ./roll { Roll }
 import ./studio
 import ./tune_choices { TuneChoices }
@@ -44,9 +46,20 @@ view GroupPanel(group: Group) {
 
 view Alignment(lead: Lead) {
   live name = wording.alignment(lead)
+  live is_current = player.place.is_locked() and player.place.lead == lead
 
-  <article id="alignment-{lead}">
-    <header class="spread"><h3>{@name}</h3><LingerBox lead={lead}/></header>
+  <article id="alignment-{lead}" aria-current={@is_current}>
+    <header>
+      <button
+        class="icon small listen"
+        aria-label="Listen at {@name}"
+        on.click={player.listen_at(lead)}
+      >
+        <Icon name={icons.play}/>
+      </button>
+      <h3>{@name}</h3>
+      <LingerBox lead={lead}/>
+    </header>
     <div class="picture">
       <Roll pattern={studio.piece.pattern} gap={F64(lead)} tune={studio.piece.featured(lead)}/>
     </div>

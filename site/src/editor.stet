@@ -1,10 +1,13 @@
-// The panel where the pattern is written.
+// The panel where the pattern is written. The drifting generator's copy slides across it.
 import icons { Icon }
 import ./note_grid { NoteGrid }
+import ./player
 import ./roll { Roll }
 import ./studio
 
 pub view Editor() {
+  live tune = if player.place.is_locked() { studio.piece.featured(player.place.lead) } else { [] }
+
   <section class="panel editor" aria-labelledby="editor-title">
     <header class="spread">
       <div>
@@ -13,8 +16,27 @@ pub view Editor() {
       </div>
       <Length/>
     </header>
-    <NoteGrid><Roll pattern={studio.piece.pattern} gap={0.0}/></NoteGrid>
+    <NoteGrid>
+      if player.is_playing { <Playhead/> }
+      <Roll pattern={studio.piece.pattern} gap={player.gap} tune={@tune}/>
+    </NoteGrid>
+    <p class="hint legend">
+      <span class="dot">"Steady generator"</span>
+      <span class="ring">"Drifting generator"</span>
+      <span class="trace">"The bell's tune"</span>
+      <span class="dashes">"Between high and low"</span>
+    </p>
   </section>
+}
+
+view Playhead() {
+  live width = 100.0 / F64(player.place.size)
+
+  <div
+    class="playhead"
+    style.left="{F64(player.place.step) * @width}%"
+    style.width="{@width}%"
+  ></div>
 }
 
 view Length() {

@@ -11,4 +11,4 @@ circle { scale: var(--note-scale, 1); transform-box: fill-box; transform-origin:
 .roll .bead { fill: color-mix(in srgb, var(--bell) 30%, var(--well)); stroke: var(--bell); stroke-width: 2 }
 
 .contour line { stroke: currentColor; stroke-width: 1.25 }
-.contour .bead { fill: currentColor; scale: 0.18 }
+.contour .bead { fill: currentColor; scale: var(--bead-scale, 0.18) }

@@ -27,3 +27,10 @@
 .title { display: flex; gap: 0.25rem; align-items: center }
 .shape { height: 1.6rem }
 .silent { font-style: italic; text-align: center }
+
+.large { grid-auto-rows: 1fr; gap: 0.4rem }
+.large .tune { grid-template-columns: minmax(0, 1fr); grid-template-rows: auto 1fr; padding: 0.35rem 0.6rem 0.5rem }
+.large .title { gap: 0.4rem; font-size: 0.95rem }
+.large .tune:not([aria-pressed="true"]) .title { color: var(--ink) }
+.large .shape { --bead-scale: 0.26; height: 2.5rem }
+.large small { margin-left: auto; color: var(--faint-ink); font-size: 0.75rem }

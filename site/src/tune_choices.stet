@@ -6,13 +6,15 @@ import ./studio
 import ./tunes { Tune }
 import ./wording
 
-pub view TuneChoices(lead: Lead) {
-  <div class="tunes">
-    for tune in Tune.all { <TuneChoice lead={lead} tune={tune}/> }
+pub view TuneChoices(lead: Lead, is_large: Bool = false) {
+  <div class="tunes" class.large={is_large}>
+    for tune in Tune.all {
+      <TuneChoice lead={lead} tune={tune} is_explained={is_large}/>
+    }
   </div>
 }
 
-view TuneChoice(lead: Lead, tune: Tune) {
+view TuneChoice(lead: Lead, tune: Tune, is_explained: Bool) {
   live notes = tunes.extract(studio.piece.pattern, lead, tune)
   live is_silent = @notes.all(note => note is none)
   live is_chosen = studio.piece.stops[lead].tune == tune
@@ -27,7 +29,9 @@ view TuneChoice(lead: Lead, tune: Tune) {
     on.click={studio.toggle_tune(lead, tune)}
   >
     <span class="title">
-      {tune.title} if @is_chosen { <Icon name={icons.bell}/> }
+      {tune.title}
+      if @is_chosen { <Icon name={icons.bell}/> }
+      if is_explained { <small>{tune.meaning}</small> }
     </span>
     if @is_silent {
       <span class="silent">"no notes here"</span>

@@ -3,10 +3,10 @@
 // play at once are louder, and make a third.
 import ./pattern { Chord, Lead, Pattern, Pitch, combined }
 
-pub table Tune | title: Str {
-  high         | "High"
-  low          | "Low"
-  doubled      | "Doubled"
+pub table Tune | title: Str | meaning: Str {
+  high         | "High"     | "top notes above the line"
+  low          | "Low"      | "bottom notes below the line"
+  doubled      | "Doubled"  | "notes that both play at once"
 }
 
 // The lowest pitch that counts as high. It's halfway up the pattern's own range, so that a pattern

@@ -40,3 +40,10 @@ pub fn progress(piece: Piece, phase: Phase, is_held: Bool) -> Text {
   loops = piece.loops_at(phase.lead)
   if is_held { "Held until you let go" } else { "Loop {min(loops_done + 1, loops)} of {loops}" }
 }
+
+pub fn bell_line(piece: Piece, lead: Lead) -> Text {
+  if piece.stops[lead].tune is none { return "Pick a tune, and a soft bell will bring it forward." }
+  notes = piece.featured(lead).filter(note => note is not none)
+  if notes.is_empty() { return "That tune has no notes now, so the bell rests." }
+  "The bell plays {spell(notes, piece.settings.scale)}."
+}

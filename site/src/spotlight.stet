@@ -1,0 +1,23 @@
+// The tunes of the lock that's sounding, or of the one that's coming.
+import ./atlas { LingerBox }
+import ./player
+import ./studio
+import ./tune_choices { TuneChoices }
+import ./wording
+
+pub view Spotlight() {
+  live is_locked = player.place.is_locked()
+  live lead = if @is_locked { player.place.lead } else { player.place.next_lead() }
+  live name = wording.alignment(@lead).lower_ascii()
+
+  <section class="panel spotlight" aria-labelledby="spotlight-title">
+    <header class="spread">
+      <h2 id="spotlight-title">
+        if @is_locked { "Hidden at {@name}" } else { "Coming at {@name}" }
+      </h2>
+      <LingerBox lead={@lead}/>
+    </header>
+    <TuneChoices lead={@lead} is_large={true}/>
+    <p class="hint bell-line">{wording.bell_line(studio.piece, @lead)}</p>
+  </section>
+}

@@ -1,0 +1,63 @@
+import test_tabs { css, open_tab }
+import ./listening { FakeSpeakers, listen, played }
+import ./reading { drawn }
+import ./speakers { Speakers }
+
+with test_tabs, Speakers = FakeSpeakers {}
+
+test "listening at an alignment plays it, and every panel shows what's played" {
+  tab = open_tab("/")
+  tab.click("Listen at 5 ahead")
+  listen(1400ms)
+  expect played(Speakers.notes, :drifting, 0.05) == "8416.741461."
+  expect drawn(tab, ".editor .roll .drifting", 12) == "8416.741461."
+  expect played(Speakers.notes, :bell, 0.05) == ".4....41...."
+  expect drawn(tab, ".editor .bead", 12) == ".4....41...."
+  expect drawn(tab, ".spotlight .high .bead", 12) == "8.66.8..667."
+  expect tab.is_visible("Hidden at 5 ahead") and tab.is_visible("The bell plays A4 A4 D4.")
+  expect tab.texts(css("[aria-current='true'] h3")) == ["5 ahead"]
+  expect tab.count(css(".playhead[style*='left: 50%']")) == 1
+}
+
+test "picking another tune in mid-lock changes what the bell plays from the next step" {
+  tab = open_tab("/")
+  tab.click("Listen at 5 ahead")
+  listen(700ms)
+  tab.click(css(".spotlight .high"))
+  listen(2s)
+  expect played(Speakers.notes, :bell, 0.05) == ".4...8..667."
+}
+
+test "during a slip no tune is traced, and choices go to the lock that's coming" {
+  tab = open_tab("/")
+  tab.set_frame_rate(2)
+  tab.click("Listen at 2 ahead")
+  listen(11s, slice: 200ms)
+  expect tab.is_visible("Coming at 3 ahead")
+  expect tab.count(css(".editor .bead")) == 0 and tab.count(css("[aria-current='true'] h3")) == 0
+  tab.click(css(".spotlight input"))
+  expect tab.is_checked(css("#alignment-3 input"))
+  listen(10s, slice: 200ms)
+  expect tab.is_visible("Hidden at 3 ahead") and tab.is_visible("Loop 1 of 4")
+}
+
+test "unticking Linger lets the lock end with the loop that it's on" {
+  tab = open_tab("/")
+  tab.set_frame_rate(5)
+  tab.click("Listen at 2 ahead")
+  listen(5s)
+  tab.click(css("#alignment-2 input"))
+  listen(3s)
+  expect tab.is_visible("Slipping toward 3 ahead")
+}
+
+test "shortening the pattern under the alignment that's playing goes on from unison" {
+  tab = open_tab("/")
+  tab.click("Listen at 11 ahead")
+  listen(500ms)
+  tab.click("Remove a step")
+  expect tab.is_visible("Locked in unison")
+  listen(2s)
+  expect played(Speakers.notes, :steady, 0.65) == "1461.8416.71"
+  expect played(Speakers.notes, :drifting, 0.65) == "1461.8416.71"
+}

@@ -1,5 +1,7 @@
+import widgets/tooltips
 import ./atlas { Atlas }
 import ./browser_speakers { BrowserSpeakers }
+import ./hall { Hall }
 import ./speakers { Speakers }
 import ./editor { Editor }
 import ./spotlight { Spotlight }
@@ -17,8 +19,10 @@ view Page() {
         </p>
       </div>
     </header>
+    <Hall/>
     <Transport/>
     <div class="bench"><Editor/><Spotlight/></div>
     <Atlas/>
+    <tooltips.Tooltips/>
   </main>
 }

@@ -1,8 +1,6 @@
 .length { display: flex; align-items: center }
 .length span { min-width: 4rem; text-align: center; font-variant-numeric: tabular-nums }
 
-.playhead { position: absolute; inset-block: 0; border-radius: 3px; background: rgb(255 255 255 / 9%) }
-
 .legend { display: flex; flex-wrap: wrap; gap: 0.2rem 1.1rem; font-size: 0.8rem }
 .legend span { display: flex; gap: 0.4rem; align-items: center }
 .legend span::before { content: ""; box-sizing: border-box; width: 0.8rem; height: 0.8rem; border-radius: 50% }

@@ -2,7 +2,7 @@
 import icons { Icon }
 import ./note_grid { NoteGrid }
 import ./player
-import ./roll { Roll }
+import ./roll { Playhead, Roll }
 import ./studio
 
 pub view Editor() {
@@ -17,7 +17,9 @@ pub view Editor() {
       <Length/>
     </header>
     <NoteGrid>
-      if player.is_playing { <Playhead/> }
+      if player.is_playing {
+        <Playhead step={player.place.step} size={player.place.size}/>
+      }
       <Roll pattern={studio.piece.pattern} gap={player.gap} tune={@tune}/>
     </NoteGrid>
     <p class="hint legend">
@@ -27,16 +29,6 @@ pub view Editor() {
       <span class="dashes">"Between high and low"</span>
     </p>
   </section>
-}
-
-view Playhead() {
-  live width = 100.0 / F64(player.place.size)
-
-  <div
-    class="playhead"
-    style.left="{F64(player.place.step) * @width}%"
-    style.width="{@width}%"
-  ></div>
 }
 
 view Length() {

@@ -8,6 +8,8 @@ import ./speakers { Speakers }
 
 pub data FakeSpeakers {
   can_open: Bool = true,
+  clock_stops_at: F64 = 1e9,
+  lag: F64 = 0.0,
   opened: Moment? = none,
   notes: List<Note> = [],
   is_humming: Bool = false,
@@ -21,10 +23,11 @@ pub FakeSpeakers is Speakers {
   }
 
   fn now(self) -> F64 {
-    F64((Clock.now() - (@opened else panic("they aren't open"))).ms()) / 1000.0
+    opened = @opened else panic("they aren't open")
+    min(F64((Clock.now() - opened).ms()) / 1000.0, @clock_stops_at)
   }
 
-  fn latency(self) -> F64 { 0.0 }
+  fn latency(self) -> F64 { @lag }
   fn book(edit self, note: Note) { @notes.push(note) }
   fn cancel_from(edit self, time: F64) { @notes.retain(note => note.start < time) }
   fn set_humming(edit self, is_humming: Bool) { @is_humming = is_humming }
@@ -49,7 +52,7 @@ pub fn played(notes: [Note], voice: Voice, start: F64) -> Text {
   text
 }
 
-// The fake's clock only moves when a wait ends, so this waits a little at a time.
+// The fake's clock may stand still until a wait ends, so this waits a little at a time.
 pub fn listen(time: Duration, slice: Duration = 25ms) {
   for _ in 0..time.ms() / slice.ms() { wait(slice) }
 }

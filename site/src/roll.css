@@ -3,6 +3,7 @@ svg { display: block; width: 100%; height: 100%; overflow: visible; pointer-even
 
 circle { scale: var(--note-scale, 1); transform-box: fill-box; transform-origin: center }
 
+.playhead { position: absolute; inset: 0; fill: rgb(255 255 255 / 9%) }
 .steady { fill: var(--steady) }
 .drifting { fill: none; stroke: var(--drifting); stroke-width: 2.5 }
 .divide { stroke: var(--steel); stroke-dasharray: 3 5 }

@@ -40,6 +40,13 @@ pub view Roll(pattern: Pattern, gap: F64, tune: [Pitch?] = []) {
   </svg>
 }
 
+// Lights the step that's sounding.
+pub view Playhead(step: Size, size: Size) {
+  <svg class="playhead" aria-hidden="true">
+    <rect x={percent(F64(step) / F64(size))} width={percent(1.0 / F64(size))} height="100%" rx="3"/>
+  </svg>
+}
+
 // A tune's shape by itself.
 pub view Contour(notes: [Pitch?]) {
   <svg class="contour" aria-hidden="true"><Thread notes={notes}/></svg>

@@ -16,7 +16,7 @@ test "listening at an alignment plays it, and every panel shows what's played" {
   expect drawn(tab, ".spotlight .high .bead", 12) == "8.66.8..667."
   expect tab.is_visible("Hidden at 5 ahead") and tab.is_visible("The bell plays A4 A4 D4.")
   expect tab.texts(css("[aria-current='true'] h3")) == ["5 ahead"]
-  expect tab.count(css(".playhead[style*='left: 50%']")) == 1
+  expect tab.attribute(css(".playhead rect"), "x") == "50.00%"
 }
 
 test "picking another tune in mid-lock changes what the bell plays from the next step" {

@@ -7,7 +7,7 @@
   gap: 0.5rem 1rem;
   align-items: center;
   padding-block: 0.55rem;
-  box-shadow: 0 0 1rem 0.6rem var(--night);
+  box-shadow: 0 0.5rem 0.6rem -0.1rem rgb(0 0 0 / 45%);
 }
 
 .play { width: 7rem; height: 2.6rem; font-size: 1rem }

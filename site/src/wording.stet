@@ -47,3 +47,8 @@ pub fn bell_line(piece: Piece, lead: Lead) -> Text {
   if notes.is_empty() { return "That tune has no notes now, so the bell rests." }
   "The bell plays {spell(notes, piece.settings.scale)}."
 }
+
+pub fn plan_at(piece: Piece, lead: Lead) -> Text {
+  stay = "{alignment(lead)}: {piece.loops_at(lead)} loops"
+  if piece.stops[lead].tune is some(tune) { "{stay}, with the {tune.name} tune" } else { stay }
+}

@@ -2,6 +2,7 @@ import widgets/tooltips
 import ./atlas { Atlas }
 import ./browser_speakers { BrowserSpeakers }
 import ./hall { Hall }
+import ./settings_panel { SettingsPanel }
 import ./speakers { Speakers }
 import ./editor { Editor }
 import ./spotlight { Spotlight }
@@ -22,6 +23,7 @@ view Page() {
     <Hall/>
     <Transport/>
     <div class="bench"><Editor/><Spotlight/></div>
+    <SettingsPanel/>
     <Atlas/>
     <tooltips.Tooltips/>
   </main>

@@ -18,7 +18,8 @@ pub view Atlas() {
         {@found.size.with_noun("combined pattern", "combined patterns")}
       </h2>
       <p class="hint">
-        "Tick the ones to linger on, and pick a tune for the bell to bring forward."
+        "Tick the ones to linger on, and pick a tune for the bell to bring forward. "
+        "The whole way round takes " <span class="lap">{wording.lap_time(studio.piece)}</span> "."
       </p>
     </header>
     <div class="groups">

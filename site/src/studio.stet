@@ -1,5 +1,6 @@
 // The piece that the listener is working on.
 import ./pattern { Lead, Pitch }
+import ./piece { Settings }
 import ./presets { Preset }
 import ./tunes { Tune }
 
@@ -10,3 +11,4 @@ pub fn add_step() { @piece.add_step() }
 pub fn remove_step() { @piece.remove_step() }
 pub fn toggle_linger(lead: Lead) { @piece.toggle_linger(lead) }
 pub fn toggle_tune(lead: Lead, tune: Tune) { @piece.toggle_tune(lead, tune) }
+pub fn adjust(settings: Settings) { @piece.settings = settings }

@@ -52,3 +52,9 @@ pub fn plan_at(piece: Piece, lead: Lead) -> Text {
   stay = "{alignment(lead)}: {piece.loops_at(lead)} loops"
   if piece.stops[lead].tune is some(tune) { "{stay}, with the {tune.name} tune" } else { stay }
 }
+
+pub fn lap_time(piece: Piece) -> Text {
+  tempo = piece.settings.tempo
+  seconds = (piece.lap_steps() * 60 + tempo / 2) / tempo
+  "{seconds / 60}:{(seconds % 60).zero_pad(2)}"
+}

@@ -1,0 +1,64 @@
+// The controls for how the piece sounds and moves.
+import ./phase { Drift, max_loops }
+import ./piece { LingerLoops, Settings, Tempo, max_tempo, min_tempo, passing_loops }
+import ./scales { Scale }
+import ./studio
+
+pub view SettingsPanel() {
+  live now = studio.piece.settings
+
+  <div class="panel settings">
+    <label>
+      "Scale"
+      <select value={@now.scale} on.change={studio.adjust(Settings { ..@now, scale: value })}>
+        for scale in Scale.all { <option value={scale.name}>{scale.title}</option> }
+      </select>
+    </label>
+    <label>
+      "Drift"
+      <select value={@now.drift} on.change={studio.adjust(Settings { ..@now, drift: value })}>
+        for drift in Drift.all { <option value={drift.name}>{drift.title}</option> }
+      </select>
+    </label>
+    <Slider
+      label="Tempo"
+      unit="steps a minute"
+      low={min_tempo}
+      high={max_tempo}
+      notch={10}
+      amount={@now.tempo}
+      on.slide={studio.adjust(Settings { ..@now, tempo: value })}
+    />
+    <Slider
+      label="Linger for"
+      unit="loops"
+      low={passing_loops + 1}
+      high={max_loops}
+      amount={@now.linger_loops}
+      on.slide={studio.adjust(Settings { ..@now, linger_loops: value })}
+    />
+  </div>
+}
+
+view Slider(
+  label: Str,
+  unit: Str,
+  low: Int,
+  high: Int,
+  amount: Int,
+  notch: Int = 1,
+  on.slide: Int,
+) {
+  <label>
+    <span class="spread">{label} <span class="hint">"{amount} {unit}"</span></span>
+    <input
+      type="range"
+      aria-label={label}
+      min={low}
+      max={high}
+      step={notch}
+      value={amount}
+      on.input={on.slide(value)}
+    />
+  </label>
+}

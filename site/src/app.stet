@@ -6,6 +6,7 @@ import ./settings_panel { SettingsPanel }
 import ./speakers { Speakers }
 import ./editor { Editor }
 import ./spotlight { Spotlight }
+import ./toolbar { Toolbar }
 import ./transport { Transport }
 
 with Speakers = BrowserSpeakers {}
@@ -19,6 +20,7 @@ view Page() {
           "Both machines play one pattern. As one slips ahead, tunes appear that neither is playing."
         </p>
       </div>
+      <Toolbar/>
     </header>
     <Hall/>
     <Transport/>

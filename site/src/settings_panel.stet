@@ -10,13 +10,19 @@ pub view SettingsPanel() {
   <div class="panel settings">
     <label>
       "Scale"
-      <select value={@now.scale} on.change={studio.adjust(Settings { ..@now, scale: value })}>
+      <select
+        value={@now.scale}
+        on.change={studio.adjust(:scale, Settings { ..@now, scale: value })}
+      >
         for scale in Scale.all { <option value={scale.name}>{scale.title}</option> }
       </select>
     </label>
     <label>
       "Drift"
-      <select value={@now.drift} on.change={studio.adjust(Settings { ..@now, drift: value })}>
+      <select
+        value={@now.drift}
+        on.change={studio.adjust(:drift, Settings { ..@now, drift: value })}
+      >
         for drift in Drift.all { <option value={drift.name}>{drift.title}</option> }
       </select>
     </label>
@@ -27,7 +33,7 @@ pub view SettingsPanel() {
       high={max_tempo}
       notch={10}
       amount={@now.tempo}
-      on.slide={studio.adjust(Settings { ..@now, tempo: value })}
+      on.slide={studio.adjust(:tempo, Settings { ..@now, tempo: value })}
     />
     <Slider
       label="Linger for"
@@ -35,7 +41,7 @@ pub view SettingsPanel() {
       low={passing_loops + 1}
       high={max_loops}
       amount={@now.linger_loops}
-      on.slide={studio.adjust(Settings { ..@now, linger_loops: value })}
+      on.slide={studio.adjust(:linger, Settings { ..@now, linger_loops: value })}
     />
   </div>
 }

@@ -42,6 +42,10 @@ pub fn progress(piece: Piece, phase: Phase, is_held: Bool) -> Text {
 }
 
 pub fn bell_line(piece: Piece, lead: Lead) -> Text {
+  if piece.pattern.all(note => note is none) {
+    return "Place a few notes, and their tunes will show here."
+  }
+
   if piece.stops[lead].tune is none { return "Pick a tune, and a soft bell will bring it forward." }
   notes = piece.featured(lead).filter(note => note is not none)
   if notes.is_empty() { return "That tune has no notes now, so the bell rests." }

@@ -1,0 +1,44 @@
+// The buttons that act on the whole piece.
+import icons { Icon }
+import widgets/menus
+import ./piece { Piece }
+import ./player
+import ./presets { Preset }
+import ./studio
+
+fn start_with(piece: Piece) {
+  studio.load(piece)
+  player.go_to(0)
+}
+
+pub view Toolbar() {
+  <div class="row">
+    <button
+      class="icon ghost"
+      aria-label="Undo"
+      data-tip="Undo"
+      disabled={not studio.can_undo}
+      on.click={studio.step_back()}
+    >
+      <Icon name={icons.undo_2}/>
+    </button>
+    <button
+      class="icon ghost"
+      aria-label="Redo"
+      data-tip="Redo"
+      disabled={not studio.can_redo}
+      on.click={studio.step_forward()}
+    >
+      <Icon name={icons.redo_2}/>
+    </button>
+    <menus.Menu>
+      view label() { "New piece" <Icon name={icons.chevron_down}/> }
+      <menus.MenuItem on.click={start_with(studio.blank())}>"Empty grid"</menus.MenuItem>
+      <menus.MenuItem on.click={start_with(studio.surprise())}>"Surprise me"</menus.MenuItem>
+      <hr/>
+      for preset in Preset.all {
+        <menus.MenuItem on.click={start_with(preset.piece())}>{preset.title}</menus.MenuItem>
+      }
+    </menus.Menu>
+  </div>
+}

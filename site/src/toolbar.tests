@@ -1,0 +1,57 @@
+import test_tabs { BrowserTab, css, open_tab }
+import ./listening { FakeSpeakers, listen }
+import ./reading { drawn }
+import ./speakers { Speakers }
+
+with test_tabs, Speakers = FakeSpeakers {}
+
+fn start_new(tab: BrowserTab, choice: Str) {
+  tab.click("New piece")
+  tab.click(choice)
+}
+
+test "an empty grid says what to do, and Undo brings back the notes and the choices" {
+  tab = open_tab("/")
+  expect tab.is_disabled("Undo") and tab.is_disabled("Redo")
+  start_new(tab, "Empty grid")
+  start_new(tab, "Empty grid")
+  expect tab.is_visible("12 alignments, 1 combined pattern")
+  expect tab.is_visible("Place a few notes, and their tunes will show here.")
+  tab.click("Undo")
+  expect drawn(tab, ".editor .roll .steady", 12) == "1461.8416.74"
+  expect tab.texts(css(".mark.lingers")) == ["1", "2", "5", "6", "9"]
+  tab.click("Redo")
+  expect drawn(tab, ".editor .roll .steady", 12) == "............"
+}
+
+test "one Undo takes back a whole drag of a slider, and no more" {
+  tab = open_tab("/")
+  tab.type("Linger for", "9")
+  for tempo in ["310", "320", "330"] { tab.type("Tempo", tempo) }
+  tab.click("Undo")
+  expect (tab.value("Tempo"), tab.value("Linger for")) == ("300", "9")
+  tab.type("Tempo", "200")
+  tab.click("Undo")
+  expect (tab.value("Tempo"), tab.value("Linger for")) == ("300", "9")
+}
+
+test "a preset that's chosen in mid-play takes over from unison" {
+  tab = open_tab("/")
+  tab.click("Listen at 9 ahead")
+  listen(100ms)
+  start_new(tab, "Seven pylons")
+  listen(300ms)
+  expect tab.is_visible("Locked in unison") and tab.is_visible("Pause")
+  expect drawn(tab, ".editor .roll .drifting", 7) == "14.5174"
+  drifting = Speakers.notes.filter(note => note.voice == :drifting and note.start > 0.1)
+  expect drifting[..4].map(note => note.hertz.to_fixed(0)) == ["294", "440", "466", "294"]
+}
+
+test "each surprise is a new piece, with tunes already chosen" {
+  tab = open_tab("/")
+  start_new(tab, "Surprise me")
+  first = tab.attribute(css(".steady .outline"), "points")
+  start_new(tab, "Surprise me")
+  expect tab.attribute(css(".steady .outline"), "points") != first
+  expect tab.count(css(".mark.rings")) > 0
+}

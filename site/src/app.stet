@@ -1,3 +1,4 @@
+import widgets/toasts
 import widgets/tooltips
 import ./atlas { Atlas }
 import ./browser_speakers { BrowserSpeakers }
@@ -28,5 +29,6 @@ view Page() {
     <SettingsPanel/>
     <Atlas/>
     <tooltips.Tooltips/>
+    <toasts.ToastList/>
   </main>
 }

@@ -1,6 +1,9 @@
 // The piece that the listener is working on, and its history.
+import router
+import storage
 import extra/undo
 import ./invention
+import ./notation
 import ./pattern { Lead, Pitch }
 import ./piece { Piece, Settings }
 import ./presets { Preset }
@@ -8,7 +11,9 @@ import ./tunes { Tune }
 
 pub type Knob = scale | drift | tempo | linger
 
-pub var piece = Preset.night_shift.piece()
+live saved = storage.slot("piece", "")
+
+pub var piece = notation.read(@saved.value) else Preset.night_shift.piece()
 
 var history = undo.History<Piece>.new()
 pub live can_undo = @history.can_undo()
@@ -40,16 +45,29 @@ fn change(make_change: fn(edit Piece), knob: Knob? = none) {
 
   // A slider sends many changes as it's dragged, and Undo takes them back together.
   if knob is none or knob != @last_knob { @history.record(@piece) }
-  @last_knob = knob
   @piece = changed
+  keep(knob)
 }
 
 pub fn step_back() {
-  @history.undo(edit @piece)
-  @last_knob = none
+  if @history.undo(edit @piece) { keep(none) }
 }
 
 pub fn step_forward() {
-  @history.redo(edit @piece)
+  if @history.redo(edit @piece) { keep(none) }
+}
+
+// Shows a piece from a link. It doesn't replace the listener's saved one until they change it.
+pub fn visit(linked: Piece) {
+  @history.record(@piece)
+  @piece = linked
   @last_knob = none
+}
+
+fn keep(knob: Knob?) {
+  @last_knob = knob
+  @saved.set(notation.write(@piece))
+
+  // A link that stayed in the address would hide this change after a reload.
+  if not router.fragment().is_empty() { router.replace("#") }
 }

@@ -4,6 +4,7 @@ import widgets/menus
 import ./piece { Piece }
 import ./player
 import ./presets { Preset }
+import ./sharing
 import ./studio
 
 fn start_with(piece: Piece) {
@@ -40,5 +41,6 @@ pub view Toolbar() {
         <menus.MenuItem on.click={start_with(preset.piece())}>{preset.title}</menus.MenuItem>
       }
     </menus.Menu>
+    <button on.click={sharing.copy_link()}><Icon name={icons.link}/>"Copy link"</button>
   </div>
 }

@@ -1,0 +1,40 @@
+import ./pattern { Pattern }
+
+test "a piece reads back as it was written" (
+  pattern: Pattern,
+  stops: List<Stop>,
+  settings: Settings,
+) {
+  var piece = Piece(pattern, settings: settings)
+  for lead, stop in stops[..min(stops.size, pattern.size)] {
+    if stop.lingers { piece.toggle_linger(lead) }
+    if stop.tune is some(tune) { piece.toggle_tune(lead, tune) }
+  }
+
+  expect read(write(piece)) == piece
+}
+
+test "a link that has been sent keeps its meaning" {
+  piece = read("14.8_NhLd_rain_glacial_120_16") else panic("it wasn't read")
+  expect piece.pattern == [0, 3, none, 7]
+  expect piece.stops.map(stop => stop.lingers) == [true, false, true, false]
+  expect piece.stops.map(stop => stop.tune) == [none, :high, :low, :doubled]
+  expect piece.settings == Settings { scale: :rain, drift: :glacial, tempo: 120, linger_loops: 16 }
+}
+
+test "a damaged line is refused" {
+  expect read(
+    each(
+      "",
+      "14.8_NhLd_rain_glacial_120",
+      "14.8_NhL_rain_glacial_120_16",
+      "14.8_NhLdn_rain_glacial_120_16",
+      "14.8_NhLx_rain_glacial_120_16",
+      "14.8_Nhé_rain_glacial_120_16",
+      "14.9_NhLd_rain_glacial_120_16",
+      "14.8_NhLd_snow_glacial_120_16",
+      "14.8_NhLd_rain_glacial_0_16",
+      "14.8_NhLd_rain_glacial_120_17",
+    )
+  ) is none
+}

@@ -1,0 +1,32 @@
+// Links that carry a whole piece.
+import browser
+import router
+import widgets/toasts
+import ./notation
+import ./player
+import ./studio
+
+pub action copy_link() {
+  skip if running
+
+  router.replace("#{notation.write(studio.piece)}")
+  if await Clipboard.write(window.location.href) {
+    toasts.show("Copied a link to this piece.", kind: :success)
+  } else {
+    toasts.show("This browser wouldn't copy it, but the link is in the address bar.")
+  }
+}
+
+task open_link {
+  restart on router.fragment()
+
+  if router.fragment().is_empty() { return }
+  linked = notation.read(router.fragment()) else {
+    toasts.show("That link's piece couldn't be read. It may have been cut short.", kind: :warning)
+    return
+  }
+
+  if linked == studio.piece { return }
+  studio.visit(linked)
+  player.go_to(0)
+}

@@ -1,0 +1,62 @@
+import test_tabs { BrowserTab, css, open_blank_tab, open_tab }
+import ./listening { FakeSpeakers }
+import ./reading { drawn }
+import ./speakers { Speakers }
+
+with test_tabs, Speakers = FakeSpeakers {}
+
+const friends_link = "/#14.8_nHnn_dusk_brisk_200_5"
+
+fn notes(tab: BrowserTab, size: Int) -> Text { drawn(tab, ".editor .roll .steady", size) }
+
+test "a reload keeps the piece, as it was after the last change or Undo" {
+  tab = open_tab("/")
+  tab.click("F4 on step 5")
+  tab.type("Tempo", "400")
+  tab.click("Add a step")
+  tab.click("Undo")
+  tab.reload()
+  expect notes(tab, 12) == "146128416.74" and tab.value("Tempo") == "400"
+}
+
+test "a copied link opens the same piece in another browser" {
+  tab = open_tab("/")
+  tab.click("F4 on step 5")
+  tab.click("Listen at 3 ahead")
+  tab.click("Copy link")
+  expect tab.is_visible("Locked 3 steps apart")
+  expect tab.address() == "/#146128416.74_nLHnnDHnnLnn_dusk_gentle_300_4"
+  expect tab.copied() is some(link) and link.starts_with("http") and link.ends_with(tab.address())
+  expect notes(open_tab(tab.address(), browser: "friend"), 12) == "146128416.74"
+}
+
+test "opening a link doesn't cost the listener their own piece" {
+  tab = open_tab("/")
+  tab.click("F4 on step 5")
+  visitor = open_tab(friends_link)
+  expect notes(visitor, 4) == "14.8"
+  expect notes(open_tab("/"), 12) == "146128416.74"
+  visitor.click("Undo")
+  expect notes(visitor, 12) == "146128416.74"
+}
+
+test "a change to a linked piece outlasts a reload" {
+  tab = open_tab(friends_link)
+  tab.click("F4 on step 3")
+  tab.reload()
+  expect notes(tab, 4) == "1428"
+}
+
+test "a link that was cut short says so" {
+  tab = open_tab("/#14.8_nH")
+  expect tab.has_text(css(".toast"), "couldn't be read") and notes(tab, 12) == "1461.8416.74"
+}
+
+test "the page still works if what was saved is damaged, or nothing more can be" {
+  tab = open_blank_tab()
+  tab.store(:local, "piece", each(`"14.8_nH"`, "[[["))
+  tab.set_storage_full(true)
+  tab.visit("/")
+  tab.click("F4 on step 5")
+  expect notes(tab, 12) == "146128416.74"
+}

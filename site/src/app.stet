@@ -3,6 +3,7 @@ import widgets/tooltips
 import ./atlas { Atlas }
 import ./browser_speakers { BrowserSpeakers }
 import ./hall { Hall }
+import ./keys
 import ./settings_panel { SettingsPanel }
 import ./speakers { Speakers }
 import ./editor { Editor }
@@ -13,7 +14,7 @@ import ./transport { Transport }
 with Speakers = BrowserSpeakers {}
 
 view Page() {
-  <main class="dark">
+  <main class="dark" on.keydown={keys.press(event)}>
     <header class="spread">
       <div>
         <h1>"Two Generators Drifting"</h1>

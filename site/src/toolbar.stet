@@ -1,6 +1,7 @@
 // The buttons that act on the whole piece.
 import icons { Icon }
 import widgets/menus
+import ./guide { Guide }
 import ./piece { Piece }
 import ./player
 import ./presets { Preset }
@@ -14,6 +15,7 @@ fn start_with(piece: Piece) {
 
 pub view Toolbar() {
   <div class="row">
+    <Guide/>
     <button
       class="icon ghost"
       aria-label="Undo"

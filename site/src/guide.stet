@@ -1,0 +1,41 @@
+// A few words on what to listen for.
+import icons { Icon }
+import widgets/dialog
+import widgets/shortcuts
+import ./keys
+
+pub view Guide() {
+  var is_open = false
+
+  <button
+    class="icon ghost"
+    aria-label="How it works"
+    data-tip="How it works"
+    on.click={@is_open = true}
+  >
+    <Icon name={icons.info}/>
+  </button>
+  if @is_open {
+    <dialog.Dialog aria-labelledby="guide-title" on.close={@is_open = false}>
+      <div class="stack">
+        <h2 id="guide-title">"What to listen for"</h2>
+        <p>
+          "The generators begin in unison. Then one runs a little fast, so you hear an echo and "
+          "then a blur, until it has gained exactly one step and locks in. After as many slips as "
+          "the pattern has steps, they're in unison again."
+        </p>
+        <p>
+          "At each lock your ear loses track of who plays what. It strings the high notes into "
+          "one tune, the low notes into another, and the notes that both play into a third. Pick "
+          "one, and a bell plays along. Then press it again, and see if you can still hear it."
+        </p>
+        <p>
+          "Being three steps ahead sounds like being three steps behind, with the machines "
+          "swapped. That's why most alignments come in pairs, which the dial joins with a line."
+        </p>
+        <shortcuts.Sheet commands={keys.commands}/>
+        <button class="primary" on.click={@is_open = false}>"Close"</button>
+      </div>
+    </dialog.Dialog>
+  }
+}

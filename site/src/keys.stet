@@ -1,0 +1,30 @@
+// The keyboard's shortcuts.
+import widgets/shortcuts { Command }
+import ./player
+import ./studio
+
+pub type Shortcut = play | hold | restart | undo | redo
+
+pub const commands: List<Command<Shortcut>> = [
+  Command { id: :play, label: "Play or pause", keys: "p" },
+  Command { id: :hold, label: "Hold the lock, or let it go", keys: "h" },
+  Command { id: :restart, label: "Restart from unison", keys: "r" },
+  Command { id: :undo, label: "Undo", keys: "mod+z" },
+  Command { id: :redo, label: "Redo", keys: "mod+shift+z" },
+]
+
+var listener = shortcuts.Listener()
+
+pub fn press(event: KeyEvent) {
+  shortcut = @listener.press(event, commands) else return
+  match shortcut {
+    :undo => studio.step_back()
+    :redo => studio.step_forward()
+
+    // A key that's held down shouldn't make the music stutter.
+    :play | :hold | :restart if event.repeat => {}
+    :play => player.toggle_play()
+    :hold => player.toggle_hold()
+    :restart => player.go_to(0)
+  }
+}

@@ -18,6 +18,9 @@
 
   --radius: 8px;
   --font-heading: "Iowan Old Style", "Palatino Linotype", Palatino, Georgia, serif;
+
+  /* This keeps whatever is scrolled to clear of the bar that sticks to the top. */
+  scroll-padding-top: 8rem;
 }
 
 body {

@@ -27,3 +27,22 @@ test "holding P down starts the machines just once" {
   tab.key_repeat("p")
   expect tab.is_visible("Pause")
 }
+
+test "the longest pattern fits a phone and a tablet, and Play stays in reach" {
+  set_time_limit(120s)
+  tab = open_tab("/#136.71.63.87.1.6_nnLnnHnnDnnnHnnn_copper_gentle_340_4")
+  tab.resize(each(320, 600, 1000), 700)
+  expect not tab.overflows_horizontally(css("html, .panel"))
+  tab.click("See every alignment")
+  bar = tab.bounding_box(css(".transport"))
+  expect 0.0 <= bar.y and bar.y + bar.height <= tab.bounding_box(css("#atlas-title")).y < 300.0
+}
+
+test "nothing that's pressed at random breaks the page" {
+  set_time_limit(240s)
+  tab = open_tab("/")
+  tab.set_frame_rate(4)
+  tab.click("Play")
+  tab.run_random_steps(60)
+  expect tab.count(css(".mark")) == tab.count(css("article"))
+}

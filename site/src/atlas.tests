@@ -21,8 +21,8 @@ test "each alignment is grouped with its mirror image" {
   ]
   expect tab.texts(css(".group .caption"))[..3] == [
     "One of a kind",
-    "The same combined pattern, 1 step later at 11 ahead",
-    "The same combined pattern, 2 steps later at 10 ahead",
+    "The same combined pattern. At 11 ahead it starts 1 step later.",
+    "The same combined pattern. At 10 ahead it starts 2 steps later.",
   ]
 }
 

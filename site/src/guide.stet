@@ -18,7 +18,10 @@ pub view Guide() {
   if @is_open {
     <dialog.Dialog aria-labelledby="guide-title" on.close={@is_open = false}>
       <div class="stack">
-        <h2 id="guide-title">"What to listen for"</h2>
+        <header class="spread">
+          <h2 id="guide-title">"What to listen for"</h2>
+          <button class="icon ghost" aria-label="Close" on.click={@is_open = false}><Icon name={icons.x}/></button>
+        </header>
         <p>
           "The generators begin in unison. Then one runs a little fast, so you hear an echo and "
           "then a blur, until it has gained exactly one step and locks in. After as many slips as "
@@ -34,7 +37,6 @@ pub view Guide() {
           "swapped. That's why most alignments come in pairs, which the dial joins with a line."
         </p>
         <shortcuts.Sheet commands={keys.commands}/>
-        <button class="primary" on.click={@is_open = false}>"Close"</button>
       </div>
     </dialog.Dialog>
   }

@@ -1,4 +1,5 @@
 // The tunes of the lock that's sounding, or of the one that's coming.
+import icons { Icon }
 import ./atlas { LingerBox }
 import ./player
 import ./studio
@@ -19,5 +20,6 @@ pub view Spotlight() {
     </header>
     <TuneChoices lead={@lead} is_large={true}/>
     <p class="hint bell-line">{wording.bell_line(studio.piece, @lead)}</p>
+    <button class="link" on.click={Window.scroll_to("atlas-title")}>"See every alignment" <Icon name={icons.arrow_down}/></button>
   </section>
 }

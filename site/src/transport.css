@@ -21,3 +21,9 @@
 
 .volume { display: flex; gap: 0.4rem; align-items: center; min-width: 0; margin: 0; color: var(--faint-ink) }
 .volume input { width: 6.5rem; min-width: 0 }
+
+@media (max-width: 26rem) {
+  .transport { column-gap: 0.6rem }
+  .play { width: 5.5rem; padding-inline: 0 }
+  .controls { gap: 0.15rem }
+}

@@ -32,5 +32,5 @@
 .large .tune { grid-template-columns: minmax(0, 1fr); grid-template-rows: auto 1fr; padding: 0.35rem 0.6rem 0.5rem }
 .large .title { gap: 0.4rem; font-size: 0.95rem }
 .large .tune:not([aria-pressed="true"]) .title { color: var(--ink) }
-.large .shape { --bead-scale: 0.26; height: 2.5rem }
+.large .shape { --bead-scale: 0.26; height: 2.1rem }
 .large small { margin-left: auto; color: var(--faint-ink); font-size: 0.75rem }

@@ -17,7 +17,7 @@ pub fn group_caption(pattern: Pattern, group: Group) -> Text {
   match group.leads {
     [_] => "One of a kind"
     [first, second] if groups.echo_delay(pattern, first, second) is some(delay) and delay > 0 => {
-      "The same combined pattern, {delay.with_noun("step", "steps")} later at {alignment(second)}"
+      "The same combined pattern. At {alignment(second)} it starts {delay.with_noun("step", "steps")} later."
     }
     else => "The same combined pattern at {group.leads.size} alignments"
   }

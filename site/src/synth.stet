@@ -14,7 +14,7 @@ fn timbre(voice: Voice) -> Timbre {
     :drifting => generator([1.0, 0.4, 0.36, 0.1, 0.1, 0.03], 0.45)
     :bell => Timbre {
       harmonics: [1.0, 0.3, 0.0, 0.6, 0.0, 0.0, 0.0, 0.0, 0.0, 0.12],
-      loudness: 0.2,
+      loudness: 0.16,
       attack: 0.004,
       ring: 0.8,
       pan: 0.0,
@@ -32,7 +32,7 @@ const rings_to_silence = 7.0
 // This is the D two octaves below every scale.
 const hum_hertz = 73.416
 const hum_harmonics: List<F64> = [1.0, 0.8, 0.35, 0.15, 0.0, 0.06]
-const hum_loudness = 0.035
+const hum_loudness = 0.028
 
 data Instrument { wave: PeriodicWave, output: AudioNode }
 data Booking { start: F64, end: F64, envelope: GainNode }

@@ -20,7 +20,9 @@ pub view Guide() {
       <div class="stack">
         <header class="spread">
           <h2 id="guide-title">"What to listen for"</h2>
-          <button class="icon ghost" aria-label="Close" on.click={@is_open = false}><Icon name={icons.x}/></button>
+          <button class="icon ghost" aria-label="Close" on.click={@is_open = false}>
+            <Icon name={icons.x}/>
+          </button>
         </header>
         <p>
           "The generators begin in unison. Then one runs a little fast, so you hear an echo and "

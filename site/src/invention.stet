@@ -19,7 +19,7 @@ pub fn invent(seed: u32, settings: Settings) -> Piece {
   dice.shuffle(edit steps)
 
   var piece = Piece(steps, settings: settings)
-  var leads: List<Lead> = List.filled_by(steps.size - 1, i => i + 1)
+  var leads: List<Lead> = List.filled_by(piece.pattern.size - 1, i => i + 1)
   dice.shuffle(edit leads)
   for lead in leads[..features_wanted] {
     candidates = Tune.all.filter(tune => is_worth_hearing(piece.pattern, lead, tune))

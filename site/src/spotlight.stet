@@ -20,6 +20,8 @@ pub view Spotlight() {
     </header>
     <TuneChoices lead={@lead} is_large={true}/>
     <p class="hint bell-line">{wording.bell_line(studio.piece, @lead)}</p>
-    <button class="link" on.click={Window.scroll_to("atlas-title")}>"See every alignment" <Icon name={icons.arrow_down}/></button>
+    <button class="link" on.click={Window.scroll_to("atlas-title")}>
+      "See every alignment" <Icon name={icons.arrow_down}/>
+    </button>
   </section>
 }

@@ -38,6 +38,7 @@ view Mark(lead: Lead) {
 
   <g
     class="mark"
+    role="presentation"
     class.lingers={@stop.lingers}
     class.rings={@stop.tune is not none}
     class.current={player.place.is_locked() and player.place.lead == lead}

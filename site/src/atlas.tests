@@ -69,3 +69,11 @@ test "a tune with no notes can't be chosen, but one that an edit has emptied can
   tab.click(doubled)
   expect tab.is_disabled(doubled)
 }
+
+test "a tune's line runs from each of its notes to the next" {
+  tab = open_tab("/#1.8._dnnn_dusk_gentle_300_4")
+  ends = ["x1", "y1", "x2", "y2"].filter_map(
+    name => tab.attribute(css("#alignment-0 .roll .thread line"), name)
+  )
+  expect ends == ["12.50%", "93.75%", "62.50%", "6.25%"]
+}

@@ -10,6 +10,10 @@ fn angles(tab: BrowserTab) -> List<Text> {
   )
 }
 
+fn glow(tab: BrowserTab, halo: Str) -> Text? {
+  tab.attribute(css(halo), "opacity")?.to_float()?.to_fixed(2)
+}
+
 test "the rotors and the needle show the lock" {
   tab = open_tab("/")
   expect angles(tab) == ["rotate(0)", "rotate(0)", "rotate(0)"]
@@ -29,6 +33,11 @@ test "in mid-slip, the rotor, the needle and the rings show the same gain"
   listen(11s, slice: 200ms)
   expect angles(tab) == ["rotate(-22.5)", "rotate(-37.97)", "rotate(15.47)"]
   expect tab.attribute(css(".editor .drifting[cy='6.25%']"), "cx") == "41.54%"
+
+  // The pegs that have just passed a pickup are still fading.
+  expect glow(tab, ".steady .halo[cy='-30']") == "0.50"
+  expect tab.count(css(".steady .halo:not([opacity='0'])")) == 1
+  expect glow(tab, ".drifting .halo[cx='26.25']") == "0.82"
 }
 
 test "a rotor has a peg for each note, further out for a higher one" {

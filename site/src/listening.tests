@@ -13,6 +13,7 @@ pub data FakeSpeakers {
   opened: Moment? = none,
   notes: List<Note> = [],
   is_humming: Bool = false,
+  hum_speed: F64 = 1.0,
   volume: F64 = 1.0,
 }
 
@@ -31,7 +32,7 @@ pub FakeSpeakers is Speakers {
   fn book(edit self, note: Note) { @notes.push(note) }
   fn cancel_from(edit self, time: F64) { @notes.retain(note => note.start < time) }
   fn set_humming(edit self, is_humming: Bool) { @is_humming = is_humming }
-  fn set_hum_speed(self, _speed: F64, _time: F64) {}
+  fn set_hum_speed(edit self, speed: F64, _time: F64) { @hum_speed = speed }
   fn set_volume(edit self, volume: F64) { @volume = volume }
 }
 

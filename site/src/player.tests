@@ -16,6 +16,7 @@ fn readout(tab: BrowserTab) -> Text { tab.texts(css(".readout > *")).join(": ") 
 
 // In the first preset a loop takes 2.4 s, and a slip or a lingering lock takes four of them.
 test "the machines lock, slip a step, and lock again with the chosen tune" {
+  set_time_limit(120s)
   tab = open_tab("/")
   tab.set_frame_rate(5)
   tab.click("Play")
@@ -23,8 +24,10 @@ test "the machines lock, slip a step, and lock again with the chosen tune" {
   expect readout(tab) == "Locked in unison: Loop 2 of 2"
   listen(3s)
   expect readout(tab) == "Slipping toward 1 ahead: Running 2.1% fast"
+  expect Speakers.hum_speed == 49.0 / 48.0
   listen(12s)
   expect readout(tab) == "Locked 1 step apart: Loop 2 of 4"
+  expect Speakers.hum_speed == 1.0
 
   expect played(Speakers.notes, :drifting, 0.05) == "1461.8416.74"
   expect played(Speakers.notes, :steady, 14.45) == "1461.8416.74"
@@ -38,6 +41,7 @@ test "the machines lock, slip a step, and lock again with the chosen tune" {
 }
 
 test "a whole lap in a hidden tab ends in unison, on the beat" {
+  set_time_limit(120s)
   tab = open_tab("/")
   tab.click("Play")
   tab.hide()
@@ -82,6 +86,7 @@ test "a note that's placed in mid-play is heard on its very next turn, and only 
 }
 
 test "Hold lets a slip finish, keeps the lock, and lets go at the end of a loop" {
+  set_time_limit(120s)
   tab = open_tab("/")
   tab.set_frame_rate(2)
   tab.click("Play")

@@ -34,7 +34,7 @@ test "opening a link doesn't cost the listener their own piece" {
   tab = open_tab("/")
   tab.click("F4 on step 5")
   visitor = open_tab(friends_link)
-  expect notes(visitor, 4) == "14.8"
+  expect notes(visitor, 4) == "14.8" and visitor.is_visible("Locked in unison")
   expect notes(open_tab("/"), 12) == "146128416.74"
   visitor.click("Undo")
   expect notes(visitor, 12) == "146128416.74"

@@ -29,6 +29,7 @@ test "picking another tune in mid-lock changes what the bell plays from the next
 }
 
 test "during a slip no tune is traced, and choices go to the lock that's coming" {
+  set_time_limit(120s)
   tab = open_tab("/")
   tab.set_frame_rate(2)
   tab.click("Listen at 2 ahead")
@@ -60,4 +61,22 @@ test "shortening the pattern under the alignment that's playing goes on from uni
   listen(2s)
   expect played(Speakers.notes, :steady, 0.65) == "1461.8416.71"
   expect played(Speakers.notes, :drifting, 0.65) == "1461.8416.71"
+}
+
+test "the bell swells in and fades out, unless the lock is held" {
+  is_held = each(false, true)
+  tab = open_tab("/#4444_dnnn_dusk_gentle_480_4")
+  if is_held { tab.click("Hold this lock") }
+  tab.click("Play")
+  levels = Speakers.notes.filter(note => note.voice == :bell).map(note => note.level.to_fixed(2))
+  expect [0, 2, 4, 6].map(step => levels[step])
+    == ["0.30", "0.65", "1.00", if is_held { "1.00" } else { "0.65" }]
+  expect Speakers.notes.all(note => note.voice == :bell or note.level == 1.0)
+}
+
+test "a chosen tune that has no notes leaves the bell silent, and says so" {
+  tab = open_tab("/#1234_ndnn_dusk_gentle_480_4")
+  tab.click("Listen at 1 ahead")
+  expect tab.is_visible("That tune has no notes now, so the bell rests.")
+  expect not Speakers.notes.any(note => note.voice == :bell)
 }

@@ -10,7 +10,7 @@
 }
 
 .group { gap: 0.5rem; align-content: start }
-.pair { grid-column: span 2 }
+.double { grid-column: span 2 }
 .crowd { grid-column: 1 / -1 }
 
 .members { display: grid; grid-template-columns: repeat(auto-fit, minmax(13.5rem, 1fr)); gap: 1.25rem }
@@ -40,5 +40,5 @@ h3 { flex: 1; font-size: 1rem }
 
 @media (max-width: 36rem) {
   .groups { --columns: 1 }
-  .pair { grid-column: auto }
+  .double { grid-column: auto }
 }

@@ -31,9 +31,12 @@ pub view Atlas() {
 view GroupPanel(group: Group) {
   live caption = wording.group_caption(studio.piece.pattern, group)
 
+  // With an odd number of steps, unison has no other lone alignment to stand beside.
+  live is_odd_one_out = group.leads.size == 1 and studio.piece.pattern.size % 2 == 1
+
   <div
     class="panel group"
-    class.pair={group.leads.size == 2}
+    class.double={group.leads.size == 2 or @is_odd_one_out}
     class.crowd={group.leads.size > 2}
     role="group"
     aria-label={@caption}

@@ -56,7 +56,7 @@ view Slider(
   on.slide: Int,
 ) {
   <label>
-    <span class="spread">{label} <span class="hint">"{amount} {unit}"</span></span>
+    <span class="row">{label} <span class="hint">"{amount} {unit}"</span></span>
     <input
       type="range"
       aria-label={label}

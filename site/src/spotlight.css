@@ -1,5 +1,5 @@
 .spotlight { grid-template-rows: auto 1fr; gap: 0.5rem }
-.link { justify-self: start; font-size: 0.875rem }
+.link { display: flex; gap: 0.3rem; align-items: center; justify-self: start; font-size: 0.875rem }
 
 /* There's room for two lines, so that the buttons stay still as the words change. */
 .bell-line { min-height: 2lh }

@@ -1,6 +1,6 @@
 .transport {
   position: sticky;
-  top: 0.5rem;
+  top: 0;
   z-index: 2;
   display: flex;
   flex-wrap: wrap;

@@ -18,7 +18,7 @@ pub fn Preset.piece(self) -> Piece {
     :millrace => compose("1536.538", Settings { scale: :daylight, tempo: 380 }, [
       (2, :high), (4, :doubled), (5, :low),
     ])
-    :seven_pylons => compose("14.5174", Settings { scale: :rain, tempo: 220, drift: :brisk }, [
+    :seven_pylons => compose("13.5174", Settings { scale: :rain, tempo: 220, drift: :brisk }, [
       (2, :high), (3, :low), (4, :high),
     ])
     :long_wire => compose(

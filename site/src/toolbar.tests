@@ -42,9 +42,9 @@ test "a preset that's chosen in mid-play takes over from unison" {
   start_new(tab, "Seven pylons")
   listen(300ms)
   expect tab.is_visible("Locked in unison") and tab.is_visible("Pause")
-  expect drawn(tab, ".editor .roll .drifting", 7) == "14.5174"
+  expect drawn(tab, ".editor .roll .drifting", 7) == "13.5174"
   drifting = Speakers.notes.filter(note => note.voice == :drifting and note.start > 0.1)
-  expect drifting[..4].map(note => note.hertz.to_fixed(0)) == ["294", "440", "466", "294"]
+  expect drifting[..4].map(note => note.hertz.to_fixed(0)) == ["294", "349", "466", "294"]
 }
 
 test "each surprise is a new piece, with tunes already chosen" {

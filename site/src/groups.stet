@@ -79,11 +79,14 @@ pub proof fn alike_alignments_share_a_group(pattern: Pattern, a: Lead, b: Lead) 
   claim (group_of(pattern, a) == group_of(pattern, b)) == sound_alike(pattern, a, b)
 
   (first_a, first_b) = (group_of(pattern, a), group_of(pattern, b))
+
+  // If they share a group, each sounds like its first alignment, and so like the other.
   if first_a == first_b {
     alike_is_mutual(pattern, first_a, a)
     alike_passes_on(pattern, a, first_a, b)
   }
 
+  // If they sound alike, each sounds like the other's first alignment, so neither is earlier.
   if sound_alike(pattern, a, b) {
     alike_is_mutual(pattern, a, b)
     alike_passes_on(pattern, first_a, a, b)

@@ -12,8 +12,19 @@ pub table Tune | title: Str | meaning: Str {
 // The lowest pitch that counts as high. It's halfway up the pattern's own range, so that a pattern
 // that's written low on the grid still has a high tune.
 pub fn split(pattern: Pattern) -> Pitch {
+  // A pitch is high when it's at least as near to the highest note as to the lowest.
+  claim every lowest: Pitch, highest: Pitch, pitch: Pitch {
+    if spans(pattern, lowest, highest) { (pitch >= result) == (highest - pitch <= pitch - lowest) }
+  }
+
   pitches = pattern.filter_map(step => step)
   ((pitches.min() else 0) + (pitches.max() else 0) + 1) / 2
+}
+
+spec fn spans(pattern: Pattern, lowest: Pitch, highest: Pitch) -> Bool {
+  pattern.has(lowest) and pattern.has(highest) and every note in pattern {
+    if note is some(pitch) { lowest <= pitch <= highest }
+  }
 }
 
 fn pick(tune: Tune, chord: Chord, split: Pitch) -> Pitch? {
@@ -58,4 +69,23 @@ pub proof fn tunes_have_just_their_notes(pattern: Pattern, lead: Lead, step: Siz
   claim (extract(pattern, lead, :high)[step] == pitch) == (is_sounding and is_top and is_high)
   claim (extract(pattern, lead, :low)[step] == pitch) == (is_sounding and is_bottom and not is_high)
   claim (extract(pattern, lead, :doubled)[step] == pitch) == (steady == pitch and drifting == pitch)
+}
+
+// A line in the wrong place could empty a tune. So, without naming the line, this says that a
+// pattern with two pitches has both a high and a low tune at every alignment.
+pub proof fn the_outer_notes_are_never_lost(
+  pattern: Pattern,
+  lead: Lead,
+  lowest: Pitch,
+  highest: Pitch,
+) {
+  require spans(pattern, lowest, highest) and lowest < highest
+
+  claim every step, note in pattern {
+    if note == highest { extract(pattern, lead, :high)[step] == note }
+  }
+
+  claim every step, note in pattern {
+    if note == lowest { extract(pattern, lead, :low)[step] == note }
+  }
 }

@@ -43,7 +43,7 @@ pub fn echo_delay(pattern: Pattern, a: Lead, b: Lead) -> Size? {
 
 // A group is named by its first alignment.
 pub fn group_of(pattern: Pattern, lead: Lead) -> Lead {
-  claim sound_alike(pattern, result, lead)
+  claim result <= lead and sound_alike(pattern, result, lead)
   claim every earlier in 0..result { not sound_alike(pattern, earlier, lead) }
 
   for earlier in 0..lead {
@@ -57,14 +57,81 @@ pub fn group_of(pattern: Pattern, lead: Lead) -> Lead {
 pub data Group { key first: Lead, leads: List<Lead> }
 
 pub fn groups(pattern: Pattern) -> List<Group> {
-  leads: List<Lead> = List.filled_by(pattern.size, lead => lead)
-  leads.filter(lead => group_of(pattern, lead) == lead).map(first => gather(pattern, first))
+  // Every alignment is listed, and nothing else is.
+  claim every lead in 0..pattern.size {
+    any group in result { group.leads.has(lead) }
+  }
+
+  claim every group in result {
+    every lead in group.leads { lead < pattern.size }
+  }
+
+  // An alignment's group has all the alignments that sound like it, and no others.
+  claim every group in result {
+    every member in group.leads {
+      every lead in 0..pattern.size { group.leads.has(lead) == sound_alike(pattern, member, lead) }
+    }
+  }
+
+  // No alignment is listed twice, either in one group or in two.
+  claim every group in result { rises(group.leads) }
+  claim every later, group in result {
+    every earlier in 0..later {
+      every lead in group.leads { not result[earlier].leads.has(lead) }
+    }
+  }
+
+  // Each group is named by its first alignment, and they're in that order.
+  claim every group in result { group.leads.first() == group.first }
+  claim every i in 1..result.size { result[i - 1].first < result[i].first }
+
+  var found = List<Group>()
+  for lead in 0..pattern.size {
+    invariant every group in found { group.first < lead and is_whole(pattern, group) }
+    invariant every later, group in found {
+      every earlier in 0..later { found[earlier].first < group.first }
+    }
+
+    invariant every first in 0..lead {
+      if group_of(pattern, first) == first {
+        any group in found { group.first == first }
+      }
+    }
+
+    if group_of(pattern, lead) == lead { found.push(gather(pattern, lead)) }
+  }
+
+  prove every a: Lead, b: Lead {
+    (group_of(pattern, a) == group_of(pattern, b)) == sound_alike(pattern, a, b)
+  } by {
+    alike_alignments_share_a_group(pattern, a, b)
+  }
+
+  prove every lead in 0..pattern.size {
+    group_of(pattern, group_of(pattern, lead)) == group_of(pattern, lead)
+  } by {
+    alike_alignments_share_a_group(pattern, group_of(pattern, lead), lead)
+  }
+
+  found
+}
+
+spec fn rises(leads: [Lead]) -> Bool {
+  every later, lead in leads {
+    every earlier in 0..later { leads[earlier] < lead }
+  }
+}
+
+// Whether it has just the alignments that `group_of` gives to its first one, in order.
+spec fn is_whole(pattern: Pattern, group: Group) -> Bool {
+  rises(group.leads) and group.leads.first() == group.first and every lead: Lead {
+    group.leads.has(lead) == (lead < pattern.size and group_of(pattern, lead) == group.first)
+  }
 }
 
 fn gather(pattern: Pattern, first: Lead) -> Group {
-  claim every lead in 0..pattern.size {
-    result.leads.has(lead) == (group_of(pattern, lead) == first)
-  }
+  proved require first < pattern.size and group_of(pattern, first) == first
+  claim result.first == first and is_whole(pattern, result)
 
   var leads = List<Lead>()
   for lead in 0..pattern.size {

@@ -17,7 +17,11 @@ pub table Drift | title: Str | steps: SlipSteps {
 pub type SlipSteps = Int where 24 <= it < 144 + max_steps
 
 // A slip is rounded up to whole loops, so that each lock begins at the top of the pattern.
-pub fn Drift.slip_steps(self, size: LoopSize) -> SlipSteps { @steps.ceil_div(size) * size }
+pub fn Drift.slip_steps(self, size: LoopSize) -> SlipSteps {
+  claim result % size == 0 and @steps <= result < @steps + size
+
+  @steps.ceil_div(size) * size
+}
 
 // The longest stay that can be asked for. A lock that's held for longer stops counting here.
 pub const max_loops = 16
@@ -35,10 +39,16 @@ pub type Phase {
 }
   claim @step < @size and @lead < @size
   claim if @stage is :slipping(done, length) { done < length }
+  // A slip fills whole loops, so it begins and ends at the top of the pattern.
+  claim if @stage is :slipping(done, length) { done % @size == @step and length % @size == 0 }
 
 pub fn Phase.locked_at(size: LoopSize, lead: Lead) -> Phase {
+  claim result.size == size and result.lead == lead % size and starts_a_lock(result)
+
   Phase { size, step: 0, lead: lead % size, stage: :locked(0) }
 }
+
+pub spec fn starts_a_lock(phase: Phase) -> Bool { phase.step == 0 and phase.stage == :locked(0) }
 
 pub fn Phase.is_locked(self) -> Bool { @stage is :locked(_) }
 
@@ -46,7 +56,8 @@ pub fn Phase.next_lead(self) -> Lead { (@lead + 1) % @size }
 
 // If the pattern has changed length, the generators start this alignment again.
 pub fn Phase.fitted(self, size: LoopSize) -> Phase {
-  claim result.size == size
+  claim result.size == size and result.lead == @lead % size
+  claim if size == @size { result == self } else { starts_a_lock(result) }
 
   if size == @size { self } else { Phase.locked_at(size, @lead) }
 }
@@ -59,6 +70,30 @@ pub fn Phase.next(self, lock_loops: Loops?, drift: Drift) -> Phase {
   claim result.lead
     == if result.is_locked() and not @is_locked() { (@lead + 1) % @size } else { @lead }
 
+  // A lock ends just when it finishes a loop and has had all of its loops. Until then it counts
+  // them. So one that's held never ends, and one that has outstayed a new limit finishes its loop.
+  claim if @stage is :locked(done) {
+    if @step < @size - 1 {
+      result.stage == @stage
+    } else if lock_loops is some(loops) and loops <= done + 1 {
+      result.stage == :slipping(0, drift.slip_steps(@size))
+    } else {
+      result.stage is :locked(counted) and counted == min(done + 1, max_loops)
+    }
+  }
+
+  // A slip runs its course, whatever is changed on the way.
+  claim if @stage is :slipping(done, length) {
+    match result.stage {
+      :slipping(now_done, now_length) => now_done == done + 1 and now_length == length
+      :locked(_) => done + 1 == length and starts_a_lock(result)
+    }
+  }
+
+  // The listener never loses a held lock, or hears a lock begin or end in mid-loop.
+  claim if @is_locked() and lock_loops is none { result.is_locked() }
+  claim if result.is_locked() != @is_locked() { result.step == 0 }
+
   step = (@step + 1) % @size
   slip_steps = drift.slip_steps(@size)
   stage: Stage = match @stage {
@@ -70,6 +105,52 @@ pub fn Phase.next(self, lock_loops: Loops?, drift: Drift) -> Phase {
   }
 
   Phase { ..self, step, stage }
+}
+
+spec fn steps_on(phase: Phase, steps: Int, lock_loops: Loops?, drift: Drift) -> Phase {
+  if steps <= 0 {
+    phase
+  } else {
+    steps_on(phase, steps - 1, lock_loops, drift).next(lock_loops, drift)
+  }
+}
+
+// Left alone, a lock lasts for exactly its loops, and then the slip begins.
+pub proof fn a_lock_lasts_its_loops(start: Phase, loops: Loops, drift: Drift, steps: Size) {
+  require starts_a_lock(start) and loops > 0 and steps <= loops * start.size
+
+  spec reached = steps_on(start, steps, loops, drift)
+  claim reached.size == start.size and reached.lead == start.lead
+  claim if steps < loops * start.size {
+    reached.stage is :locked(done) and done * start.size + reached.step == steps
+  } else {
+    reached.stage == :slipping(0, drift.slip_steps(start.size))
+  }
+
+  if steps > 0 { a_lock_lasts_its_loops(start, loops, drift, steps - 1) }
+}
+
+// A slip lasts for exactly its length, and then the next alignment's lock begins.
+pub proof fn a_slip_reaches_the_next_lock(
+  start: Phase,
+  length: SlipSteps,
+  lock_loops: Loops?,
+  drift: Drift,
+  steps: Size,
+) {
+  require start.stage == :slipping(0, length) and steps <= length
+
+  spec reached = steps_on(start, steps, lock_loops, drift)
+  claim reached.size == start.size
+  claim if steps < length {
+    reached.lead == start.lead and reached.stage == :slipping(steps, length)
+  } else {
+    reached.lead == (start.lead + 1) % start.size and starts_a_lock(reached)
+  }
+
+  if steps > 0 {
+    a_slip_reaches_the_next_lock(start, length, lock_loops, drift, steps - 1)
+  }
 }
 
 pub fn Phase.ticks_per_step(self) -> Int {

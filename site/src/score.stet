@@ -1,8 +1,10 @@
 // What each instrument plays during one step. Every note that the page sounds comes from here.
 import ./pattern { Pitch }
-import ./phase { Phase }
+import ./phase { Hit, Phase }
 import ./piece { Piece }
 import ./tunes
+
+part proofs/score
 
 pub type Voice = steady | drifting | bell
 
@@ -28,6 +30,16 @@ pub fn strikes(piece: Piece, phase: Phase) -> List<Strike> {
     }
   }
 
+  // The bell rests during a slip.
+  claim phase.is_locked() or part_of(result, :bell).is_empty()
+
+  // At a lock or in a slip, each generator plays the notes that it reaches, once each, in order and
+  // on time. The bell never strikes twice either.
+  claim part_of(result, :steady) == sounded(piece, :steady, Hit { step: phase.step, tick: 0 })
+  claim part_of(result, :drifting)
+    == phase.drifting_hits().flat_map(hit => sounded(piece, :drifting, hit))
+  claim part_of(result, :bell).size <= 1
+
   var found = List<Strike>()
   if piece.pattern[phase.step] is some(pitch) { found.push(Strike { voice: :steady, pitch }) }
   if bell_note(piece, phase) is some(pitch) { found.push(Strike { voice: :bell, pitch }) }
@@ -37,6 +49,19 @@ pub fn strikes(piece: Piece, phase: Phase) -> List<Strike> {
   }
 
   found
+}
+
+spec fn part_of(all: [Strike], voice: Voice) -> [Strike] {
+  all.filter(strike => strike.voice == voice)
+}
+
+// What a generator plays on reaching a step, which is nothing if that's a rest.
+spec fn sounded(piece: Piece, voice: Voice, hit: Hit) -> [Strike] {
+  if piece.pattern[hit.step] is some(pitch) {
+    [Strike { voice, pitch, tick: hit.tick }]
+  } else {
+    []
+  }
 }
 
 spec fn due_at_lock(piece: Piece, phase: Phase, voice: Voice) -> Pitch? {
@@ -52,6 +77,12 @@ spec fn due_at_lock(piece: Piece, phase: Phase, voice: Voice) -> Pitch? {
 
 // The bell rests during a slip, when no alignment's tune is really there.
 fn bell_note(piece: Piece, phase: Phase) -> Pitch? {
+  proved require phase.size == piece.pattern.size
+  claim result == if phase.is_locked() { due_at_lock(piece, phase, :bell) } else { none }
+  claim result is none
+    or result == due_at_lock(piece, phase, :steady)
+    or result == due_at_lock(piece, phase, :drifting)
+
   if phase.is_locked() { piece.featured(phase.lead)[phase.step] } else { none }
 }
 

@@ -107,6 +107,11 @@ pub fn Phase.next(self, lock_loops: Loops?, drift: Drift) -> Phase {
   Phase { ..self, step, stage }
 }
 
+// Whether some choice of Linger, Hold and Drift makes `after` the next step.
+pub spec fn can_follow(before: Phase, after: Phase) -> Bool {
+  any loops: Loops?, drift: Drift { after == before.next(loops, drift) }
+}
+
 spec fn steps_on(phase: Phase, steps: Int, lock_loops: Loops?, drift: Drift) -> Phase {
   if steps <= 0 {
     phase

@@ -59,12 +59,29 @@ pub fn Piece.remove_step(edit self) {
 }
 
 pub fn Piece.toggle_linger(edit self, lead: Lead) {
+  claim @stops[lead] == Stop { ..old @stops[lead], lingers: not old @stops[lead].lingers }
+  claim differs_only_at(self, old self, lead)
+
   @stops[lead].lingers = not @stops[lead].lingers
 }
 
 // Brings a tune forward in place of any other, or lets it go if it's the one that was chosen.
 pub fn Piece.toggle_tune(edit self, lead: Lead, tune: Tune) {
+  claim if old @stops[lead].tune == tune {
+    @stops[lead].tune is none
+  } else {
+    @stops[lead].tune == tune
+  }
+
+  claim @stops[lead].lingers == old @stops[lead].lingers and differs_only_at(self, old self, lead)
+
   @stops[lead].tune = if @stops[lead].tune == tune { none } else { tune }
+}
+
+spec fn differs_only_at(one: Piece, other: Piece, lead: Lead) -> Bool {
+  one.pattern == other.pattern
+    and one.settings == other.settings
+    and every at, stop in one.stops { at == lead or stop == other.stops[at] }
 }
 
 // The notes of the tune that's chosen for an alignment. They're all rests if there isn't one.

@@ -1,7 +1,7 @@
 // Turns steps into times, in seconds on the speakers' clock. All three instruments take their
 // times from the same beat, so a rounding error or a stall moves them together.
-import ./phase { Phase }
-import ./piece { Piece }
+import ./phase { Phase, can_follow }
+import ./piece { Piece, Settings }
 import ./score { Voice }
 
 // Notes are booked this far ahead, since a tab in the background may only wake once a second.
@@ -23,6 +23,20 @@ pub fn Beat.part_at(self, time: F64) -> F64 { ((time - @start) / @seconds).clamp
 pub data Note { voice: Voice, hertz: F64, start: F64, seconds: F64, level: F64 = 1.0 }
 
 pub fn Beat.notes(self, piece: Piece, is_held: Bool) -> List<Note> {
+  // Each strike in the score becomes one note, for the same instrument and at the same pitch.
+  spec due = score.strikes(piece, @phase)
+  claim result.size == due.size
+  claim every i, note in result {
+    note.voice == due[i].voice and identical(note.hertz, piece.settings.scale.hertz(due[i].pitch))
+  }
+
+  // Strikes on the same tick get the very same time, so rounding can't part them.
+  claim every i, note in result {
+    every j, other in result {
+      if due[i].tick == due[j].tick { identical(note.start, other.start) }
+    }
+  }
+
   tick_seconds = @seconds / F64(@phase.ticks_per_step())
   score.strikes(piece, @phase).map(strike => Note {
     voice: strike.voice,
@@ -35,13 +49,45 @@ pub fn Beat.notes(self, piece: Piece, is_held: Bool) -> List<Note> {
 
 // The beats that have been booked, in order.
 pub type Schedule { opening: Phase, beats: List<Beat> = [] }
+  // However often beats are taken back and booked again, no step is lost or repeated.
+  claim every i in 1..@beats.size { goes_on(@beats[i - 1].phase, @beats[i].phase) }
+
+// A step leads to the next, unless the pattern has changed length, which restarts the alignment.
+spec fn goes_on(before: Phase, after: Phase) -> Bool {
+  if after.size == before.size {
+    can_follow(before, after)
+  } else {
+    after == before.fitted(after.size)
+  }
+}
+
+// The step that the listener's choices call for, after `before`.
+spec fn chosen_step(before: Phase, piece: Piece, is_held: Bool) -> Phase {
+  Settings { linger_loops, drift, .. } = piece.settings
+  if before.size != piece.pattern.size { return before.fitted(piece.pattern.size) }
+  if is_held { return before.next(none, drift) }
+  before.next(if piece.stops[before.lead].lingers { linger_loops } else { 2 }, drift)
+}
 
 pub fn Schedule.new(opening: Phase) -> Schedule { Schedule { opening } }
 
 // Books beats until the lookahead is full, and returns the new ones.
 pub fn Schedule.extend(edit self, piece: Piece, is_held: Bool, now: F64) -> List<Beat> {
+  // The new beats go on from the last that was booked, and follow Linger, Hold and Drift.
+  claim if result.first() is some(first) { first.phase == (old self).coming(piece, is_held) }
+  claim every i in 1..result.size {
+    result[i].phase == chosen_step(result[i - 1].phase, piece, is_held)
+  }
+
+  // It forgets only the oldest beats, and never the latest.
+  spec all = old @beats + result
+  claim @beats.size <= all.size and identical(@beats[..], all[all.size - @beats.size..])
+  claim @beats.is_empty() == all.is_empty()
+
   var added = List<Beat>()
   while (@beats.last()?.end() else now) < now + lookahead {
+    invariant identical(@beats[..], old @beats + added) and @opening == old @opening
+
     beat = @following(piece, is_held, now)
     @beats.push(beat)
     added.push(beat)
@@ -52,7 +98,15 @@ pub fn Schedule.extend(edit self, piece: Piece, is_held: Bool, now: F64) -> List
   added
 }
 
+spec fn Schedule.coming(self, piece: Piece, is_held: Bool) -> Phase {
+  last = @beats.last() else return @opening.fitted(piece.pattern.size)
+  chosen_step(last.phase, piece, is_held)
+}
+
 fn Schedule.following(self, piece: Piece, is_held: Bool, now: F64) -> Beat {
+  claim result.phase == @coming(piece, is_held)
+  claim if @beats.last() is some(last) { goes_on(last.phase, result.phase) }
+
   (size, seconds) = (piece.pattern.size, piece.step_seconds())
   last = @beats.last()
     else return Beat { phase: @opening.fitted(size), start: now + notice, seconds }
@@ -70,6 +124,13 @@ fn Schedule.following(self, piece: Piece, is_held: Bool, now: F64) -> Beat {
 // Takes back the beats that haven't begun, so that a change is heard at once. Returns when the
 // first of them was due.
 pub fn Schedule.retract(edit self, now: F64) -> F64? {
+  // It keeps the beats up to the first that can still be canceled.
+  spec before = old @beats
+  claim @beats.size <= before.size and identical(@beats[..], before[..@beats.size])
+  claim not @beats.any(beat => beat.start >= now + notice)
+  claim identical(result, before.get(@beats.size)?.start)
+  claim if result is some(due) { due >= now + notice }
+
   first = try @beats.find_where(beat => beat.start >= now + notice)
   due = @beats[first].start
   @beats.truncate(first)

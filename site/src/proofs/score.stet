@@ -2,7 +2,7 @@
 part of score
 
 import ../pattern { Pattern }
-import ../phase { Drift, Loops }
+import ../phase { can_follow }
 
 // The steady generator plays the pattern round and round, and never skips or repeats a note.
 pub proof fn the_steady_one_plays_the_pattern(piece: Piece, run: [Phase]) {
@@ -52,10 +52,6 @@ spec fn is_run(piece: Piece, run: [Phase]) -> Bool {
 
 spec fn is_played(piece: Piece, phase: Phase) -> Bool {
   phase.size == piece.pattern.size and strikes(piece, phase) returns _
-}
-
-spec fn can_follow(before: Phase, after: Phase) -> Bool {
-  any loops: Loops?, drift: Drift { after == before.next(loops, drift) }
 }
 
 spec fn begins_a_slip(phase: Phase) -> Bool { phase.stage is :slipping(0, _) }

@@ -4,7 +4,7 @@ import ./pattern { pitch_count }
 import ./scales { Scale }
 import ./schedule { Note }
 import ./score { Voice }
-import ./speakers { Speakers }
+import ./speakers { Speakers, is_canceled }
 
 pub data FakeSpeakers {
   can_open: Bool = true,
@@ -30,7 +30,7 @@ pub FakeSpeakers is Speakers {
 
   fn latency(self) -> F64 { @lag }
   fn book(edit self, note: Note) { @notes.push(note) }
-  fn cancel_from(edit self, time: F64) { @notes.retain(note => note.start < time) }
+  fn cancel_from(edit self, time: F64) { @notes.retain(note => not is_canceled(note.start, time)) }
   fn set_humming(edit self, is_humming: Bool) { @is_humming = is_humming }
   fn set_hum_speed(edit self, speed: F64, _time: F64) { @hum_speed = speed }
   fn set_volume(edit self, volume: F64) { @volume = volume }

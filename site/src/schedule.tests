@@ -1,5 +1,6 @@
 import ./pattern { Pitch, written }
 import ./piece { Settings }
+import ./speakers { is_canceled }
 import ./tunes { Tune }
 
 fn slow_piece() -> Piece { Piece(written("18.5"), settings: Settings { tempo: 120 }) }
@@ -49,11 +50,11 @@ type Meddling =
   | hold
   | wait(u8)
 
-test "whatever is changed in mid-play, the bell only doubles a generator" (
+test "whatever is changed in mid-play, no step is lost and the bell only doubles a generator" (
   changes: List<Meddling>,
 ) {
   var piece = slow_piece(), is_held = false, now = 0.0
-  var schedule = Schedule(Phase.locked_at(4, 0)), booked = List<Note>()
+  var schedule = Schedule(Phase.locked_at(4, 0)), booked = List<Note>(), beats = List<Beat>()
   for change in changes {
     match change {
       :place(step, pitch) => piece.toggle_note(Int(step) % piece.pattern.size, pitch)
@@ -65,8 +66,29 @@ test "whatever is changed in mid-play, the bell only doubles a generator" (
       :wait(hundredths) => now += F64(hundredths) / 100.0
     }
 
-    if schedule.retract(now) is some(due) { booked.retain(note => note.start < due) }
-    for beat in schedule.extend(piece, is_held, now) { booked.append(beat.notes(piece, is_held)) }
+    if schedule.retract(now) is some(due) {
+      booked.retain(note => not is_canceled(note.start, due))
+      beats.retain(beat => not is_canceled(beat.start, due))
+    }
+
+    for beat in schedule.extend(piece, is_held, now) {
+      expect beat.start >= now
+      booked.append(beat.notes(piece, is_held))
+      beats.push(beat)
+    }
+  }
+
+  // A long wait is a stall, which may leave a gap in time but never in the steps.
+  for i in 1..beats.size {
+    (before, after) = (beats[i - 1].phase, beats[i].phase)
+    expect beats[i].start >= beats[i - 1].start + beats[i - 1].seconds
+    if after.size == before.size {
+      gain = if after.is_locked() and not before.is_locked() { 1 } else { 0 }
+      expect after.step == (before.step + 1) % after.size
+      expect after.lead == (before.lead + gain) % after.size
+    } else {
+      expect after == Phase.locked_at(after.size, before.lead)
+    }
   }
 
   for note in booked {

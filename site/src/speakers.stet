@@ -24,3 +24,7 @@ pub port Speakers {
 
   set_volume(volume: F64)
 }
+
+// Whether `cancel_from(time)` takes away what's booked for `start`. The real speakers and the fake
+// ones both ask this, so the page tests try the rule that a listener gets.
+pub fn is_canceled(start: F64, time: F64) -> Bool { start >= time }

@@ -3,6 +3,7 @@ import browser
 import random
 import ./schedule { Note }
 import ./score { Voice }
+import ./speakers { is_canceled }
 
 // The generators sound nearly alike, so that the ear mixes up their notes. `ring` is how many
 // steps a note takes to fall to about a third.
@@ -87,7 +88,7 @@ pub fn Synth.book(edit self, note: Note) {
 }
 
 pub fn Synth.cancel_from(edit self, time: F64) {
-  @unplug(booking => booking.start >= time)
+  @unplug(booking => is_canceled(booking.start, time))
   @drifting_hum.frequency.cancel_scheduled_values(time)
 }
 

@@ -70,6 +70,8 @@ fn play() {
 }
 
 fn pause() {
+  // The last frame may have been drawn several steps ago, and Play shouldn't repeat those.
+  catch_up()
   @is_playing = false
   Speakers.cancel_from(Speakers.now() + notice)
   Speakers.set_humming(false)
@@ -101,9 +103,13 @@ task follow_sound {
 
   loop {
     _ = await Window.next_frame()
-    time = Speakers.now() - Speakers.latency()
-    beat = @booked.beat_at(time) else continue
-    @heard = beat.phase
-    @part = beat.part_at(time)
+    catch_up()
   }
+}
+
+fn catch_up() {
+  time = Speakers.now() - Speakers.latency()
+  beat = @booked.beat_at(time) else return
+  @heard = beat.phase
+  @part = beat.part_at(time)
 }

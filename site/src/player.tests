@@ -69,6 +69,21 @@ test "Pause silences what was booked, and Play goes on from the same step" {
   expect played(Speakers.notes, :steady, 10.05) == "8416.741461."
 }
 
+test "Play goes on from the step that was heard, even if the picture had fallen behind"
+    with Speakers = FakeSpeakers { lag: 0.2 } {
+  // The ear is in the seventh step or the ninth. With a frame a second, one of them has no frame.
+  (time, resumed) = each((1500ms, "416.741461.8"), (1900ms, "6.741461.841"))
+  tab = open_tab("/")
+  tab.set_frame_rate(1)
+  tab.click("Play")
+  listen(time, slice: 100ms)
+  tab.click("Pause")
+  listen(3s - time, slice: 100ms)
+  tab.click("Play")
+  listen(1200ms, slice: 100ms)
+  expect played(Speakers.notes, :steady, 3.05) == resumed
+}
+
 test "pressing Play and Pause quickly doesn't play anything twice" {
   tab = open_tab("/")
   for label in ["Play", "Pause", "Play", "Restart"] { tab.click(label) }

@@ -1,0 +1,224 @@
+// Presses the page's controls while it plays, and compares all that reaches the speakers with what
+// the plain player would have played.
+import test_tabs { BrowserTab, css, open_tab, wait }
+import ./listening { FakeSpeakers }
+import ./notation
+import ./pattern { Lead, Pitch }
+import ./phase { Drift }
+import ./piece { LingerLoops, Piece }
+import ./plain_player { PlainPlayer }
+import ./presets { Preset }
+import ./scales { Scale }
+import ./score { Voice }
+import ./speakers { Speakers }
+import ./tunes { Tune }
+
+with test_tabs, Speakers = FakeSpeakers {}
+
+// The slider's notches are ten steps a minute apart.
+type TempoNotch = Int where 12 <= it <= 48
+
+type Move = play_or_pause | hold | restart | listen_at(Lead) | undo | redo | change(Change)
+
+type Change =
+  | note(step: Lead, pitch: Pitch)
+  | linger(Lead)
+  | tune(Lead, Tune)
+  | lengthen
+  | shorten
+  | tempo(TempoNotch)
+  | drift(Drift)
+  | scale(Scale)
+  | linger_for(LingerLoops)
+  | preset(Preset)
+
+type Session {
+  tab: BrowserTab,
+  model: PlainPlayer,
+  elapsed_ms: Int = 0,
+  undone: List<Piece> = [],
+  earlier: List<Piece> = [],
+  last_knob: Text? = none,
+}
+
+// A step takes 125 ms. The first slip is from 1.05 s to 4.05 s, and the second starts at 5.55 s.
+const quick_piece = "18.5_lHdl_dusk_brisk_480_3"
+
+fn start_playing() -> Session {
+  tab = open_tab("/#{quick_piece}")
+  tab.set_frame_rate(1)
+  piece = notation.read(quick_piece) else panic("that isn't a piece")
+
+  // Opening a link can be undone too.
+  var session = Session { tab, model: PlainPlayer(piece), earlier: [Preset.night_shift.piece()] }
+  session.make(:play_or_pause)
+  session
+}
+
+// The fake's clock may stand still until a wait ends, so this waits half a second at a time.
+fn Session.listen(edit self, ms: Int) {
+  for done in 0..ms by 500 { wait(Duration.from_ms(min(500, ms - done))) }
+  @elapsed_ms += ms
+  @model.wait_until(F64(@elapsed_ms) / 1000.0)
+}
+
+fn Session.make(edit self, move: Move) {
+  match move {
+    :play_or_pause if @model.is_playing => {
+      @tab.click("Pause")
+      @model.pause()
+    }
+    :play_or_pause => {
+      @tab.click("Play")
+      @model.play()
+    }
+    :hold => {
+      @tab.click(css(".hold"))
+      @model.is_held = not @model.is_held
+    }
+    :restart => {
+      @tab.click("Restart")
+      @model.jump(0)
+    }
+    :listen_at(number) => {
+      lead = number % @model.piece.pattern.size
+      @tab.click(css("#alignment-{lead} .listen"))
+      @model.jump(lead)
+      @model.play()
+    }
+    :undo => if @earlier.pop() is some(piece) {
+      @tab.click("Undo")
+      @undone.push(replace(edit @model.piece, piece))
+      @last_knob = none
+    }
+    :redo => if @undone.pop() is some(piece) {
+      @tab.click("Redo")
+      @earlier.push(replace(edit @model.piece, piece))
+      @last_knob = none
+    }
+    :change(change) => @change(change)
+  }
+}
+
+fn Session.change(edit self, change: Change) {
+  before = copy @model.piece
+  knob = apply(change, @tab, edit @model.piece)
+  if change is :note(step, _) {
+    @model.audition(@model.piece.pattern[step % before.pattern.size])
+  }
+
+  if change is :preset(_) { @model.jump(0) }
+  if @model.piece == before { return }
+  if knob is none or knob != @last_knob { @earlier.push(before) }
+  @undone.clear()
+  @last_knob = knob
+}
+
+// Makes the change on the page and in `piece`. Returns the knob's label, if it turned one.
+fn apply(change: Change, tab: BrowserTab, edit piece: Piece) -> Text? {
+  size = piece.pattern.size
+  match change {
+    :note(step, pitch) => {
+      tab.click(css("#cell-{step % size}-{pitch}"))
+      piece.toggle_note(step % size, pitch)
+    }
+    :linger(lead) => {
+      tab.click(css("#alignment-{lead % size} input"))
+      piece.toggle_linger(lead % size)
+    }
+    :tune(lead, tune) => {
+      button = css("#alignment-{lead % size} .{tune.name}")
+      if tab.is_disabled(button) { return none }
+      tab.click(button)
+      piece.toggle_tune(lead % size, tune)
+    }
+    :lengthen => if size < 16 {
+      tab.click("Add a step")
+      piece.add_step()
+    }
+    :shorten => if size > 4 {
+      tab.click("Remove a step")
+      piece.remove_step()
+    }
+    :preset(preset) => {
+      tab.click("New piece")
+      tab.click(preset.title)
+      piece = preset.piece()
+    }
+    :tempo(notch) => {
+      piece.settings.tempo = notch * 10
+      return turn(tab, "Tempo", "{notch * 10}")
+    }
+    :drift(drift) => {
+      piece.settings.drift = drift
+      return turn(tab, "Drift", drift.title)
+    }
+    :scale(scale) => {
+      piece.settings.scale = scale
+      return turn(tab, "Scale", scale.title)
+    }
+    :linger_for(loops) => {
+      piece.settings.linger_loops = loops
+      return turn(tab, "Linger for", "{loops}")
+    }
+  }
+
+  none
+}
+
+fn turn(tab: BrowserTab, knob: Str, value: Str) -> Text {
+  tab.type(knob, value)
+  knob
+}
+
+// Pauses, so that nothing is booked ahead, and then compares every note since the page was opened.
+fn Session.compare(edit self) {
+  if @model.is_playing { @make(:play_or_pause) }
+  for voice in Voice.all {
+    heard = Speakers.notes.filter(note => note.voice == voice)
+    due = @model.sounds.filter(sound => sound.voice == voice)
+    expect heard.map(note => note.hertz.round()) == due.map(sound => sound.hertz.round())
+    for i, note in heard { expect (note.start - due[i].start).abs() < 0.000001 }
+  }
+
+  expect Speakers.hum_speeds == @model.hum_speeds
+}
+
+// In milliseconds.
+type Gap = Int where 0 <= it <= 2500
+type Moves = List<(Gap, Move)> where it.size <= 20
+
+test "whatever is pressed in mid-play, the page plays what the plain player does" (moves: Moves) {
+  set_time_limit(240s)
+  var session = start_playing()
+  for (gap, move) in moves {
+    session.listen(gap)
+    session.make(move)
+  }
+
+  session.listen(4500)
+  session.compare()
+}
+
+// Drawn moves seldom build on each other, so these do.
+const tour: List<Move> = [
+  :change(:note(2, 6)), :hold, :change(:tune(0, :high)), :undo, :hold, :change(:tempo(33)),
+  :play_or_pause, :redo, :change(:note(0, 3)), :play_or_pause, :change(:drift(:gentle)), :undo,
+  :listen_at(3), :change(:lengthen), :undo, :redo, :listen_at(4), :change(:shorten),
+  :change(:linger(0)), :change(:linger_for(5)), :change(:scale(:rain)), :change(:linger(0)),
+  :play_or_pause, :restart, :play_or_pause, :change(:preset(:seven_pylons)), :undo, :restart,
+]
+
+test "it does so for every kind of move, whether they come at once or far apart" {
+  set_time_limit(240s)
+  gap = each(0, 40, 300, 900, 2100)
+  var session = start_playing()
+  for move in tour {
+    session.listen(gap)
+    session.make(move)
+  }
+
+  session.listen(4500)
+  session.compare()
+  expect Voice.all.all(voice => Speakers.notes.any(note => note.voice == voice))
+}

@@ -1,0 +1,134 @@
+// A slow, plain model of what the listener hears. It books nothing ahead, but decides each step just
+// before it's due. It has no ticks, and works out the tunes for itself, so it must never call phase,
+// tunes, score or schedule.
+import ./pattern { Pitch }
+import ./piece { Piece }
+import ./score { Voice }
+
+// A change is heard from the first step that's at least this many seconds away.
+const reaction = 0.05
+
+pub data Sound { voice: Voice, hertz: F64, start: F64 }
+
+// `count` is how many steps of this lock or slip have gone before. `slip` is none at a lock.
+data Place { size: Int, lead: Int, count: Int = 0, slip: Int? = none }
+
+fn Place.resized(self, size: Int) -> Place {
+  if size == @size { self } else { Place { size, lead: @lead % size } }
+}
+
+pub type PlainPlayer {
+  pub piece: Piece,
+  pub is_held: Bool = false,
+  pub readonly is_playing: Bool = false,
+  pub readonly sounds: List<Sound> = [],
+  pub readonly hum_speeds: List<(F64, F64)> = [],
+  now: F64 = 0.0,
+  next_due: F64 = 0.0,
+  // Where Play would start, where it last did, and the steps since then with their times.
+  bookmark: Place,
+  opening: Place,
+  steps: List<(F64, Place)> = [],
+}
+
+pub fn PlainPlayer.new(piece: Piece) -> PlainPlayer {
+  unison = Place { size: piece.pattern.size, lead: 0 }
+  PlainPlayer { piece, bookmark: unison, opening: unison }
+}
+
+pub fn PlainPlayer.play(edit self) {
+  @fall_silent()
+  @is_playing = true
+  @opening = @bookmark.resized(@piece.pattern.size)
+  @steps.clear()
+  @next_due = @now + reaction
+}
+
+// Play will go on from the step that was sounding.
+pub fn PlainPlayer.pause(edit self) {
+  @fall_silent()
+  @is_playing = false
+  for (start, place) in @steps {
+    if start <= @now { @bookmark = place }
+  }
+}
+
+pub fn PlainPlayer.jump(edit self, lead: Int) {
+  @bookmark = Place { size: @piece.pattern.size, lead }
+  if @is_playing { @play() }
+}
+
+pub fn PlainPlayer.audition(edit self, pitch: Pitch?) {
+  if not @is_playing { @sound(:steady, pitch, @now + reaction) }
+}
+
+pub fn PlainPlayer.wait_until(edit self, now: F64) {
+  @now = now
+  while @is_playing and @next_due < now + reaction { @play_step(@next_place()) }
+}
+
+fn PlainPlayer.fall_silent(edit self) {
+  end = @now + reaction
+  @sounds.retain(sound => sound.start < end)
+  @hum_speeds.retain(((start, _)) => start < end)
+}
+
+fn PlainPlayer.next_place(self) -> Place {
+  size = @piece.pattern.size
+  (_, last) = @steps.last() else return @opening.resized(size)
+  if last.size != size { return last.resized(size) }
+
+  count = last.count + 1
+  if last.slip == count { return Place { size, lead: (last.lead + 1) % size } }
+
+  loops = if @piece.stops[last.lead].lingers { @piece.settings.linger_loops } else { 2 }
+  if last.slip is none and not @is_held and count % size == 0 and count >= loops * size {
+    var slip = size
+    while slip < @piece.settings.drift.steps { slip += size }
+    return Place { size, lead: last.lead, slip }
+  }
+
+  Place { ..last, count }
+}
+
+fn PlainPlayer.play_step(edit self, place: Place) {
+  Place { size, lead, count, slip } = place
+  (start, seconds) = (@next_due, 60.0 / F64(@piece.settings.tempo))
+  pattern = copy @piece.pattern
+  @steps.push((start, place))
+  @next_due += seconds
+  @sound(:steady, pattern[count % size], start)
+
+  length = slip else {
+    @sound(:drifting, pattern[(count + lead) % size], start)
+    @sound(:bell, bell(@piece, lead, count % size), start)
+    @hum_speeds.push((start, 1.0))
+    return
+  }
+
+  // The drifting generator spreads one extra step evenly over the slip.
+  @hum_speeds.push((start, F64(length + 1) / F64(length)))
+  for nth in 0..=length {
+    if nth * length / (length + 1) != count { continue }
+    late = F64(nth * length) / F64(length + 1) - F64(count)
+    @sound(:drifting, pattern[(lead + nth) % size], start + late * seconds)
+  }
+}
+
+fn PlainPlayer.sound(edit self, voice: Voice, note: Pitch?, start: F64) {
+  pitch = note else return
+  @sounds.push(Sound { voice, hertz: @piece.settings.scale.hertz(pitch), start })
+}
+
+fn bell(piece: Piece, lead: Int, step: Int) -> Pitch? {
+  pattern = piece.pattern
+  (steady, drifting) = (pattern[step], pattern[(step + lead) % pattern.size])
+  sounding = [steady, drifting].filter_map(note => note)
+  written = pattern.filter_map(note => note)
+  middle = F64((try written.min()) + (try written.max())) / 2.0
+  match try piece.stops[lead].tune {
+    :high => sounding.filter(pitch => F64(pitch) >= middle).max()
+    :low => sounding.filter(pitch => F64(pitch) < middle).min()
+    :doubled => if steady == drifting { steady } else { none }
+  }
+}

@@ -13,12 +13,14 @@ import subprocess
 import sys
 import tempfile
 import threading
+import urllib.parse
 
 RATE = 24000
 SITE = pathlib.Path(os.environ["SITE"])
 RECORDER = pathlib.Path(__file__).parent / "sound" / "recorder.js"
 CHROMIUM = os.environ.get("CHROME_PATH") or shutil.which("chromium")
 HERTZ = {"D": 293.66, "F": 349.23, "A": 440.0, "C": 523.25}
+LINGERING = "1425_nNnn_dusk_gentle_120_16"
 
 recordings = queue.Queue()
 
@@ -28,7 +30,7 @@ class Site(http.server.SimpleHTTPRequestHandler):
         super().__init__(*args, directory=SITE)
 
     def do_GET(self):
-        if self.path == "/":
+        if urllib.parse.urlsplit(self.path).path == "/":
             page = (SITE / "index.html").read_bytes()
             self.reply("text/html", page.replace(b"</title>", b'</title><script src="/recorder.js"></script>'))
         elif self.path == "/recorder.js":
@@ -51,13 +53,16 @@ class Site(http.server.SimpleHTTPRequestHandler):
         pass
 
 
-def record(port, piece):
-    """The left and right channels of six seconds at full volume, and then four after Pause."""
+def record(port, piece, **meddling):
+    """The left and right channels of six seconds at full volume, and then four after Pause.
+
+    With `press` and `at`, the control that has that selector is pressed at that time.
+    """
     with tempfile.TemporaryDirectory(ignore_cleanup_errors=True) as profile:
         flags = ["--headless", "--disable-background-networking", f"--user-data-dir={profile}"]
         if os.geteuid() == 0:
             flags.append("--no-sandbox")  # Chromium has no sandbox for root.
-        address = f"http://127.0.0.1:{port}/#{piece}"
+        address = f"http://127.0.0.1:{port}/?{urllib.parse.urlencode(meddling)}#{piece}"
         browser = subprocess.Popen([CHROMIUM, *flags, address], stderr=subprocess.DEVNULL, start_new_session=True)
         try:
             samples = recordings.get(timeout=90)
@@ -89,10 +94,38 @@ def peak(samples):
     return max(map(abs, samples))
 
 
+def difference(one, other):
+    """The most that any sample differs between two recordings."""
+    return max(abs(a - b) for channels in zip(one, other) for a, b in zip(*channels))
+
+
 def check(what, found, is_right):
     print(f"{what}: {found}")
     if not is_right(found):
         sys.exit("That's wrong.")
+
+
+def check_canceling(port, lingering):
+    """A change in mid-play has to sound just as if what it canceled had never been booked.
+
+    A note that's left in, played twice or cut short makes a difference of over 0.1.
+    """
+
+    def check_same(what, one, other):
+        check(f"{what} differs by", difference(one, other), lambda gap: gap < 0.001)
+
+    # At 0.2 s the first notes are ringing, and all three instruments have booked the old third step.
+    edited = record(port, "1425_nHnn_dusk_gentle_120_16", press="#cell-2-4", at=0.2)
+    check_same("A note that's changed in mid-play", edited, record(port, "1455_nHnn_dusk_gentle_120_16"))
+    check("The steady generator after that change", melody(edited[0]), lambda notes: notes == "DACC")
+
+    # This piece's slip is due at 4.05 s, so its notes and its faster hum are booked by 3.8 s.
+    passing = "1425_nnnn_dusk_gentle_120_16"
+    check_same("A lock that's held just in time", record(port, passing, press=".hold", at=3.8), lingering)
+
+    # A jump moves the beat, so what's booked next can't hide anything that was left behind.
+    jump = {"press": "#alignment-1 .listen", "at": 3.8}
+    check_same("A jump away from a slip", record(port, passing, **jump), record(port, LINGERING, **jump))
 
 
 def main():
@@ -103,7 +136,7 @@ def main():
     threading.Thread(target=server.serve_forever, daemon=True).start()
     port = server.server_port
 
-    left, right = record(port, "1425_nNnn_dusk_gentle_120_16")
+    left, right = record(port, LINGERING)
     check("The steady generator, on the left", melody(left), lambda notes: notes == "DAFC")
     check("The drifting one, a step ahead on the right", melody(right), lambda notes: notes == "AFCD")
     check("The hum", strength(between(left, 2, 3), 73.42), lambda level: level > 0.02)
@@ -115,6 +148,8 @@ def main():
     rung, _ = record(port, "1425_nHnn_dusk_gentle_120_16")
     lift = {name: strength(step(rung, 4), HERTZ[name]) / strength(step(left, 4), HERTZ[name]) for name in "AD"}
     check("The bell's lift", lift, lambda by: by["A"] > 1.4 and 0.9 < by["D"] < 1.1)
+
+    check_canceling(port, (left, right))
 
     # The loudest that a piece can be is all three instruments on one note, over and over.
     for piece in ["4444_nDnn_dusk_gentle_480_16", "1111_nDnn_dusk_gentle_120_16"]:

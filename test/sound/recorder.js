@@ -1,5 +1,7 @@
 // This is loaded ahead of the page. It swaps the speakers for an offline context, plays the lock
-// at 1 ahead, and posts back what the page's own synth rendered.
+// at 1 ahead, and posts back what the page's own synth rendered. The address may name a control to
+// press on the way, as in ?press=.hold&at=2.5, at any time but a whole second.
+const query = new URLSearchParams(location.search);
 const rate = 24000;
 const playSeconds = 6;
 const totalSeconds = 10;
@@ -37,6 +39,17 @@ async function record() {
       await waitForNotes();
       if (second === playSeconds) document.querySelector(".play").click();
       await sleep(20);
+      resume();
+    });
+  }
+
+  if (query.has("press")) {
+    context.suspend(Number(query.get("at"))).then(async () => {
+      // The press has a second of notes to cancel, and rendering waits for those that replace them.
+      await waitForNotes();
+      bookedUntil = 0;
+      document.querySelector(query.get("press")).click();
+      await waitForNotes();
       resume();
     });
   }

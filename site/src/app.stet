@@ -4,6 +4,7 @@ import ./atlas { Atlas }
 import ./browser_speakers { BrowserSpeakers }
 import ./hall { Hall }
 import ./keys
+import ./player
 import ./settings_panel { SettingsPanel }
 import ./speakers { Speakers }
 import ./editor { Editor }
@@ -12,6 +13,9 @@ import ./toolbar { Toolbar }
 import ./transport { Transport }
 
 with Speakers = BrowserSpeakers {}
+
+// No control can sound a note behind the score's back, except to preview one that's being placed.
+claim never uses Speakers.book except [player.book_ahead, player.audition]
 
 view Page() {
   <main class="dark" on.keydown={keys.press(event)}>

@@ -32,15 +32,19 @@ pub FakeSpeakers is Speakers {
 
   fn latency(self) -> F64 { @lag }
   fn book(edit self, note: Note) { @notes.push(note) }
+
   fn cancel_from(edit self, time: F64) {
     @notes.retain(note => not is_canceled(note.start, time))
     @hum_speeds.retain(((start, _)) => not is_canceled(start, time))
   }
+
   fn set_humming(edit self, is_humming: Bool) { @is_humming = is_humming }
+
   fn set_hum_speed(edit self, speed: F64, time: F64) {
     @hum_speed = speed
     @hum_speeds.push((time, speed))
   }
+
   fn set_volume(edit self, volume: F64) { @volume = volume }
 }
 

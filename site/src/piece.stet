@@ -86,6 +86,12 @@ spec fn differs_only_at(one: Piece, other: Piece, lead: Lead) -> Bool {
 
 // The notes of the tune that's chosen for an alignment. They're all rests if there isn't one.
 pub fn Piece.featured(self, lead: Lead) -> List<Pitch?> {
+  claim result.size == @pattern.size
+  claim match @stops[lead].tune {
+    some(chosen) => result == tunes.extract(@pattern, lead, chosen)
+    none => result.all(note => note is none)
+  }
+
   tune = @stops[lead].tune else return List.filled(@pattern.size, none)
   tunes.extract(@pattern, lead, tune)
 }

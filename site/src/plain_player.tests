@@ -1,6 +1,6 @@
-// A slow, plain model of what the listener hears. It books nothing ahead, but decides each step just
-// before it's due. It has no ticks, and works out the tunes for itself, so it must never call phase,
-// tunes, score or schedule.
+// A slow, plain model of what the listener hears. It books nothing ahead, but decides each step
+// just before it's due. It has no ticks, and works out the tunes for itself, so it must never call
+// phase, tunes, score or schedule.
 import ./pattern { Pitch }
 import ./piece { Piece }
 import ./score { Voice }

@@ -47,6 +47,8 @@ pub fn listen_at(lead: Lead) {
 
 // Sounds a note as it's placed, unless the generators are about to play it anyway.
 pub fn audition(pitch: Pitch) {
+  claim before Speakers.book(note) { note.voice != :bell }
+
   if @is_playing or not open_speakers() { return }
   hertz = studio.piece.settings.scale.hertz(pitch)
   Speakers.book(Note { voice: :steady, hertz, start: Speakers.now() + notice, seconds: 0.3 })

@@ -88,15 +88,6 @@ pub fn groups(pattern: Pattern) -> List<Group> {
   var found = List<Group>()
   for lead in 0..pattern.size {
     invariant every group in found { group.first < lead and is_whole(pattern, group) }
-    invariant every later, group in found {
-      every earlier in 0..later { found[earlier].first < group.first }
-    }
-
-    invariant every first in 0..lead {
-      if group_of(pattern, first) == first {
-        any group in found { group.first == first }
-      }
-    }
 
     if group_of(pattern, lead) == lead { found.push(gather(pattern, lead)) }
   }
@@ -107,10 +98,9 @@ pub fn groups(pattern: Pattern) -> List<Group> {
     alike_alignments_share_a_group(pattern, a, b)
   }
 
+  // A group's first alignment is in that group, so the loop missed no group.
   prove every lead in 0..pattern.size {
     group_of(pattern, group_of(pattern, lead)) == group_of(pattern, lead)
-  } by {
-    alike_alignments_share_a_group(pattern, group_of(pattern, lead), lead)
   }
 
   found

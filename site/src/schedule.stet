@@ -79,6 +79,9 @@ pub fn Schedule.extend(edit self, piece: Piece, is_held: Bool, now: F64) -> List
     result[i].phase == chosen_step(result[i - 1].phase, piece, is_held)
   }
 
+  // Booking nothing would keep those claims, so it mustn't stop short of the lookahead.
+  claim not ((@beats.last()?.end() else now) < now + lookahead)
+
   // It forgets only the oldest beats, and never the latest.
   spec all = old @beats + result
   claim @beats.size <= all.size and identical(@beats[..], all[all.size - @beats.size..])

@@ -16,19 +16,32 @@ It's written in Stet, whose pages are experimental. It has only been tried in Ch
 
 ## The rules that it keeps
 
-**At each lock, the machines are a whole number of steps apart, with no accumulated drift.** Time is counted in whole ticks (phase.stet).
-- Proved: at a lock, the drifting generator is exactly on the beat, and a whole number of steps ahead. A slip gains exactly one step. From one step to the next, the generator never skips or repeats a note, and keeps an even pace right up to the lock.
-- Only tested: how long locks and slips last, and turning ticks into seconds, including after a pause or a stall. Jumping to an alignment, or changing the pattern's length, restarts both machines at a lock.
+**At each lock, the machines are a whole number of steps apart, with no accumulated drift.** Time is counted in whole ticks (phase.stet, score.stet, proofs/score.stet).
+- Proved: at a lock, both generators strike exactly on the beat, and the drifting one is a whole number of steps ahead. A slip gains exactly one step, at an even pace right up to the lock. Through any number of locks and slips of one pattern, each generator strikes its notes in order, and never skips or repeats one.
+- Proved: each booked beat is the step after the one before it, however often beats are taken back, except that a change in the pattern's length restarts the alignment. Each strike becomes one note, and strikes on the same tick get the same time (schedule.stet).
+- Only tested: that those times and the notes' frequencies are right, and that the place is kept after a stall, a pause or an Undo. Play begins again with the step that Pause interrupted. Jumping to an alignment restarts both machines at its lock.
+
+**The listener chooses where to linger** (phase.stet, piece.stet, schedule.stet).
+- Proved: a lock lasts for two loops, or for the chosen number where Linger is ticked. A held lock never slips, and one that has outstayed its limit slips at the end of its loop. A slip takes its Drift's steps, rounded up to whole loops, whatever is done to Linger, Hold or Drift on the way. These all count from one step to the next, so a jump or a change of length can still cut a lock or a slip short.
+- Only tested: that a change is heard at once, even if what it affects was already booked.
 
 **A highlighted tune uses only notes that are really sounding then** (tunes.stet, score.stet).
-- Proved: each note of a tune is one that a generator plays on that step. In the score, the bell only strikes a pitch that a generator strikes at the same instant, and at a lock it plays every note of the chosen tune. The high tune is exactly each step's top note where that's above the dashed line, the low tune its bottom note where that's below, and the doubled tune the notes that both play.
-- Only tested: that the line is halfway up the pattern's range, that the bell rests during a slip, and that the rule still holds when booked notes are replaced after an edit in mid-play. A bell note dies away a little more slowly than the note that it doubles.
+- Proved: the high tune is exactly each step's top note where that's high, the low tune its bottom note where that's low, and the doubled tune the notes that both play. A note is high if it's at least halfway up the pattern's own range. So a pattern with two or more pitches always has both a high and a low tune.
+- Proved: in the score, the bell only strikes a pitch that a generator strikes at the same instant. At a lock it plays each note of the chosen tune once, and in a slip it rests.
+- Checked by the compiler: notes reach the speakers only from the player's `book_ahead`, and from the preview of a note that's being placed, which is proved never to use the bell.
+- Only tested: that `book_ahead` passes on just the score's notes, that the rule still holds when booked notes are canceled and replaced, and how loud the bell is. A bell note dies away a little more slowly than the note that it doubles.
 
 **Alignments that produce the same combined pattern are grouped together** (groups.stet). The brief doesn't define "the same". Here it means the same notes in the same order, whichever machine plays them, and wherever the loop starts. So 3 ahead is grouped with 9 ahead, out of 12.
-- Proved: two alignments are given the same group exactly when that's so.
-- Only tested: that the list of groups has each alignment once.
+- Proved: the list of groups has every alignment exactly once, and two alignments are in the same group exactly when that's so.
+- Only tested: that the page draws that list.
 
-Nothing that's drawn, saved or heard is proved. Page tests read back the drawings and the booked notes, and compare them with answers that were worked out separately. test/sound.py records the real synth in Chromium, and measures its pitches, the bell, the silence after Pause, and that two very loud pieces don't clip. The sound has been measured, but nobody has yet judged it by ear.
+### Where the proofs stop
+
+They cover calls that return, and end at lists of beats, notes and groups. The controls, the player's timing, the synth, the drawings, saving and links are only tested.
+
+- meddling.tests presses the page's controls in mid-play, in drawn orders and at drawn times: edits, settings, presets, Hold, Pause, jumps, Undo and Redo. It compares every note's pitch and time, and the hum's speed, with plain_player.tests, a model that has no ticks and books nothing ahead. Its speakers are fake, but cancel by the same rule as the synth. It has no stalls, which are drawn in schedule.tests, without the player.
+- Other page tests read back the drawings and the booked notes, and compare them with answers that were worked out separately.
+- test/sound.py records the real synth in Chromium, and measures its pitches, the bell, the silence after Pause, and that two very loud pieces don't clip. After one edit, one Hold and one jump in mid-play, the sound has to match a recording in which what they canceled was never booked. The sound has been measured, but nobody has yet judged it by ear.
 
 ## The code
 
@@ -36,7 +49,7 @@ It's all in site/src.
 
 | Part | Files |
 |-|-|
-| Rules, with no vars or views | pattern, tunes, groups, phase, scales, piece, score, schedule, notation, presets, invention |
+| Rules, with no vars or views | pattern, tunes, groups, phase, scales, piece, score, schedule, notation, presets, invention, and the lemmas in proofs/score |
 | State | studio (the piece), player (playing it), sharing, keys |
 | Sound | speakers (a port, which tests fake), browser_speakers, synth |
 | Views and their helpers | app, and the rest |

@@ -60,3 +60,11 @@ test "the page still works if what was saved is damaged, or nothing more can be"
   tab.click("F4 on step 5")
   expect notes(tab, 12) == "146128416.74"
 }
+
+test "a change in a tab that was left open keeps what was written in another" {
+  (forgotten, tab) = (open_tab("/"), open_tab("/"))
+  tab.click("F4 on step 5")
+  tab.close()
+  forgotten.type("Tempo", "400")
+  expect notes(open_tab("/"), 12) == "146128416.74"
+}

@@ -12,7 +12,7 @@ It's written in Stet, whose pages are experimental. It has only been tried in Ch
 - Press **Play**, and write on the grid, even while it plays. A pattern has 4 to 16 steps. **New piece** has an empty grid, a surprise and four presets.
 - Every alignment is listed below. Tick **Linger** to stay there for longer than two loops, and press **High**, **Low** or **Doubled** to give that tune to the bell.
 - To go straight to an alignment, press its round button, or its number on the dial. **Hold this lock** keeps you there.
-- The browser saves the piece that you last changed, in whichever tab. **Copy link** puts a whole piece in an address. Opening someone's link doesn't replace your saved piece until you change theirs.
+- The browser saves your piece, and a change in one tab shows in the others. **Copy link** puts a whole piece in an address. Opening someone's link doesn't replace your saved piece until you change theirs.
 
 ## The rules that it keeps
 

@@ -11,9 +11,11 @@ import ./tunes { Tune }
 
 pub type Knob = scale | drift | tempo | linger
 
-live saved = storage.slot("piece", "")
-
-pub var piece = notation.read(@saved.value) else Preset.night_shift.piece()
+// Every tab shows the saved piece, unless it has opened a link to another.
+live saved = storage.slot("piece", "", on.outside_change: follow_other_tab())
+live own = notation.read(@saved.value) else Preset.night_shift.piece()
+var linked: Piece? = none
+pub live piece = @linked else @own
 
 var history = undo.History<Piece>.new()
 pub live can_undo = @history.can_undo()
@@ -45,29 +47,40 @@ fn change(make_change: fn(edit Piece), knob: Knob? = none) {
 
   // A slider sends many changes as it's dragged, and Undo takes them back together.
   if knob is none or knob != @last_knob { @history.record(@piece) }
-  @piece = changed
-  keep(knob)
+  keep(changed, knob)
 }
 
 pub fn step_back() {
-  if @history.undo(edit @piece) { keep(none) }
+  var earlier = copy @piece
+  if @history.undo(edit earlier) { keep(earlier, none) }
 }
 
 pub fn step_forward() {
-  if @history.redo(edit @piece) { keep(none) }
+  var later = copy @piece
+  if @history.redo(edit later) { keep(later, none) }
 }
 
 // Shows a piece from a link. It doesn't replace the listener's saved one until they change it.
-pub fn visit(linked: Piece) {
+pub fn visit(other: Piece) {
   @history.record(@piece)
-  @piece = linked
+  @linked = other
   @last_knob = none
 }
 
-fn keep(knob: Knob?) {
+fn keep(changed: Piece, knob: Knob?) {
+  @saved.set(notation.write(changed))
+  @linked = none
   @last_knob = knob
-  @saved.set(notation.write(@piece))
+  clear_address()
+}
 
-  // A link that stayed in the address would hide this change after a reload.
+fn follow_other_tab() {
+  @history.clear()
+  @last_knob = none
+  if @linked is none { clear_address() }
+}
+
+// A link that stayed in the address would hide the saved piece after a reload.
+fn clear_address() {
   if not router.fragment().is_empty() { router.replace("#") }
 }

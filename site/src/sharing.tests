@@ -68,3 +68,27 @@ test "a change in a tab that was left open keeps what was written in another" {
   forgotten.type("Tempo", "400")
   expect notes(open_tab("/"), 12) == "146128416.74"
 }
+
+type Detour = try_a_links_tune | undo_a_second_link | hear_a_preset
+
+test "the listener can get their piece back on their next visit, after hearing another" {
+  tab = open_tab("/")
+  tab.click("F4 on step 5")
+  match each(Detour.try_a_links_tune, Detour.undo_a_second_link, Detour.hear_a_preset) {
+    :try_a_links_tune => {
+      tab.visit(friends_link)
+      tab.click(css(".spotlight .high"))
+    }
+    :undo_a_second_link => {
+      tab.visit(friends_link)
+      tab.visit("/#2222_nnnn_dusk_brisk_200_5")
+      tab.click("Undo")
+    }
+    :hear_a_preset => for label in ["New piece", "Millrace"] { tab.click(label) }
+  }
+
+  tab.close()
+  later = open_tab("/")
+  while not later.is_visible("12 steps") and later.is_enabled("Undo") { later.click("Undo") }
+  expect later.texts(css(".length")) == ["12 steps"] and notes(later, 12) == "146128416.74"
+}

@@ -8,7 +8,9 @@ import ./wording
 with test_tabs, Speakers = FakeSpeakers {}
 
 type Edit = note(Lead, Pitch) | linger(Lead) | lengthen | shorten | preset(Preset)
-type Move = change(Edit) | undo_and_redo | reload | copy_link
+type Move = change(Edit) | undo | redo | reload | copy_link | open_link(Text)
+
+const links: List<Text> = ["14.8_nHnn_dusk_brisk_200_5", "22.31_Lnnnd_rain_gentle_300_4"]
 
 // Each move comes with the tab that it's made in. Loading a page is slow, so the test has a few
 // long sessions from seeds, in place of the 200 that a parameter would give it.
@@ -21,9 +23,13 @@ fn drawn_moves(seed: u32) -> List<(Int, Move)> {
       :change(:lengthen),
       :change(:shorten),
       :change(:preset(Preset.all[dice.below(Preset.all.size)])),
-      :undo_and_redo,
+      :undo,
+      :undo,
+      :redo,
       :reload,
       :copy_link,
+      :open_link(links[0]),
+      :open_link(links[1]),
     ]
 
     moves.push((dice.below(2), choices[dice.below(choices.size)]))
@@ -71,27 +77,60 @@ fn expect_shown(tab: BrowserTab, due: Piece) {
   expect tab.texts(css(".mark.lingers")) == lingering.map(lead => "{lead}")
 }
 
-test "every tab has every change, whichever of them it was made in" {
+// The listener's pieces, oldest first, with the position of the one that's saved. `linked` has
+// the piece that each tab is visiting.
+type Work { pieces: List<Piece>, at: Int = 0, linked: List<Piece?> = [none, none] }
+
+fn Work.shown(self, side: Int) -> Piece { @linked[side] else @pieces[@at] }
+
+fn Work.make(edit self, move: Move, tab: BrowserTab, side: Int) {
+  match move {
+    :change(how) => {
+      after = edited(tab, @shown(side), how)
+      if after == @shown(side) { return }
+      @pieces.truncate(@at + 1)
+      if @linked[side].take() is some(visited) { @pieces.push(visited) }
+      @pieces.push(after)
+      @at = @pieces.size - 1
+    }
+    :undo => if @linked[side].take() is some(visited) {
+      tab.click("Undo")
+      @pieces.insert(@at + 1, visited)
+    } else if @at > 0 {
+      tab.click("Undo")
+      @at -= 1
+    }
+    :redo => if @linked[side] is none and @at + 1 < @pieces.size {
+      tab.click("Redo")
+      @at += 1
+    }
+    :reload => tab.reload()
+    :copy_link => tab.click("Copy link")
+    :open_link(link) => {
+      tab.visit("/#{link}")
+      @linked[side] = notation.read(link)
+    }
+  }
+
+  // A link to the saved piece is just the saved piece.
+  @linked = @linked.map(visited => if visited == @pieces[@at] { none } else { visited })
+}
+
+test "every tab has every change, and a later visit can undo them all" {
   set_time_limit(240s)
   seed = u32(each(0..8))
   tabs = [open_tab("/"), open_tab("/")]
-  var made = Preset.night_shift.piece()
+  var work = Work { pieces: [Preset.night_shift.piece()] }
   for (side, move) in drawn_moves(seed) {
-    tab = tabs[side]
-    match move {
-      :change(how) => made = edited(tab, made, how)
-      :undo_and_redo => if tab.is_enabled("Undo") {
-        for label in ["Undo", "Redo"] { tab.click(label) }
-      }
-      :reload => tab.reload()
-      :copy_link => tab.click("Copy link")
-    }
-
-    for either in tabs { expect_shown(either, made) }
+    work.make(move, tabs[side], side)
+    for either, tab in tabs { expect_shown(tab, work.shown(either)) }
   }
 
-  for tab in tabs {
-    tab.reload()
-    expect_shown(tab, made)
+  for tab in tabs { tab.close() }
+  later = open_tab("/")
+  for at in reverse 0..=work.at {
+    expect_shown(later, work.pieces[at])
+    expect later.is_enabled("Undo") == (at > 0)
+    if at > 0 { later.click("Undo") }
   }
 }

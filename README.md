@@ -13,6 +13,7 @@ It's written in Stet, whose pages are experimental. It has only been tried in Ch
 - Every alignment is listed below. Tick **Linger** to stay there for longer than two loops, and press **High**, **Low** or **Doubled** to give that tune to the bell.
 - To go straight to an alignment, press its round button, or its number on the dial. **Hold this lock** keeps you there.
 - The browser saves your piece, and a change in one tab shows in the others. **Copy link** puts a whole piece in an address. Opening someone's link doesn't replace your saved piece until you change theirs.
+- **Undo** goes back through your last 1,000 changes, from any tab and on a later visit. So it brings back a piece that a link or **New piece** has replaced. A change forgets whatever had been undone.
 
 ## The rules that it keeps
 
@@ -49,9 +50,9 @@ It's all in site/src.
 
 | Part | Files |
 |-|-|
-| Rules, with no vars or views | pattern, tunes, groups, phase, scales, piece, score, schedule, notation, presets, invention, and the lemmas in proofs/score |
+| Rules, with no vars or views | pattern, tunes, groups, phase, scales, piece, score, schedule, notation, history, presets, invention, and the lemmas in proofs/score |
 | State | studio (the piece), player (playing it), sharing, keys |
 | Sound | speakers (a port, which tests fake), browser_speakers, synth |
 | Views and their helpers | app, and the rest |
 
-The page uses Stet's look, icons, dialog, menus, toasts, tooltips, shortcuts, list_keys and extra/undo. It leaves extra/data_table, since the alignments are pictures with nothing to sort or filter, and tabs, since an alignment's three tunes are meant to be seen together and none need be chosen.
+The page uses Stet's look, icons, dialog, menus, toasts, tooltips, shortcuts and list_keys. It leaves extra/undo, whose steps can't be saved, extra/data_table, since the alignments are pictures with nothing to sort or filter, and tabs, since an alignment's three tunes are meant to be seen together and none need be chosen.

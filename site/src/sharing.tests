@@ -92,3 +92,18 @@ test "the listener can get their piece back on their next visit, after hearing a
   while not later.is_visible("12 steps") and later.is_enabled("Undo") { later.click("Undo") }
   expect later.texts(css(".length")) == ["12 steps"] and notes(later, 12) == "146128416.74"
 }
+
+test "changes add up, and can be undone, while nothing can be saved" {
+  tab = open_tab("/")
+  tab.set_storage_full(true)
+  for label in ["F4 on step 5", "F4 on step 1", "F4 on step 2", "Undo"] { tab.click(label) }
+  expect notes(tab, 12) == "246128416.74"
+}
+
+test "a tab that slept through another's change doesn't erase it" {
+  tab = open_tab("/")
+  tab.click("F4 on step 5")
+  tab.store(:local, "piece", `"14.8_nHnn_dusk_brisk_200_5"`, is_heard: false)
+  for label in each("F4 on step 3,Undo,Undo", "Undo,Redo").split(',') { tab.click(label) }
+  expect notes(tab, 4) == "14.8"
+}

@@ -1,7 +1,7 @@
 // The piece that the listener is working on, and its history.
 import router
 import storage
-import extra/undo
+import ./history { History }
 import ./invention
 import ./notation
 import ./pattern { Lead, Pitch }
@@ -17,9 +17,10 @@ live own = notation.read(@saved.value) else Preset.night_shift.piece()
 var linked: Piece? = none
 pub live piece = @linked else @own
 
-var history = undo.History<Piece>.new()
-pub live can_undo = @history.can_undo()
-pub live can_redo = @history.can_redo()
+// Every tab shares these steps. Opening a link is one more, until that piece is changed or left.
+live steps = storage.slot("history", History())
+pub live can_undo = @linked is not none or @steps.value.can_undo()
+pub live can_redo = @linked is none and @steps.value.can_redo()
 
 // The knob that made the latest change, if one did.
 var last_knob: Knob? = none
@@ -45,42 +46,59 @@ fn change(make_change: fn(edit Piece), knob: Knob? = none) {
   make_change(edit changed)
   if changed == @piece { return }
 
+  // What's saved isn't what's shown if this is a link's piece, and then Undo has to reach both.
+  shown = notation.write(@piece)
+  replaced = newest_saved()
+  if replaced != shown { @steps.change(it => it.record(replaced)) }
+
   // A slider sends many changes as it's dragged, and Undo takes them back together.
-  if knob is none or knob != @last_knob { @history.record(@piece) }
-  keep(changed, knob)
+  if knob is none or knob != @last_knob { @steps.change(it => it.record(shown)) }
+  keep(notation.write(changed))
+  @last_knob = knob
 }
 
 pub fn step_back() {
-  var earlier = copy @piece
-  if @history.undo(edit earlier) { keep(earlier, none) }
+  if @linked is some(linked) {
+    unsaved = notation.write(linked)
+    @steps.change(it => it.offer_redo(unsaved))
+    show_own()
+  } else if @can_undo {
+    present = newest_saved()
+    keep(@steps.change(it => it.undo(present)))
+  }
 }
 
 pub fn step_forward() {
-  var later = copy @piece
-  if @history.redo(edit later) { keep(later, none) }
+  if not @can_redo { return }
+  present = newest_saved()
+  keep(@steps.change(it => it.redo(present)))
 }
 
 // Shows a piece from a link. It doesn't replace the listener's saved one until they change it.
 pub fn visit(other: Piece) {
-  @history.record(@piece)
-  @linked = other
+  @linked = if other == @own { none } else { other }
   @last_knob = none
 }
 
-fn keep(changed: Piece, knob: Knob?) {
-  @saved.set(notation.write(changed))
-  @linked = none
-  @last_knob = knob
-  clear_address()
+// A tab that was frozen may not have heard of another's change.
+fn newest_saved() -> Text {
+  @saved.read_again()
+  notation.write(@own)
+}
+
+fn keep(line: Text) {
+  @saved.set(line)
+  show_own()
 }
 
 fn follow_other_tab() {
-  @history.clear()
-  @last_knob = none
-  if @linked is none { clear_address() }
+  if @piece == @own { show_own() }
 }
 
-// A link that stayed in the address would hide the saved piece after a reload.
-fn clear_address() {
+fn show_own() {
+  @linked = none
+  @last_knob = none
+
+  // A link that stayed in the address would hide the saved piece after a reload.
   if not router.fragment().is_empty() { router.replace("#") }
 }

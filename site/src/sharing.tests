@@ -107,3 +107,11 @@ test "a tab that slept through another's change doesn't erase it" {
   for label in each("F4 on step 3,Undo,Undo", "Undo,Redo").split(',') { tab.click(label) }
   expect notes(tab, 4) == "14.8"
 }
+
+test "Back from a link shows the listener's own piece again" {
+  tab = open_tab("/")
+  tab.click("F4 on step 5")
+  tab.visit(friends_link)
+  tab.back()
+  expect tab.texts(css(".length")) == ["12 steps"] and notes(tab, 12) == "146128416.74"
+}

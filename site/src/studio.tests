@@ -8,7 +8,7 @@ import ./wording
 with test_tabs, Speakers = FakeSpeakers {}
 
 type Edit = note(Lead, Pitch) | linger(Lead) | lengthen | shorten | preset(Preset)
-type Move = change(Edit) | undo | redo | reload | copy_link | open_link(Text)
+type Move = change(Edit) | undo | redo | reload | copy_link | open_link(Text) | peek_at(Text)
 
 const links: List<Text> = ["14.8_nHnn_dusk_brisk_200_5", "22.31_Lnnnd_rain_gentle_300_4"]
 
@@ -30,6 +30,7 @@ fn drawn_moves(seed: u32) -> List<(Int, Move)> {
       :copy_link,
       :open_link(links[0]),
       :open_link(links[1]),
+      :peek_at(links[dice.below(2)]),
     ]
 
     moves.push((dice.below(2), choices[dice.below(choices.size)]))
@@ -109,6 +110,10 @@ fn Work.make(edit self, move: Move, tab: BrowserTab, side: Int) {
     :open_link(link) => {
       tab.visit("/#{link}")
       @linked[side] = notation.read(link)
+    }
+    :peek_at(link) => if tab.address() != "/#{link}" {
+      tab.visit("/#{link}")
+      tab.back()
     }
   }
 

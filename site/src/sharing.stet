@@ -20,13 +20,14 @@ pub action copy_link() {
 task open_link {
   restart on router.fragment()
 
-  if router.fragment().is_empty() { return }
-  linked = notation.read(router.fragment()) else {
+  line = router.fragment()
+  named = if line.is_empty() { some(studio.own) } else { notation.read(line) }
+  wanted = named else {
     toasts.show("That link's piece couldn't be read. It may have been cut short.", kind: :warning)
     return
   }
 
-  if linked == studio.piece { return }
-  studio.visit(linked)
+  if wanted == studio.piece { return }
+  studio.visit(wanted)
   player.go_to(0)
 }

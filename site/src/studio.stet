@@ -13,7 +13,7 @@ pub type Knob = scale | drift | tempo | linger
 
 // Every tab shows the saved piece, unless it has opened a link to another.
 live saved = storage.slot("piece", "", on.outside_change: follow_other_tab())
-live own = notation.read(@saved.value) else Preset.night_shift.piece()
+pub live own = notation.read(@saved.value) else Preset.night_shift.piece()
 var linked: Piece? = none
 pub live piece = @linked else @own
 

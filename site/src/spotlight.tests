@@ -80,3 +80,13 @@ test "a chosen tune that has no notes leaves the bell silent, and says so" {
   expect tab.is_visible("That tune has no notes now, so the bell rests.")
   expect not Speakers.notes.any(note => note.voice == :bell)
 }
+
+test "shortening it further stays in unison, however quick the presses are" {
+  tab = open_tab("/")
+  tab.click("Listen at 11 ahead")
+  listen(500ms)
+  if each(false, true) { tab.click("Pause") }
+  for _ in 0..3 { tab.click("Remove a step") }
+  listen(500ms)
+  expect tab.texts(css(".readout strong")) == ["Locked in unison"]
+}

@@ -59,7 +59,16 @@ pub fn Phase.fitted(self, size: LoopSize) -> Phase {
   claim result.size == size and result.lead == @lead % size
   claim if size == @size { result == self } else { starts_a_lock(result) }
 
+  // It never puts the listener at an alignment that the machines didn't slip to.
+  claim result.lead == @lead or result.lead == 0
+
   if size == @size { self } else { Phase.locked_at(size, @lead) }
+}
+
+// Removing steps ends in the same place, whether they're noticed one by one or all at once.
+pub proof fn shortenings_add_up(phase: Phase, shorter: LoopSize, shortest: LoopSize) {
+  require shortest <= shorter <= phase.size
+  claim phase.fitted(shorter).fitted(shortest) == phase.fitted(shortest)
 }
 
 // The step after this one. A lock lasts for `lock_loops`, or for ever if that's none.

@@ -19,7 +19,7 @@ It's written in Stet, whose pages are experimental. It has only been tried in Ch
 
 **At each lock, the machines are a whole number of steps apart, with no accumulated drift.** Time is counted in whole ticks (phase.stet, score.stet, proofs/score.stet).
 - Proved: at a lock, both generators strike exactly on the beat, and the drifting one is a whole number of steps ahead. A slip gains exactly one step, at an even pace right up to the lock. Through any number of locks and slips of one pattern, each generator strikes its notes in order, and never skips or repeats one.
-- Proved: each booked beat is the step after the one before it, however often beats are taken back, except that a change in the pattern's length restarts the alignment. Each strike becomes one note, and strikes on the same tick get the same time (schedule.stet).
+- Proved: each booked beat is the step after the one before it, however often beats are taken back, except that a change in the pattern's length restarts the alignment, or unison if that alignment has gone. Each strike becomes one note, and strikes on the same tick get the same time (schedule.stet).
 - Only tested: that those times and the notes' frequencies are right, and that the place is kept after a stall, a pause or an Undo. Play begins again with the step that Pause interrupted. Jumping to an alignment restarts both machines at its lock.
 
 **The listener chooses where to linger** (phase.stet, piece.stet, schedule.stet).

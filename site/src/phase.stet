@@ -54,15 +54,20 @@ pub fn Phase.is_locked(self) -> Bool { @stage is :locked(_) }
 
 pub fn Phase.next_lead(self) -> Lead { (@lead + 1) % @size }
 
-// If the pattern has changed length, the generators start this alignment again.
+// If the pattern has changed length, the generators start this alignment again, or unison if it has
+// gone.
 pub fn Phase.fitted(self, size: LoopSize) -> Phase {
-  claim result.size == size and result.lead == @lead % size
+  claim result.size == size and if @lead < size { result.lead == @lead }
   claim if size == @size { result == self } else { starts_a_lock(result) }
 
   // It never puts the listener at an alignment that the machines didn't slip to.
   claim result.lead == @lead or result.lead == 0
 
-  if size == @size { self } else { Phase.locked_at(size, @lead) }
+  if size == @size {
+    self
+  } else {
+    Phase.locked_at(size, if @lead < size { @lead } else { 0 })
+  }
 }
 
 // Removing steps ends in the same place, whether they're noticed one by one or all at once.

@@ -37,7 +37,7 @@ test "the gap that's drawn grows smoothly from one lock to the next" {
   expect after(34).gap(1.0) == 1.0 and after(35).gap(0.7) == 1.0
 }
 
-test "a change of length restarts the alignment, or wraps one that no longer exists" {
+test "a change of length restarts the alignment, or unison if that no longer exists" {
   expect after(50).fitted(5) == after(50)
   expect after(50).fitted(6) == Phase.locked_at(6, 1)
   expect Phase.locked_at(5, 4).fitted(4) == Phase.locked_at(4, 0)

@@ -14,7 +14,11 @@ pub data Sound { voice: Voice, hertz: F64, start: F64 }
 data Place { size: Int, lead: Int, count: Int = 0, slip: Int? = none }
 
 fn Place.resized(self, size: Int) -> Place {
-  if size == @size { self } else { Place { size, lead: @lead % size } }
+  if size == @size {
+    self
+  } else {
+    Place { size, lead: if @lead < size { @lead } else { 0 } }
+  }
 }
 
 pub type PlainPlayer {

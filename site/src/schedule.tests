@@ -87,7 +87,8 @@ test "whatever is changed in mid-play, no step is lost and the bell only doubles
       expect after.step == (before.step + 1) % after.size
       expect after.lead == (before.lead + gain) % after.size
     } else {
-      expect after == Phase.locked_at(after.size, before.lead)
+      expect after
+        == Phase.locked_at(after.size, if before.lead < after.size { before.lead } else { 0 })
     }
   }
 

@@ -55,3 +55,19 @@ test "each surprise is a new piece, with tunes already chosen" {
   expect tab.attribute(css(".steady .outline"), "points") != first
   expect tab.count(css(".mark.rings")) > 0
 }
+
+// Presses a knob with the pointer, and takes it through `values`.
+fn turn(tab: BrowserTab, knob: Str, values: [Text]) {
+  tab.hover(knob)
+  tab.pointer_down()
+  for value in values { tab.type(knob, value) }
+  tab.pointer_up()
+}
+
+test "Undo brings back the tempo that an earlier drag chose" {
+  tab = open_tab("/")
+  turn(tab, "Tempo", ["350", "400"])
+  turn(tab, "Tempo", ["250", "200"])
+  tab.click("Undo")
+  expect tab.value("Tempo") == "400"
+}

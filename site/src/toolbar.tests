@@ -71,3 +71,30 @@ test "Undo brings back the tempo that an earlier drag chose" {
   tab.click("Undo")
   expect tab.value("Tempo") == "400"
 }
+
+const turns: List<(Text, List<Text>)> = [
+  ("Scale", ["Rain"]), ("Scale", ["Copper"]), ("Drift", ["Brisk"]), ("Drift", ["Glacial"]),
+  ("Tempo", ["310", "320"]), ("Tempo", ["130", "120"]), ("Linger for", ["5", "6"]),
+  ("Linger for", ["15", "16"]),
+]
+
+fn knob_values(tab: BrowserTab) -> List<Text> {
+  ["Scale", "Drift", "Tempo", "Linger for"].map(knob => tab.value(knob))
+}
+
+test "each press of any knob is exactly one step to undo" {
+  set_time_limit(120s)
+  tab = open_tab("/")
+  var before = List<List<Text>>()
+  for (knob, values) in turns {
+    before.push(knob_values(tab))
+    turn(tab, knob, values)
+  }
+
+  for values in reverse before {
+    tab.click("Undo")
+    expect knob_values(tab) == values
+  }
+
+  expect tab.is_disabled("Undo")
+}

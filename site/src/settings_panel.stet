@@ -7,7 +7,7 @@ import ./studio
 pub view SettingsPanel() {
   live now = studio.piece.settings
 
-  <div class="panel settings">
+  <div class="panel settings" on.pointerdown={studio.begin_turn()}>
     <label>
       "Scale"
       <select

@@ -22,8 +22,10 @@ live steps = storage.slot("history", History())
 pub live can_undo = @linked is not none or @steps.value.can_undo()
 pub live can_redo = @linked is none and @steps.value.can_redo()
 
-// The knob that made the latest change, if one did.
+// The knob that made the latest change, if one did and it hasn't been pressed again since.
 var last_knob: Knob? = none
+
+pub fn begin_turn() { @last_knob = none }
 
 pub fn toggle_note(step: Size, pitch: Pitch) { change(it => it.toggle_note(step, pitch)) }
 pub fn add_step() { change(it => it.add_step()) }

@@ -9,6 +9,8 @@ import ./speakers { Speakers, is_canceled }
 pub data FakeSpeakers {
   can_open: Bool = true,
   clock_stops_at: F64 = 1e9,
+  // At this time the clock leaps a minute, as it does for a page that was frozen.
+  stalls_at: F64 = 1e9,
   lag: F64 = 0.0,
   opened: Moment? = none,
   notes: List<Note> = [],
@@ -27,7 +29,8 @@ pub FakeSpeakers is Speakers {
 
   fn now(self) -> F64 {
     opened = @opened else panic("they aren't open")
-    min(F64((Clock.now() - opened).ms()) / 1000.0, @clock_stops_at)
+    seconds = min(F64((Clock.now() - opened).ms()) / 1000.0, @clock_stops_at)
+    if seconds < @stalls_at { seconds } else { seconds + 60.0 }
   }
 
   fn latency(self) -> F64 { @lag }

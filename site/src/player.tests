@@ -84,6 +84,22 @@ test "Play goes on from the step that was heard, even if the picture had fallen 
   expect played(Speakers.notes, :steady, 3.05) == resumed
 }
 
+test "after a stall, all three instruments go on together from the next step"
+    with Speakers = FakeSpeakers { stalls_at: 0.1 } {
+  tab = open_tab("/")
+  tab.set_frame_rate(5)
+  tab.click("Listen at 1 ahead")
+  listen(2s)
+  expect played(Speakers.notes, :steady, 0.05) == "1461.841...."
+
+  // The page wakes at 200 ms, when the fake's clock may be a slice behind.
+  resumed = Speakers.notes.first_where(note => note.start > 1.5)?.start else panic("it stopped")
+  expect 60.22 < resumed < 60.26
+  expect played(Speakers.notes, :steady, resumed) == "6.741461.841"
+  expect played(Speakers.notes, :drifting, resumed) == ".741461.8416"
+  expect played(Speakers.notes, :bell, resumed) == "..411411.411"
+}
+
 test "pressing Play and Pause quickly doesn't play anything twice" {
   tab = open_tab("/")
   for label in ["Play", "Pause", "Play", "Restart"] { tab.click(label) }

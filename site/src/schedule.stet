@@ -37,6 +37,9 @@ pub fn Beat.notes(self, piece: Piece, is_held: Bool) -> List<Note> {
     }
   }
 
+  // A generator is never muted, which would leave the bell on a note that isn't sounding.
+  claim every note in result { note.voice == :bell or note.level == 1.0 }
+
   tick_seconds = @seconds / F64(@phase.ticks_per_step())
   score.strikes(piece, @phase).map(strike => Note {
     voice: strike.voice,
@@ -69,6 +72,11 @@ spec fn chosen_step(before: Phase, piece: Piece, is_held: Bool) -> Phase {
   before.next(if piece.stops[before.lead].lingers { linger_loops } else { 2 }, drift)
 }
 
+spec fn keeps_time(before: Beat, after: Beat, now: F64) -> Bool {
+  spec due = before.start + before.seconds
+  due < now or identical(after.start, due)
+}
+
 pub fn Schedule.new(opening: Phase) -> Schedule { Schedule { opening } }
 
 // Books beats until the lookahead is full, and returns the new ones.
@@ -79,13 +87,21 @@ pub fn Schedule.extend(edit self, piece: Piece, is_held: Bool, now: F64) -> List
     result[i].phase == chosen_step(result[i - 1].phase, piece, is_held)
   }
 
+  // Each lasts for a step at the chosen tempo. Only a stall leaves a gap between two beats.
+  claim every beat in result { identical(beat.seconds, 60.0 / F64(piece.settings.tempo)) }
+  claim if (old @beats).last() is some(last) and result.first() is some(first) {
+    keeps_time(last, first, now)
+  }
+
+  claim every i in 1..result.size { keeps_time(result[i - 1], result[i], now) }
+
   // Booking nothing would keep those claims, so it mustn't stop short of the lookahead.
   claim not ((@beats.last()?.end() else now) < now + lookahead)
 
   // It forgets only the oldest beats, and never the latest.
   spec all = old @beats + result
   claim @beats.size <= all.size and identical(@beats[..], all[all.size - @beats.size..])
-  claim @beats.is_empty() == all.is_empty()
+  claim @beats.is_empty() == all.is_empty() and @opening == old @opening
 
   var added = List<Beat>()
   while (@beats.last()?.end() else now) < now + lookahead {
@@ -133,6 +149,9 @@ pub fn Schedule.retract(edit self, now: F64) -> F64? {
   claim not @beats.any(beat => beat.start >= now + notice)
   claim identical(result, before.get(@beats.size)?.start)
   claim if result is some(due) { due >= now + notice }
+
+  // Even if every beat is taken back, it still knows where to begin.
+  claim @opening == old @opening
 
   first = try @beats.find_where(beat => beat.start >= now + notice)
   due = @beats[first].start

@@ -9,6 +9,7 @@ import ./settings_panel { SettingsPanel }
 import ./speakers { Speakers }
 import ./editor { Editor }
 import ./spotlight { Spotlight }
+import ./synth { Synth }
 import ./toolbar { Toolbar }
 import ./transport { Transport }
 
@@ -16,6 +17,7 @@ with Speakers = BrowserSpeakers {}
 
 // No control can sound a note behind the score's back, except to preview one that's being placed.
 claim never uses Speakers.book except [player.book_ahead, player.audition]
+claim never uses Synth.book except [BrowserSpeakers.book]
 
 view Page() {
   <main class="dark" on.keydown={keys.press(event)}>

@@ -39,12 +39,18 @@ pub fn Piece.new(pattern: Pattern, settings: Settings = Settings {}) -> Piece {
 
 // Puts a note on a step in place of whatever is there, or takes it off if it's there already.
 pub fn Piece.toggle_note(edit self, step: Size, pitch: Pitch) {
+  claim if old @pattern[step] == pitch { @pattern[step] is none } else { @pattern[step] == pitch }
+  claim every at, note in old @pattern { at == step or @pattern[at] == note }
+  claim @stops == old @stops and @settings == old @settings
+
   @pattern[step] = if @pattern[step] == pitch { none } else { pitch }
 }
 
 pub fn Piece.can_add_step(self) -> Bool { @pattern.size < max_steps }
 
 pub fn Piece.add_step(edit self) {
+  claim @pattern.size == min((old @pattern).size + 1, max_steps) and begins_with(self, old self)
+
   if not @can_add_step() { return }
   @pattern.push(none)
   @stops.push(Stop {})
@@ -53,9 +59,18 @@ pub fn Piece.add_step(edit self) {
 pub fn Piece.can_remove_step(self) -> Bool { @pattern.size > min_steps }
 
 pub fn Piece.remove_step(edit self) {
+  claim @pattern.size == max((old @pattern).size - 1, min_steps) and begins_with(old self, self)
+
   if not @can_remove_step() { return }
   @pattern.truncate(@pattern.size - 1)
   @stops.truncate(@pattern.size)
+}
+
+// Whether the longer piece has all of the shorter one's notes, choices and settings.
+spec fn begins_with(longer: Piece, shorter: Piece) -> Bool {
+  longer.settings == shorter.settings
+    and longer.pattern[..shorter.pattern.size] == shorter.pattern
+    and longer.stops[..shorter.stops.size] == shorter.stops
 }
 
 pub fn Piece.toggle_linger(edit self, lead: Lead) {

@@ -115,3 +115,16 @@ test "Back from a link shows the listener's own piece again" {
   tab.back()
   expect tab.texts(css(".length")) == ["12 steps"] and notes(tab, 12) == "146128416.74"
 }
+
+test "a saved piece opens, and a change can be undone, whatever steps were saved with it" {
+  full = List.filled(1000, `"136.71.63.87.1.6_nnLnnHnnDnnnHnnn_copper_gentle_340_4"`).join(",")
+  tab = open_blank_tab()
+  tab.store(:local, "piece", `"14.8_nHnn_dusk_brisk_200_5"`)
+  steps: List<Text?> = [none, "[[[", `{"earlier":[` + full + "]}"]
+  tab.store(:local, "history", steps[each(0..3)])
+  tab.visit("/")
+  tab.click("F4 on step 3")
+  tab.reload()
+  tab.click("Undo")
+  expect notes(tab, 4) == "14.8"
+}

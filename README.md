@@ -7,28 +7,38 @@ It's written in Stet, whose pages are experimental. It has only been tried in Ch
     stet run --watch    # serves it at http://127.0.0.1:8080
     stet prove --thorough && stet test --thorough --scripts
 
+## Questions for the owner
+
+The brief doesn't settle these. Each says what's built, and then the alternative.
+
+- **Is one saved piece enough?** An earlier piece is reached only by Undo, and changing it then forgets the later one. A list of named pieces would keep both.
+- **May the bell outlast the note that it doubles?** It's struck with that note, but takes 5.6 steps to fall silent, against 3.5. It could fade with the note, and sound less like a bell.
+- **Should a change of length restart the alignment?** In mid-slip, that sends the machines back to the lock that they'd left. It could wait for the next lock.
+- **Should Play repeat what sounded after Pause?** It begins with the step that was in the ear at the press. Notes that were already on their way are heard twice, which is four steps at top tempo on headphones that lag by 0.3 s. It could begin after them.
+- **Should a press that just misses a lock still count for it?** Hold, and the tunes beside the grid, go to the next lock once the slip has begun. There could be a moment's grace.
+
 ## Using it
 
 - Press **Play**, and write on the grid, even while it plays. A pattern has 4 to 16 steps. **New piece** has an empty grid, a surprise and four presets.
 - Every alignment is listed below. Tick **Linger** to stay there for longer than two loops, and press **High**, **Low** or **Doubled** to give that tune to the bell.
 - To go straight to an alignment, press its round button, or its number on the dial. **Hold this lock** keeps you there.
 - The browser saves your piece, and a change in one tab shows in the others. **Copy link** puts a whole piece in an address. Opening someone's link doesn't replace your saved piece until you change theirs.
-- **Undo** goes back through your last 1,000 changes, from any tab and on a later visit. So it brings back a piece that a link or **New piece** has replaced. A change forgets whatever had been undone.
+- **Undo** goes back 1,000 steps, from any tab and on a later visit. So it brings back a piece that a link or **New piece** has replaced. A change forgets whatever had been undone.
 
 ## The rules that it keeps
 
 **At each lock, the machines are a whole number of steps apart, with no accumulated drift.** Time is counted in whole ticks (phase.stet, score.stet, proofs/score.stet).
 - Proved: at a lock, both generators strike exactly on the beat, and the drifting one is a whole number of steps ahead. A slip gains exactly one step, at an even pace right up to the lock. Through any number of locks and slips of one pattern, each generator strikes its notes in order, and never skips or repeats one.
-- Proved: each booked beat is the step after the one before it, however often beats are taken back, except that a change in the pattern's length restarts the alignment, or unison if that alignment has gone. Each strike becomes one note, and strikes on the same tick get the same time (schedule.stet).
-- Only tested: that those times and the notes' frequencies are right, and that the place is kept after a stall, a pause or an Undo. Play begins again with the step that Pause interrupted. Jumping to an alignment restarts both machines at its lock.
+- Proved: each booked beat is the step after the one before it, however often beats are taken back, except that a change in the pattern's length restarts the alignment, or unison if that alignment has gone. Each strike becomes one note, and strikes on the same tick get the same time. A beat lasts for one step at the chosen tempo, and starts as the one before it ends, unless the page has stalled (schedule.stet).
+- Only tested: that a note's time within its beat and its frequency are right, and that the place is kept after a stall, a pause or an Undo. Play begins again with the step that Pause interrupted. Jumping to an alignment restarts both machines at its lock.
 
 **The listener chooses where to linger** (phase.stet, piece.stet, schedule.stet).
 - Proved: a lock lasts for two loops, or for the chosen number where Linger is ticked. A held lock never slips, and one that has outstayed its limit slips at the end of its loop. A slip takes its Drift's steps, rounded up to whole loops, whatever is done to Linger, Hold or Drift on the way. These all count from one step to the next, so a jump or a change of length can still cut a lock or a slip short.
-- Only tested: that a change is heard at once, even if what it affects was already booked.
+- Only tested: that a change is heard from the steady generator's next step that's at least 50 ms away, even if that was already booked.
 
 **A highlighted tune uses only notes that are really sounding then** (tunes.stet, score.stet).
 - Proved: the high tune is exactly each step's top note where that's high, the low tune its bottom note where that's low, and the doubled tune the notes that both play. A note is high if it's at least halfway up the pattern's own range. So a pattern with two or more pitches always has both a high and a low tune.
-- Proved: in the score, the bell only strikes a pitch that a generator strikes at the same instant. At a lock it plays each note of the chosen tune once, and in a slip it rests.
+- Proved: in the score, the bell only strikes a pitch that a generator strikes at the same instant. At a lock it plays each note of the chosen tune once, and in a slip it rests. A generator's note is always booked at full level.
 - Checked by the compiler: notes reach the speakers only from the player's `book_ahead`, and from the preview of a note that's being placed, which is proved never to use the bell.
 - Only tested: that `book_ahead` passes on just the score's notes, that the rule still holds when booked notes are canceled and replaced, and how loud the bell is. A bell note dies away a little more slowly than the note that it doubles.
 
@@ -36,11 +46,17 @@ It's written in Stet, whose pages are experimental. It has only been tried in Ch
 - Proved: the list of groups has every alignment exactly once, and two alignments are in the same group exactly when that's so.
 - Only tested: that the page draws that list.
 
+**The listener's work is kept** (piece.stet, history.stet).
+- Proved: placing a note, or adding or removing a step, leaves the rest of the piece alone. The history's Undo and Redo each move by one piece, and lose none. Recording a change forgets only what had been undone, and the oldest of 1,000 steps.
+- Only tested: that the page records each piece before it replaces it, and saves both for every tab.
+- Not covered: a browser that's killed can lose its last minute of saves, and if two tabs save within a few milliseconds, one change may be lost.
+
 ### Where the proofs stop
 
 They cover calls that return, and end at lists of beats, notes and groups. The controls, the player's timing, the synth, the drawings, saving and links are only tested.
 
-- meddling.tests presses the page's controls in mid-play, in drawn orders and at drawn times: edits, settings, presets, Hold, Pause, jumps, Undo and Redo. It compares every note's pitch and time, and the hum's speed, with plain_player.tests, a model that has no ticks and books nothing ahead. Its speakers are fake, but cancel by the same rule as the synth. It has no stalls, which are drawn in schedule.tests, without the player.
+- meddling.tests presses the page's controls in mid-play, in drawn orders and at drawn times: edits, settings, presets, Hold, Pause, jumps, Undo and Redo. It compares every note's pitch and time, and the hum's speed, with plain_player.tests, a model that has no ticks and books nothing ahead. Its speakers are fake, but cancel by the same rule as the synth. It has no stalls, which are drawn in schedule.tests, without the player, and tried once in player.tests.
+- studio.tests edits, undoes, reloads and opens links in two tabs, in drawn orders, and then undoes it all from a third.
 - Other page tests read back the drawings and the booked notes, and compare them with answers that were worked out separately.
 - test/sound.py records the real synth in Chromium, and measures its pitches, the bell, the silence after Pause, and that two very loud pieces don't clip. After one edit, one Hold and one jump in mid-play, the sound has to match a recording in which what they canceled was never booked. The sound has been measured, but nobody has yet judged it by ear.
 

@@ -8,6 +8,7 @@ import ./phase { Drift }
 import ./piece { LingerLoops, Piece }
 import ./plain_player { PlainPlayer }
 import ./presets { Preset }
+import ./reading { named_lock }
 import ./scales { Scale }
 import ./score { Voice }
 import ./speakers { Speakers }
@@ -44,13 +45,18 @@ type Session {
 // A step takes 125 ms. The first slip is from 1.05 s to 4.05 s, and the second starts at 5.55 s.
 const quick_piece = "18.5_lHdl_dusk_brisk_480_3"
 
-fn start_playing() -> Session {
+fn start_playing(lag: F64) -> Session {
   tab = open_tab("/#{quick_piece}")
   tab.set_frame_rate(1)
   piece = notation.read(quick_piece) else panic("that isn't a piece")
 
   // Opening a link can be undone too.
-  var session = Session { tab, model: PlainPlayer(piece), earlier: [Preset.night_shift.piece()] }
+  var session = Session {
+    tab,
+    model: PlainPlayer(piece, lag),
+    earlier: [Preset.night_shift.piece()],
+  }
+
   session.make(:play_or_pause)
   session
 }
@@ -73,8 +79,8 @@ fn Session.make(edit self, move: Move) {
       @model.play()
     }
     :hold => {
+      if @model.is_held { @model.let_go() } else { @model.hold(named_lock(@tab)) }
       @tab.click(css(".hold"))
-      @model.is_held = not @model.is_held
     }
     :restart => {
       @tab.click("Restart")
@@ -186,11 +192,16 @@ fn Session.compare(edit self) {
 
 // In milliseconds.
 type Gap = Int where 0 <= it <= 2500
+type Lag = Int where 0 <= it <= 2000
 type Moves = List<(Gap, Move)> where it.size <= 20
 
-test "whatever is pressed in mid-play, the page plays what the plain player does" (moves: Moves) {
+test "whatever is pressed in mid-play, the page plays what the plain player does" (
+  moves: Moves,
+  lag: Lag,
+) {
   set_time_limit(240s)
-  var session = start_playing()
+  Speakers.lag = F64(lag) / 1000.0
+  var session = start_playing(Speakers.lag)
   for (gap, move) in moves {
     session.listen(gap)
     session.make(move)
@@ -212,7 +223,7 @@ const tour: List<Move> = [
 test "it does so for every kind of move, whether they come at once or far apart" {
   set_time_limit(240s)
   gap = each(0, 40, 300, 900, 2100)
-  var session = start_playing()
+  var session = start_playing(Speakers.lag)
   for move in tour {
     session.listen(gap)
     session.make(move)
@@ -221,4 +232,22 @@ test "it does so for every kind of move, whether they come at once or far apart"
   session.listen(4500)
   session.compare()
   expect Voice.all.all(voice => Speakers.notes.any(note => note.voice == voice))
+}
+
+// These come on both sides of the ends of the first two locks, as they're booked and as they're
+// heard. With the longest lag, the machines have left even the lock that's named as the next.
+test "Hold keeps the lock that its label names, whenever it's pressed" {
+  set_time_limit(240s)
+  Speakers.lag = each(0.0, 0.3, 1.8)
+  var session = start_playing(Speakers.lag)
+  session.listen(each(990, 1020, 1300, 2500, 3900, 5490, 5520, 5800))
+  named = named_lock(session.tab)
+  session.make(:hold)
+  session.listen(6500)
+  expect session.tab.is_visible("Held until you let go") and named_lock(session.tab) == named
+
+  // Letting go shows that the lock's loops were counted.
+  session.make(:hold)
+  session.listen(1500)
+  session.compare()
 }

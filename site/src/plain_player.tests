@@ -23,7 +23,9 @@ fn Place.resized(self, size: Int) -> Place {
 
 pub type PlainPlayer {
   pub piece: Piece,
-  pub is_held: Bool = false,
+  // How far the ear is behind the speakers, in seconds.
+  lag: F64,
+  pub readonly is_held: Bool = false,
   pub readonly is_playing: Bool = false,
   pub readonly sounds: List<Sound> = [],
   pub readonly hum_speeds: List<(F64, F64)> = [],
@@ -35,9 +37,9 @@ pub type PlainPlayer {
   steps: List<(F64, Place)> = [],
 }
 
-pub fn PlainPlayer.new(piece: Piece) -> PlainPlayer {
+pub fn PlainPlayer.new(piece: Piece, lag: F64) -> PlainPlayer {
   unison = Place { size: piece.pattern.size, lead: 0 }
-  PlainPlayer { piece, bookmark: unison, opening: unison }
+  PlainPlayer { piece, lag, bookmark: unison, opening: unison }
 }
 
 pub fn PlainPlayer.play(edit self) {
@@ -48,12 +50,12 @@ pub fn PlainPlayer.play(edit self) {
   @next_due = @now + reaction
 }
 
-// Play will go on from the step that was sounding.
+// Play will go on from the step that was in the ear.
 pub fn PlainPlayer.pause(edit self) {
   @fall_silent()
   @is_playing = false
   for (start, place) in @steps {
-    if start <= @now { @bookmark = place }
+    if start <= @now - @lag { @bookmark = place }
   }
 }
 
@@ -61,6 +63,19 @@ pub fn PlainPlayer.jump(edit self, lead: Int) {
   @bookmark = Place { size: @piece.pattern.size, lead }
   if @is_playing { @play() }
 }
+
+// `named` is the lock that the page names at the press. If the machines have left it, they start it
+// again, with all of its loops behind them.
+pub fn PlainPlayer.hold(edit self, named: Int) {
+  @is_held = true
+  Place { size, lead, slip, .. } = @next_place()
+  bound_for = if slip is none { lead } else { (lead + 1) % size }
+  if not @is_playing or bound_for == named { return }
+  @bookmark = Place { size, lead: named, count: @loops_at(named) * size }
+  @play()
+}
+
+pub fn PlainPlayer.let_go(edit self) { @is_held = false }
 
 pub fn PlainPlayer.audition(edit self, pitch: Pitch?) {
   if not @is_playing { @sound(:steady, pitch, @now + reaction) }
@@ -77,6 +92,10 @@ fn PlainPlayer.fall_silent(edit self) {
   @hum_speeds.retain(((start, _)) => start < end)
 }
 
+fn PlainPlayer.loops_at(self, lead: Int) -> Int {
+  if @piece.stops[lead].lingers { @piece.settings.linger_loops } else { 2 }
+}
+
 fn PlainPlayer.next_place(self) -> Place {
   size = @piece.pattern.size
   (_, last) = @steps.last() else return @opening.resized(size)
@@ -85,7 +104,7 @@ fn PlainPlayer.next_place(self) -> Place {
   count = last.count + 1
   if last.slip == count { return Place { size, lead: (last.lead + 1) % size } }
 
-  loops = if @piece.stops[last.lead].lingers { @piece.settings.linger_loops } else { 2 }
+  loops = @loops_at(last.lead)
   if last.slip is none and not @is_held and count % size == 0 and count >= loops * size {
     var slip = size
     while slip < @piece.settings.drift.steps { slip += size }

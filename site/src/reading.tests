@@ -1,4 +1,4 @@
-// Helpers that read the page's drawings back from where their shapes really are.
+// Helpers that read the page back, and its drawings from where their shapes really are.
 import test_tabs { BrowserTab, css }
 
 // The circles that match `selector`, written as a pattern of `size` steps, such as "14.6".
@@ -17,4 +17,13 @@ pub fn drawn(tab: BrowserTab, selector: Str, size: Int) -> Text {
   // A circle that's between two steps wouldn't have been found.
   expect tab.count(css(selector)) == text.replace(".", "").size
   text
+}
+
+// The alignment that Hold's label stands for, which the readout beside it names.
+pub fn named_lock(tab: BrowserTab) -> Int {
+  headline = tab.texts(css(".readout strong"))[0]
+  label = if headline.starts_with("Locked") { "Hold this lock" } else { "Hold next lock" }
+  expect tab.texts(css(".hold")) == [label]
+  if headline.ends_with("unison") { return 0 }
+  headline.words().list().filter_map(word => word.to_int())[0]
 }

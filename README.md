@@ -21,7 +21,8 @@ The brief doesn't settle these. Each says what's built, and then the alternative
 
 - Press **Play**, and write on the grid, even while it plays. A pattern has 4 to 16 steps. **New piece** has an empty grid, a surprise and four presets.
 - Every alignment is listed below. Tick **Linger** to stay there for longer than two loops, and press **High**, **Low** or **Doubled** to give that tune to the bell.
-- To go straight to an alignment, press its round button, or its number on the dial. **Hold this lock** keeps you there.
+- To go straight to an alignment, press its round button, or its number on the dial.
+- **Hold** keeps the lock that its label names, whenever you press it. If the slip out of that lock can still be called off, no note moves. If it's too late, both machines start the lock again from the top of the pattern. It has had its loops, so once you let go it slips at the end of the loop that it's on, unless you've since asked to linger there for longer. Once the label reads **Hold next lock**, the slip that's shown goes on to the next lock.
 - The browser saves your piece, and a change in one tab shows in the others. **Copy link** puts a whole piece in an address. Opening someone's link doesn't replace your saved piece until you change theirs.
 - **Undo** goes back 1,000 steps, from any tab and on a later visit. So it brings back a piece that a link or **New piece** has replaced. A change forgets whatever had been undone.
 
@@ -30,10 +31,12 @@ The brief doesn't settle these. Each says what's built, and then the alternative
 **At each lock, the machines are a whole number of steps apart, with no accumulated drift.** Time is counted in whole ticks (phase.stet, score.stet, proofs/score.stet).
 - Proved: at a lock, both generators strike exactly on the beat, and the drifting one is a whole number of steps ahead. A slip gains exactly one step, at an even pace right up to the lock. Through any number of locks and slips of one pattern, each generator strikes its notes in order, and never skips or repeats one.
 - Proved: each booked beat is the step after the one before it, however often beats are taken back, except that a change in the pattern's length restarts the alignment, or unison if that alignment has gone. Each strike becomes one note, and strikes on the same tick get the same time. A beat lasts for one step at the chosen tempo, and starts as the one before it ends, unless the page has stalled (schedule.stet).
-- Only tested: that a note's time within its beat and its frequency are right, and that the place is kept after a stall, a pause or an Undo. Play begins again with the step that Pause interrupted. Jumping to an alignment restarts both machines at its lock.
+- Only tested: that a note's time within its beat and its frequency are right, and that the place is kept after a stall, a pause or an Undo. Play begins again with the step that Pause interrupted. A jump to an alignment, or a late Hold, restarts both machines at that lock.
 
 **The listener chooses where to linger** (phase.stet, piece.stet, schedule.stet).
-- Proved: a lock lasts for two loops, or for the chosen number where Linger is ticked. A held lock never slips, and one that has outstayed its limit slips at the end of its loop. A slip takes its Drift's steps, rounded up to whole loops, whatever is done to Linger, Hold or Drift on the way. These all count from one step to the next, so a jump or a change of length can still cut a lock or a slip short.
+- Proved: a lock lasts for two loops, or for the chosen number where Linger is ticked. A held lock never slips, and one that has outstayed its limit slips at the end of its loop. A slip takes its Drift's steps, rounded up to whole loops, whatever is done to Linger, Hold or Drift on the way. These all count from one step to the next, so a jump, a late Hold or a change of length can still cut a lock or a slip short.
+- Proved: given the step that's shown, Hold asks for a restart exactly when the booked beats have left the lock that it names. The restart is at the top of that lock, with its loops counted. The beats that are booked while Hold is on never get past one lock.
+- Only tested: that the button and H pass on the step that's shown and make that restart, and that the label agrees.
 - Only tested: that a change is heard from the steady generator's next step that's at least 50 ms away, even if that was already booked.
 
 **A highlighted tune uses only notes that are really sounding then** (tunes.stet, score.stet).
@@ -55,7 +58,7 @@ The brief doesn't settle these. Each says what's built, and then the alternative
 
 They cover calls that return, and end at lists of beats, notes and groups. The controls, the player's timing, the synth, the drawings, saving and links are only tested.
 
-- meddling.tests presses the page's controls in mid-play, in drawn orders and at drawn times: edits, settings, presets, Hold, Pause, jumps, Undo and Redo. It compares every note's pitch and time, and the hum's speed, with plain_player.tests, a model that has no ticks and books nothing ahead. Its speakers are fake, but cancel by the same rule as the synth. It has no stalls, which are drawn in schedule.tests, without the player, and tried once in player.tests.
+- meddling.tests presses the page's controls in mid-play, in drawn orders, at drawn times and with a drawn lag of up to 2 s: edits, settings, presets, Hold, Pause, jumps, Undo and Redo. It compares every note's pitch and time, and the hum's speed, with plain_player.tests, a model that has no ticks and books nothing ahead. Its speakers are fake, but cancel by the same rule as the synth. It has no stalls, which are drawn in schedule.tests, without the player, and tried once in player.tests.
 - studio.tests edits, undoes, reloads and opens links in two tabs, in drawn orders, and then undoes it all from a third.
 - Other page tests read back the drawings and the booked notes, and compare them with answers that were worked out separately.
 - test/sound.py records the real synth in Chromium, and measures its pitches, the bell, the silence after Pause, and that two very loud pieces don't clip. After one edit, one Hold and one jump in mid-play, the sound has to match a recording in which what they canceled was never booked. The sound has been measured, but nobody has yet judged it by ear.

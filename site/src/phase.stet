@@ -48,11 +48,19 @@ pub fn Phase.locked_at(size: LoopSize, lead: Lead) -> Phase {
   Phase { size, step: 0, lead: lead % size, stage: :locked(0) }
 }
 
+// The top of the pattern, at a lock that has already had `loops_done` loops.
+pub fn Phase.locked_after(size: LoopSize, lead: Lead, loops_done: Loops) -> Phase {
+  Phase { ..Phase.locked_at(size, lead), stage: :locked(loops_done) }
+}
+
 pub spec fn starts_a_lock(phase: Phase) -> Bool { phase.step == 0 and phase.stage == :locked(0) }
 
 pub fn Phase.is_locked(self) -> Bool { @stage is :locked(_) }
 
 pub fn Phase.next_lead(self) -> Lead { (@lead + 1) % @size }
+
+// The alignment of this lock, or in a slip, of the lock that's coming.
+pub fn Phase.lock_lead(self) -> Lead { if @is_locked() { @lead } else { @next_lead() } }
 
 // If the pattern has changed length, the generators start this alignment again, or unison if it has
 // gone.
@@ -106,6 +114,7 @@ pub fn Phase.next(self, lock_loops: Loops?, drift: Drift) -> Phase {
 
   // The listener never loses a held lock, or hears a lock begin or end in mid-loop.
   claim if @is_locked() and lock_loops is none { result.is_locked() }
+  claim if lock_loops is none { result.lock_lead() == @lock_lead() }
   claim if result.is_locked() != @is_locked() { result.step == 0 }
 
   step = (@step + 1) % @size

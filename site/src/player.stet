@@ -26,7 +26,19 @@ pub fn toggle_play() {
   if @is_playing { pause() } else { play() }
 }
 
-pub fn toggle_hold() { @is_held = not @is_held }
+// Hold keeps the lock that's shown, though the speakers are ahead of the page and may have left it.
+pub fn toggle_hold() {
+  @is_held = not @is_held
+  if not (@is_held and @is_playing) { return }
+
+  // This can't wait for `keep_booking`, since by then the slip may be too near to cancel.
+  take_back()
+  if @booked.restart_for_hold(@place, studio.piece) is some(start) {
+    jump_to(start)
+  } else {
+    book_ahead()
+  }
+}
 
 pub fn set_volume(percent: Int) {
   @volume_percent = percent
@@ -34,8 +46,10 @@ pub fn set_volume(percent: Int) {
 }
 
 // Moves to the start of a lock, and goes on playing if it was.
-pub fn go_to(lead: Lead) {
-  @heard = Phase.locked_at(studio.piece.pattern.size, lead)
+pub fn go_to(lead: Lead) { jump_to(Phase.locked_at(studio.piece.pattern.size, lead)) }
+
+fn jump_to(start: Phase) {
+  @heard = start
   @part = 0.0
   if @is_playing { play() }
 }
@@ -87,12 +101,16 @@ fn book_ahead() {
   }
 }
 
+fn take_back() {
+  if @booked.retract(Speakers.now()) is some(due) { Speakers.cancel_from(due) }
+}
+
 // This goes by a timer and not by frames, which a hidden tab doesn't get.
 task keep_booking {
   run while @is_playing
   restart on studio.piece, @is_held
 
-  if @booked.retract(Speakers.now()) is some(due) { Speakers.cancel_from(due) }
+  take_back()
   loop {
     book_ahead()
     await sleep(200ms)

@@ -87,6 +87,13 @@ pub fn Schedule.extend(edit self, piece: Piece, is_held: Bool, now: F64) -> List
     result[i].phase == chosen_step(result[i - 1].phase, piece, is_held)
   }
 
+  // While Hold is on, they never get past one lock.
+  claim if is_held {
+    every beat in result {
+      beat.phase.lock_lead() == (old self).coming(piece, true).lock_lead()
+    }
+  }
+
   // Each lasts for a step at the chosen tempo. Only a stall leaves a gap between two beats.
   claim every beat in result { identical(beat.seconds, 60.0 / F64(piece.settings.tempo)) }
   claim if (old @beats).last() is some(last) and result.first() is some(first) {
@@ -157,6 +164,29 @@ pub fn Schedule.retract(edit self, now: F64) -> F64? {
   due = @beats[first].start
   @beats.truncate(first)
   due
+}
+
+// Where the machines have to start again for Hold to keep the lock that the page names, which is
+// none unless the booked beats have left it. Take back what can still be canceled first.
+pub fn Schedule.restart_for_hold(self, shown: Phase, piece: Piece) -> Phase? {
+  require shown.size == piece.pattern.size
+
+  // Either way, the listener gets the lock that's shown, or the one that a slip is shown nearing.
+  spec named = if shown.is_locked() { shown.lead } else { (shown.lead + 1) % shown.size }
+  claim (result is none) == (@coming(piece, true).lock_lead() == named)
+
+  // It starts again from the top, with its loops behind it.
+  claim if result is some(start) {
+    start.size == shown.size
+      and start.lead == named
+      and start.step == 0
+      and start.stage == :locked(piece.loops_at(named))
+  }
+
+  lead = shown.lock_lead()
+  latest = @beats.last()?.phase else @opening
+  if latest.fitted(shown.size).lock_lead() == lead { return none }
+  Phase.locked_after(shown.size, lead, piece.loops_at(lead))
 }
 
 pub fn Schedule.beat_at(self, time: F64) -> Beat? { @beats.last_where(beat => beat.start <= time) }

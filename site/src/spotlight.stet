@@ -8,7 +8,7 @@ import ./wording
 
 pub view Spotlight() {
   live is_locked = player.place.is_locked()
-  live lead = if @is_locked { player.place.lead } else { player.place.next_lead() }
+  live lead = player.place.lock_lead()
   live name = wording.alignment(@lead).lower_ascii()
 
   <section class="panel spotlight" aria-labelledby="spotlight-title">

@@ -1,5 +1,5 @@
-import test_tabs { css, open_tab }
-import ./listening { FakeSpeakers }
+import test_tabs { BrowserTab, css, open_tab }
+import ./listening { FakeSpeakers, listen }
 import ./speakers { Speakers }
 
 with test_tabs, Speakers = FakeSpeakers {}
@@ -34,4 +34,42 @@ test "P works on the Drift list, and the arrow keys still choose from it" {
   expect tab.texts(css(".play")) == ["Play"]
   tab.press("up")
   expect tab.value("Drift") == "gentle" and tab.is_focused("Drift")
+}
+
+// The key repeats too, since the browser would act on a repeat that the page let through.
+fn press_long(tab: BrowserTab, key: Str) {
+  tab.key_down(key)
+  tab.key_repeat(key)
+  tab.key_up(key)
+}
+
+fn report(tab: BrowserTab) -> Text {
+  "On {tab.name_of(css(":focus"))}: {tab.texts(css(".play, .readout span")).join(", ")}"
+}
+
+test "wherever the Tab key can go, P, H and R do their jobs and never change the piece" {
+  set_time_limit(240s)
+
+  // A loop takes half a second. Any change to a link's piece takes it out of the address.
+  link = "/#18.5_lHdl_dusk_gentle_480_3"
+  tab = open_tab(link)
+  tab.set_frame_rate(1)
+  var visited = List<Text>()
+  while visited.last() != "Doubled tune at 2 ahead" {
+    tab.press("tab")
+    control = tab.name_of(css(":focus"))
+    visited.push(control)
+
+    press_long(tab, "p")
+    listen(700ms, slice: 350ms)
+    press_long(tab, "p")
+    expect report(tab) == "On {control}: Play, Loop 2 of 2"
+    press_long(tab, "h")
+    expect report(tab) == "On {control}: Play, Held until you let go"
+    press_long(tab, "h")
+    press_long(tab, "r")
+    expect report(tab) == "On {control}: Play, Loop 1 of 2" and tab.address() == link
+  }
+
+  expect visited.size == tab.count(css(":is(button, input, select):enabled:not([tabindex='-1'])"))
 }

@@ -23,6 +23,7 @@ The brief doesn't settle these. Each says what's built, and then the alternative
 - Every alignment is listed below. Tick **Linger** to stay there for longer than two loops, and press **High**, **Low** or **Doubled** to give that tune to the bell.
 - To go straight to an alignment, press its round button, or its number on the dial.
 - **Hold** keeps the lock that its label names, whenever you press it. If the slip out of that lock can still be called off, no note moves. If it's too late, both machines start the lock again from the top of the pattern. It has had its loops, so once you let go it slips at the end of the loop that it's on, unless you've since asked to linger there for longer. Once the label reads **Hold next lock**, the slip that's shown goes on to the next lock.
+- **P** plays or pauses, **H** holds or lets go, and **R** restarts from unison. They never change your piece. They work while the Scale or Drift list is closed and has the focus, and the arrow keys still choose from it. An open list keeps the keys for itself.
 - The browser saves your piece, and a change in one tab shows in the others. **Copy link** puts a whole piece in an address. Opening someone's link doesn't replace your saved piece until you change theirs.
 - **Undo** goes back 1,000 steps, from any tab and on a later visit. So it brings back a piece that a link or **New piece** has replaced. A change forgets whatever had been undone.
 
@@ -56,10 +57,11 @@ The brief doesn't settle these. Each says what's built, and then the alternative
 
 ### Where the proofs stop
 
-They cover calls that return, and end at lists of beats, notes and groups. The controls, the player's timing, the synth, the drawings, saving and links are only tested.
+They cover calls that return, and end at lists of beats, notes and groups. The controls, the keys, the player's timing, the synth, the drawings, saving and links are only tested.
 
 - meddling.tests presses the page's controls in mid-play, in drawn orders, at drawn times and with a drawn lag of up to 2 s: edits, settings, presets, Hold, Pause, jumps, Undo and Redo. It compares every note's pitch and time, and the hum's speed, with plain_player.tests, a model that has no ticks and books nothing ahead. Its speakers are fake, but cancel by the same rule as the synth. It has no stalls, which are drawn in schedule.tests, without the player, and tried once in player.tests.
 - studio.tests edits, undoes, reloads and opens links in two tabs, in drawn orders, and then undoes it all from a third.
+- keys.tests presses P, H and R on every control that the Tab key reaches, and checks that each does its job and leaves the piece alone.
 - Other page tests read back the drawings and the booked notes, and compare them with answers that were worked out separately.
 - test/sound.py records the real synth in Chromium, and measures its pitches, the bell, the silence after Pause, and that two very loud pieces don't clip. After one edit, one Hold and one jump in mid-play, the sound has to match a recording in which what they canceled was never booked. The sound has been measured, but nobody has yet judged it by ear.
 

@@ -16,7 +16,9 @@ pub const commands: List<Command<Shortcut>> = [
 var listener = shortcuts.Listener()
 
 pub fn press(event: KeyEvent) {
-  shortcut = @listener.press(event, commands) else return
+  // Stet counts a list as a text field, and would leave it every letter, so that R picked Rain.
+  // This page has no real text field.
+  shortcut = @listener.press(KeyEvent { ..event, in_text_field: false }, commands) else return
   match shortcut {
     :undo => studio.step_back()
     :redo => studio.step_forward()

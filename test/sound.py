@@ -127,6 +127,10 @@ def check_canceling(port, lingering):
     jump = {"press": "#alignment-1 .listen", "at": 3.8}
     check_same("A jump away from a slip", record(port, passing, **jump), record(port, LINGERING, **jump))
 
+    # At 4.02 s the slip is too near to cancel, so Hold starts the lock again, as its round button does.
+    late, again = (record(port, passing, press=control, at=4.02) for control in [".hold", "#alignment-1 .listen"])
+    check_same("A lock that's held too late", late, again)
+
 
 def main():
     if not CHROMIUM:

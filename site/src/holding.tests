@@ -108,3 +108,17 @@ test "after a late Hold on the longest lock, the bell goes on with its tune"
     })
   }
 }
+
+test "ticking Linger after a Hold gives the rest of those loops, whether or not Hold was late" {
+  set_time_limit(120s)
+  (time, slip_start) = each((4790ms, "9.65"), (4820ms, "9.67"))
+  tab = play_for(time)
+  tab.click("Hold this lock")
+  listen(1s, slice: 200ms)
+  tab.click(css(".spotlight input"))
+  tab.click("Hold this lock")
+  expect readout(tab) == "Locked in unison: Loop 3 of 4"
+  listen(4s, slice: 200ms)
+  slipping = Speakers.hum_speeds.filter(((start, speed)) => start > 4.9 and speed > 1.0)
+  expect slipping[0].0.to_fixed(2) == slip_start
+}

@@ -60,7 +60,9 @@ pub fn Phase.is_locked(self) -> Bool { @stage is :locked(_) }
 pub fn Phase.next_lead(self) -> Lead { (@lead + 1) % @size }
 
 // The alignment of this lock, or in a slip, of the lock that's coming.
-pub fn Phase.lock_lead(self) -> Lead { if @is_locked() { @lead } else { @next_lead() } }
+pub fn Phase.lock_lead(self) -> Lead {
+  if @is_locked() { @lead } else { @next_lead() }
+}
 
 // If the pattern has changed length, the generators start this alignment again, or unison if it has
 // gone.

@@ -7,24 +7,16 @@ It's written in Stet, whose pages are experimental. It has only been tried in Ch
     stet run --watch    # serves it at http://127.0.0.1:8080
     stet prove --thorough && stet test --thorough --scripts
 
-## Questions for the owner
-
-The brief doesn't settle these. Each says what's built, and then the alternative.
-
-- **Is one saved piece enough?** An earlier piece is reached only by Undo, and changing it then forgets the later one. A list of named pieces would keep both.
-- **May the bell outlast the note that it doubles?** It's struck with that note, but takes 5.6 steps to fall silent, against 3.5. It could fade with the note, and sound less like a bell.
-- **Should a change of length restart the alignment?** In mid-slip, that sends the machines back to the lock that they'd left. It could wait for the next lock.
-- **Should Play repeat what sounded after Pause?** It begins with the step that was in the ear at the press. Notes that were already on their way are heard twice, which is four steps at top tempo on headphones that lag by 0.3 s. It could begin after them.
-- **Should a press that just misses a lock still count for it?** Hold, and the tunes beside the grid, go to the next lock once the slip has begun. There could be a moment's grace.
-
 ## Using it
 
 - Press **Play**, and write on the grid, even while it plays. A pattern has 4 to 16 steps. **New piece** has an empty grid, a surprise and four presets.
-- Every alignment is listed below. Tick **Linger** to stay there for longer than two loops, and press **High**, **Low** or **Doubled** to give that tune to the bell.
+- A change of length starts the alignment again. In mid-slip, it goes back to the lock just left.
+- Play begins with the step that was in the ear at Pause, even if a few notes are then heard twice. That's four steps at top tempo, on headphones that lag by 0.3 s.
+- Every alignment is listed below. Tick **Linger** to stay there for longer than two loops, and press **High**, **Low** or **Doubled** to give that tune to the bell. A tune or Linger beside the grid goes to the alignment that's named above it at the press.
 - To go straight to an alignment, press its round button, or its number on the dial.
 - **Hold** keeps the lock that its label names, whenever you press it. If the slip out of that lock can still be called off, no note moves. If it's too late, both machines start the lock again from the top of the pattern. It has had its loops, so once you let go it slips at the end of the loop that it's on, unless you've since asked to linger there for longer. Once the label reads **Hold next lock**, the slip that's shown goes on to the next lock.
-- **P** plays or pauses, **H** holds or lets go, and **R** restarts from unison. They never change your piece. They work while the Scale or Drift list is closed and has the focus, and the arrow keys still choose from it. An open list keeps the keys for itself.
-- The browser saves your piece, and a change in one tab shows in the others. **Copy link** puts a whole piece in an address. Opening someone's link doesn't replace your saved piece until you change theirs.
+- **P** plays or pauses, **H** holds or lets go, and **R** restarts from unison. They never change your piece. They work while the Scale or Drift list is closed and has the focus, and the arrow keys still choose from it. While a list is open the keys are the browser's, and a letter picks an option.
+- The browser saves one piece, and a change in one tab shows in the others. **Copy link** puts a whole piece in an address, which is the way to keep another. Opening someone's link doesn't replace your saved piece until you change theirs.
 - **Undo** goes back 1,000 steps, from any tab and on a later visit. So it brings back a piece that a link or **New piece** has replaced. A change forgets whatever had been undone.
 
 ## The rules that it keeps
@@ -32,7 +24,7 @@ The brief doesn't settle these. Each says what's built, and then the alternative
 **At each lock, the machines are a whole number of steps apart, with no accumulated drift.** Time is counted in whole ticks (phase.stet, score.stet, proofs/score.stet).
 - Proved: at a lock, both generators strike exactly on the beat, and the drifting one is a whole number of steps ahead. A slip gains exactly one step, at an even pace right up to the lock. Through any number of locks and slips of one pattern, each generator strikes its notes in order, and never skips or repeats one.
 - Proved: each booked beat is the step after the one before it, however often beats are taken back, except that a change in the pattern's length restarts the alignment, or unison if that alignment has gone. Each strike becomes one note, and strikes on the same tick get the same time. A beat lasts for one step at the chosen tempo, and starts as the one before it ends, unless the page has stalled (schedule.stet).
-- Only tested: that a note's time within its beat and its frequency are right, and that the place is kept after a stall, a pause or an Undo. Play begins again with the step that Pause interrupted. A jump to an alignment, or a late Hold, restarts both machines at that lock.
+- Only tested: that a note's time within its beat and its frequency are right, and that the place is kept after a stall, a pause or an Undo. A jump to an alignment, or a late Hold, restarts both machines at that lock.
 
 **The listener chooses where to linger** (phase.stet, piece.stet, schedule.stet).
 - Proved: a lock lasts for two loops, or for the chosen number where Linger is ticked. A held lock never slips, and one that has outstayed its limit slips at the end of its loop. A slip takes its Drift's steps, rounded up to whole loops, whatever is done to Linger, Hold or Drift on the way. These all count from one step to the next, so a jump, a late Hold or a change of length can still cut a lock or a slip short.
@@ -44,7 +36,8 @@ The brief doesn't settle these. Each says what's built, and then the alternative
 - Proved: the high tune is exactly each step's top note where that's high, the low tune its bottom note where that's low, and the doubled tune the notes that both play. A note is high if it's at least halfway up the pattern's own range. So a pattern with two or more pitches always has both a high and a low tune.
 - Proved: in the score, the bell only strikes a pitch that a generator strikes at the same instant. At a lock it plays each note of the chosen tune once, and in a slip it rests. A generator's note is always booked at full level.
 - Checked by the compiler: notes reach the speakers only from the player's `book_ahead`, and from the preview of a note that's being placed, which is proved never to use the bell.
-- Only tested: that `book_ahead` passes on just the score's notes, that the rule still holds when booked notes are canceled and replaced, and how loud the bell is. A bell note dies away a little more slowly than the note that it doubles.
+- Only tested: that `book_ahead` passes on just the score's notes, that the rule still holds when booked notes are canceled and replaced, and how loud the bell is.
+- What counts is that they're struck together. The bell may ring longer than the note that it doubles, and takes 5.6 steps to fall silent, against 3.5.
 
 **Alignments that produce the same combined pattern are grouped together** (groups.stet). The brief doesn't define "the same". Here it means the same notes in the same order, whichever machine plays them, and wherever the loop starts. So 3 ahead is grouped with 9 ahead, out of 12.
 - Proved: the list of groups has every alignment exactly once, and two alignments are in the same group exactly when that's so.

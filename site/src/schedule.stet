@@ -68,8 +68,9 @@ spec fn goes_on(before: Phase, after: Phase) -> Bool {
 spec fn chosen_step(before: Phase, piece: Piece, is_held: Bool) -> Phase {
   Settings { linger_loops, drift, .. } = piece.settings
   if before.size != piece.pattern.size { return before.fitted(piece.pattern.size) }
-  if is_held { return before.next(none, drift) }
-  before.next(if piece.stops[before.lead].lingers { linger_loops } else { 2 }, drift)
+  spec goal = (before.lead + 1) % before.size
+  if is_held { return before.next(none, drift, goal) }
+  before.next(if piece.stops[before.lead].lingers { linger_loops } else { 2 }, drift, goal)
 }
 
 spec fn keeps_time(before: Beat, after: Beat, now: F64) -> Bool {
@@ -144,7 +145,8 @@ fn Schedule.following(self, piece: Piece, is_held: Bool, now: F64) -> Beat {
   }
 
   loops = if is_held { none } else { some(piece.loops_at(last.phase.lead)) }
-  Beat { phase: last.phase.next(loops, piece.settings.drift), start, seconds }
+  goal = (last.phase.lead + 1) % size
+  Beat { phase: last.phase.next(loops, piece.settings.drift, goal), start, seconds }
 }
 
 // Takes back the beats that haven't begun, so that a change is heard at once. Returns when the
@@ -172,7 +174,7 @@ pub fn Schedule.restart_for_hold(self, shown: Phase, piece: Piece) -> Phase? {
   require shown.size == piece.pattern.size
 
   // Either way, the listener gets the lock that's shown, or the one that a slip is shown nearing.
-  spec named = if shown.is_locked() { shown.lead } else { (shown.lead + 1) % shown.size }
+  spec named = if shown.stage is :slipping(_, _, goal) { goal } else { shown.lead }
   claim (result is none) == (@coming(piece, true).lock_lead() == named)
 
   // It starts again from the top, with its loops behind it.

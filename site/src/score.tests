@@ -9,7 +9,7 @@ fn sample() -> Piece {
 
 fn steps_into(piece: Piece, steps: Int) -> Phase {
   var phase = Phase.locked_at(piece.pattern.size, 1)
-  for _ in 0..steps { phase = phase.next(piece.loops_at(phase.lead), :brisk) }
+  for _ in 0..steps { phase = phase.next(piece.loops_at(phase.lead), :brisk, 2) }
   phase
 }
 

@@ -25,7 +25,7 @@ pub fn group_caption(pattern: Pattern, group: Group) -> Text {
 
 pub fn headline(phase: Phase) -> Text {
   if not phase.is_locked() {
-    return "Slipping toward {alignment(phase.next_lead()).lower_ascii()}"
+    return "Slipping toward {alignment(phase.lock_lead()).lower_ascii()}"
   }
 
   if phase.lead == 0 { return "Locked in unison" }

@@ -14,12 +14,12 @@ pub proof fn the_steady_one_plays_the_pattern(piece: Piece, run: [Phase]) {
   if run.size > 1 { the_steady_one_plays_the_pattern(piece, run[..run.size - 1]) }
 }
 
-// So does the drifting one, which gets through exactly one extra step for each slip.
+// So does the drifting one, however far its slips go.
 pub proof fn the_drifting_one_plays_the_pattern(piece: Piece, run: [Phase]) {
   require is_run(piece, run)
 
   spec from = first_reached(run[0])
-  spec steps = run.size + run.count(begins_a_slip)
+  spec steps = run.size + run.count(reaches_two)
   spec last = run[run.size - 1]
   claim melody(piece, run, :drifting) == recited(piece.pattern, from, steps)
   claim last_reached(last) == counted_on(from, steps - 1, piece.pattern.size)
@@ -35,7 +35,7 @@ proof fn it_plays_what_it_reaches(piece: Piece, phase: Phase) {
   require is_played(piece, phase)
   claim pitches(piece, phase, :drifting)
     == note_on(piece.pattern, first_reached(phase))
-      + if begins_a_slip(phase) { note_on(piece.pattern, last_reached(phase)) } else { [] }
+      + if reaches_two(phase) { note_on(piece.pattern, last_reached(phase)) } else { [] }
 }
 
 proof fn it_goes_on_from_where_it_was(before: Phase, after: Phase) {
@@ -43,7 +43,7 @@ proof fn it_goes_on_from_where_it_was(before: Phase, after: Phase) {
   claim first_reached(after) == (last_reached(before) + 1) % before.size
 }
 
-// A run may begin anywhere, and Linger, Hold and Drift may be different on every step of it.
+// A run may begin anywhere, and Linger, Hold, Drift and Skip may differ on every step of it.
 spec fn is_run(piece: Piece, run: [Phase]) -> Bool {
   run.size > 0
     and every phase in run { is_played(piece, phase) }
@@ -54,16 +54,13 @@ spec fn is_played(piece: Piece, phase: Phase) -> Bool {
   phase.size == piece.pattern.size and strikes(piece, phase) returns _
 }
 
-spec fn begins_a_slip(phase: Phase) -> Bool { phase.stage is :slipping(0, _) }
+spec fn reaches_two(phase: Phase) -> Bool { phase.drifting_hits().size == 2 }
 
 // The first and last steps of the pattern that the drifting generator reaches during a phase.
-spec fn first_reached(phase: Phase) -> Int {
-  spec level = (phase.step + phase.lead) % phase.size
-  if phase.is_locked() or begins_a_slip(phase) { level } else { (level + 1) % phase.size }
-}
+spec fn first_reached(phase: Phase) -> Int { phase.drifting_hits()[0].step }
 
 spec fn last_reached(phase: Phase) -> Int {
-  if begins_a_slip(phase) { (first_reached(phase) + 1) % phase.size } else { first_reached(phase) }
+  if reaches_two(phase) { (first_reached(phase) + 1) % phase.size } else { first_reached(phase) }
 }
 
 // The pitches that one instrument strikes, in order.

@@ -122,3 +122,16 @@ test "ticking Linger after a Hold gives the rest of those loops, whether or not 
   slipping = Speakers.hum_speeds.filter(((start, speed)) => start > 4.9 and speed > 1.0)
   expect slipping[0].0.to_fixed(2) == slip_start
 }
+
+test "a late Hold keeps unison, even if the slip out of it is bound for unison too"
+    with Speakers = FakeSpeakers { lag: 0.25 } {
+  set_time_limit(120s)
+  tab = open_tab("/#1425_nn-n-n-_dusk_brisk_120_3")
+  tab.set_frame_rate(1)
+  tab.click("Play")
+  listen(4200ms, slice: 100ms)
+  tab.click("Hold this lock")
+  listen(3s, slice: 200ms)
+  expect readout(tab) == "Locked in unison: Held until you let go"
+  expect Speakers.hum_speeds.count(((_, speed)) => speed > 1.0) == 1
+}

@@ -1,7 +1,7 @@
 // A whole piece as one short line that's safe in an address, such as
-// "1461.8_nLhnnn_dusk_gentle_300_4". The second part has a letter for each alignment's tune, which
-// is a capital if the piece lingers there. Links and saved pieces use it, so it has to stay
-// readable.
+// "1461.8_nLhn-nn_dusk_gentle_300_4". The second part has a letter for each alignment's tune, which
+// is a capital if the piece lingers there, and is followed by a dash if it's skipped. Links and
+// saved pieces use it, so it has to stay readable.
 import ./pattern { read_pattern, write_steps }
 import ./phase { Drift }
 import ./piece { LingerLoops, Piece, Settings, Stop, Tempo }
@@ -16,7 +16,27 @@ table letter_of(tune: Tune?) -> Str {
 }
 
 fn write_stop(stop: Stop) -> Text {
-  if stop.lingers { letter_of(stop.tune).upper_ascii() } else { letter_of(stop.tune) }
+  var text: Text = letter_of(stop.tune)
+  if stop.lingers { text = text.upper_ascii() }
+  if stop.is_skipped { text.add("-") }
+  text
+}
+
+fn read_stops(text: Str) -> List<Stop>? {
+  var stops = List<Stop>()
+  for byte in text.bytes {
+    if byte == '-' {
+      edit stop = try stops.last()
+      stop.is_skipped = true
+    } else {
+      letter = "{Char(byte)}".lower_ascii()
+      tune = Tune.all.first_where(known => letter_of(known) == letter)
+      stops.push(Stop { lingers: byte is 'A'..='Z', tune })
+    }
+  }
+
+  // Anything that wasn't understood would be written differently.
+  if stops.map(write_stop).join("") == text { stops } else { none }
 }
 
 pub fn write(piece: Piece) -> Text {
@@ -26,7 +46,7 @@ pub fn write(piece: Piece) -> Text {
 }
 
 pub fn read(text: Str) -> Piece? {
-  [notes, stops, scale, drift, tempo, linger_loops] = text.split('_').list() else return none
+  [notes, choices, scale, drift, tempo, linger_loops] = text.split('_').list() else return none
   settings = Settings {
     scale: try Scale.from_name(scale),
     drift: try Drift.from_name(drift),
@@ -35,12 +55,12 @@ pub fn read(text: Str) -> Piece? {
   }
 
   var piece = Piece(try read_pattern(notes), settings: settings)
-  if stops.size != piece.pattern.size { return none }
-  for lead, byte in stops.bytes {
-    if byte is 'A'..='Z' { piece.toggle_linger(lead) }
-    letter = "{Char(byte)}".lower_ascii()
-    if letter == letter_of(none) { continue }
-    piece.toggle_tune(lead, try Tune.all.first_where(tune => letter_of(tune) == letter))
+  stops = try read_stops(choices)
+  if stops.size != piece.pattern.size or stops[0].is_skipped { return none }
+  for lead, stop in stops {
+    if stop.lingers { piece.toggle_linger(lead) }
+    if stop.tune is some(tune) { piece.toggle_tune(lead, tune) }
+    if stop.is_skipped { piece.toggle_skip(lead) }
   }
 
   piece

@@ -9,6 +9,7 @@ test "a piece reads back as it was written" (
   for lead, stop in stops[..min(stops.size, pattern.size)] {
     if stop.lingers { piece.toggle_linger(lead) }
     if stop.tune is some(tune) { piece.toggle_tune(lead, tune) }
+    if stop.is_skipped and lead > 0 { piece.toggle_skip(lead) }
   }
 
   expect read(write(piece)) == piece
@@ -20,6 +21,13 @@ test "a link that has been sent keeps its meaning" {
   expect piece.stops.map(stop => stop.lingers) == [true, false, true, false]
   expect piece.stops.map(stop => stop.tune) == [none, :high, :low, :doubled]
   expect piece.settings == Settings { scale: :rain, drift: :glacial, tempo: 120, linger_loops: 16 }
+  expect not piece.stops.any(stop => stop.is_skipped)
+}
+
+test "so does one with skips" {
+  piece = read("14.8_Nh-Ld-_rain_glacial_120_16") else panic("it wasn't read")
+  expect piece.stops.map(stop => stop.is_skipped) == [false, true, false, true]
+  expect piece.stops.map(stop => stop.tune) == [none, :high, :low, :doubled]
 }
 
 test "a damaged line is refused" {
@@ -31,6 +39,9 @@ test "a damaged line is refused" {
       "14.8_NhLdn_rain_glacial_120_16",
       "14.8_NhLx_rain_glacial_120_16",
       "14.8_Nhé_rain_glacial_120_16",
+      "14.8_N-hLd_rain_glacial_120_16",
+      "14.8_-NhLd_rain_glacial_120_16",
+      "14.8_Nh--Ld_rain_glacial_120_16",
       "14.9_NhLd_rain_glacial_120_16",
       "14.8_NhLd_snow_glacial_120_16",
       "14.8_NhLd_rain_glacial_0_16",

@@ -36,6 +36,8 @@ pub type Phase {
   pub readonly step: Size,
   pub readonly lead: Lead,
   pub readonly stage: Stage,
+  // How many slips have led to unison since the last jump.
+  pub readonly laps: Size = 0,
 }
   claim @step < @size and @lead < @size
   claim if @stage is :slipping(done, length, goal) {
@@ -46,13 +48,9 @@ pub type Phase {
 
 pub fn Phase.locked_at(size: LoopSize, lead: Lead) -> Phase {
   claim result.size == size and result.lead == lead % size and starts_a_lock(result)
+  claim result.laps == 0
 
   Phase { size, step: 0, lead: lead % size, stage: :locked(0) }
-}
-
-// The top of the pattern, at a lock that has already had `loops_done` loops.
-pub fn Phase.locked_after(size: LoopSize, lead: Lead, loops_done: Loops) -> Phase {
-  Phase { ..Phase.locked_at(size, lead), stage: :locked(loops_done) }
 }
 
 pub spec fn starts_a_lock(phase: Phase) -> Bool { phase.step == 0 and phase.stage == :locked(0) }
@@ -65,6 +63,13 @@ pub fn Phase.can_head_for(self, goal: Lead) -> Bool { goal == 0 or @lead < goal 
 // The alignment of this lock, or in a slip, of the lock that's coming.
 pub fn Phase.lock_lead(self) -> Lead {
   if @stage is :slipping(_, _, goal) { goal } else { @lead }
+}
+
+// The top of the pattern at this lock, or at the one that's coming, once it has had `loops_done`
+// loops. Two steps have the same answer only if they belong to the same visit to that alignment.
+pub fn Phase.lock_after(self, loops_done: Loops) -> Phase {
+  laps = if @stage is :slipping(_, _, 0) { @laps + 1 } else { @laps }
+  Phase { size: @size, step: 0, lead: @lock_lead(), stage: :locked(loops_done), laps }
 }
 
 // How many steps this slip gains in all. One from unison to unison gains a whole loop.
@@ -88,7 +93,7 @@ pub fn Phase.fitted(self, size: LoopSize) -> Phase {
   if size == @size {
     self
   } else {
-    Phase.locked_at(size, if @lead < size { @lead } else { 0 })
+    Phase { ..Phase.locked_at(size, if @lead < size { @lead } else { 0 }), laps: @laps }
   }
 }
 
@@ -131,7 +136,7 @@ pub fn Phase.next(self, lock_loops: Loops?, drift: Drift, goal: Lead) -> Phase {
 
   // The listener never loses a held lock, or hears a lock begin or end in mid-loop.
   claim if @is_locked() and lock_loops is none { result.is_locked() }
-  claim if lock_loops is none { result.lock_lead() == @lock_lead() }
+  claim if lock_loops is none { result.lock_after(0) == @lock_after(0) }
   claim if result.is_locked() != @is_locked() { result.step == 0 }
 
   step = (@step + 1) % @size
@@ -141,7 +146,7 @@ pub fn Phase.next(self, lock_loops: Loops?, drift: Drift, goal: Lead) -> Phase {
     :locked(done) if lock_loops is some(loops) and done + 1 >= loops => new_slip
     :locked(done) => :locked(min(done + 1, max_loops))
     :slipping(done, length, kept) if done + 1 < length => :slipping(done + 1, length, kept)
-    :slipping(_, _, reached) => return Phase { ..self, step, lead: reached, stage: :locked(0) }
+    :slipping(_, _, _) => return @lock_after(0)
   }
 
   Phase { ..self, step, stage }

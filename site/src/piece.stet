@@ -15,8 +15,8 @@ pub type Tempo = Int where min_tempo <= it <= max_tempo
 
 pub type LingerLoops = Int where passing_loops < it <= max_loops
 
-// What to do at one alignment.
-pub data Stop { lingers: Bool = false, tune: Tune? = none }
+// What to do at one alignment. One that's skipped keeps its other choices.
+pub data Stop { lingers: Bool = false, tune: Tune? = none, is_skipped: Bool = false }
 
 pub data Settings {
   scale: Scale = :dusk,
@@ -32,6 +32,7 @@ pub type Piece {
   pub settings: Settings,
 }
   claim @stops.size == @pattern.size
+  claim not @stops[0].is_skipped
 
 pub fn Piece.new(pattern: Pattern, settings: Settings = Settings {}) -> Piece {
   Piece { pattern, stops: List.filled(pattern.size, Stop {}), settings }
@@ -50,6 +51,7 @@ pub fn Piece.can_add_step(self) -> Bool { @pattern.size < max_steps }
 
 pub fn Piece.add_step(edit self) {
   claim @pattern.size == min((old @pattern).size + 1, max_steps) and begins_with(self, old self)
+  claim every lead in (old @stops).size..@stops.size { @stops[lead] == Stop {} }
 
   if not @can_add_step() { return }
   @pattern.push(none)
@@ -80,6 +82,14 @@ pub fn Piece.toggle_linger(edit self, lead: Lead) {
   @stops[lead].lingers = not @stops[lead].lingers
 }
 
+pub fn Piece.toggle_skip(edit self, lead: Lead) {
+  require lead > 0
+  claim @stops[lead] == Stop { ..old @stops[lead], is_skipped: not old @stops[lead].is_skipped }
+  claim differs_only_at(self, old self, lead)
+
+  @stops[lead].is_skipped = not @stops[lead].is_skipped
+}
+
 // Brings a tune forward in place of any other, or lets it go if it's the one that was chosen.
 pub fn Piece.toggle_tune(edit self, lead: Lead, tune: Tune) {
   claim if old @stops[lead].tune == tune {
@@ -88,7 +98,8 @@ pub fn Piece.toggle_tune(edit self, lead: Lead, tune: Tune) {
     @stops[lead].tune == tune
   }
 
-  claim @stops[lead].lingers == old @stops[lead].lingers and differs_only_at(self, old self, lead)
+  claim @stops[lead] == Stop { ..old @stops[lead], tune: @stops[lead].tune }
+  claim differs_only_at(self, old self, lead)
 
   @stops[lead].tune = if @stops[lead].tune == tune { none } else { tune }
 }
@@ -115,13 +126,31 @@ pub fn Piece.loops_at(self, lead: Lead) -> Loops {
   if @stops[lead].lingers { @settings.linger_loops } else { passing_loops }
 }
 
+// Where a slip from `lead` heads.
+pub fn Piece.goal_from(self, lead: Lead) -> Lead {
+  claim result == 0 or lead < result < @pattern.size
+
+  // It never heads for an alignment that's skipped, or passes one that isn't.
+  claim not @stops[result].is_skipped
+  claim every passed in lead + 1..(if result == 0 { @pattern.size } else { result }) {
+    @stops[passed].is_skipped
+  }
+
+  for ahead in lead + 1..@pattern.size {
+    if not @stops[ahead].is_skipped { return ahead }
+  }
+
+  0
+}
+
 pub fn Piece.step_seconds(self) -> F64 { 60.0 / F64(@settings.tempo) }
 
-// How long it takes to pass every alignment and come back to unison.
+// How long it takes to visit every alignment that isn't skipped, and come back to unison.
 pub fn Piece.lap_steps(self) -> Int {
   size = @pattern.size
   var steps = 0
   for lead in 0..size {
+    if @stops[lead].is_skipped { continue }
     steps += @loops_at(lead) * size + @settings.drift.slip_steps(size)
   }
 

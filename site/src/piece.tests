@@ -31,3 +31,19 @@ test "a lap counts every lock and every slip" {
   piece.toggle_linger(3)
   expect piece.lap_steps() == 4 * 10 + 6 * 5 + 5 * 50
 }
+
+test "a slip heads for the next alignment that isn't skipped, and a lap leaves out the others" {
+  var piece = Piece(written("12345"))
+  piece.toggle_linger(1)
+  for lead in [1, 2, 4] { piece.toggle_skip(lead) }
+  expect List.filled_by(5, lead => piece.goal_from(lead)) == [3, 3, 3, 0, 0]
+  expect piece.lap_steps() == 2 * (10 + 50)
+}
+
+test "an added step's alignment isn't skipped, even if it was before it was removed" {
+  var piece = Piece(written("12345"))
+  piece.toggle_skip(4)
+  piece.remove_step()
+  piece.add_step()
+  expect piece.goal_from(3) == 4
+}

@@ -68,7 +68,7 @@ spec fn goes_on(before: Phase, after: Phase) -> Bool {
 spec fn chosen_step(before: Phase, piece: Piece, is_held: Bool) -> Phase {
   Settings { linger_loops, drift, .. } = piece.settings
   if before.size != piece.pattern.size { return before.fitted(piece.pattern.size) }
-  spec goal = (before.lead + 1) % before.size
+  spec goal = piece.goal_from(before.lead)
   if is_held { return before.next(none, drift, goal) }
   before.next(if piece.stops[before.lead].lingers { linger_loops } else { 2 }, drift, goal)
 }
@@ -82,7 +82,7 @@ pub fn Schedule.new(opening: Phase) -> Schedule { Schedule { opening } }
 
 // Books beats until the lookahead is full, and returns the new ones.
 pub fn Schedule.extend(edit self, piece: Piece, is_held: Bool, now: F64) -> List<Beat> {
-  // The new beats go on from the last that was booked, and follow Linger, Hold and Drift.
+  // The new beats go on from the last that was booked, and follow Linger, Hold, Drift and Skip.
   claim if result.first() is some(first) { first.phase == (old self).coming(piece, is_held) }
   claim every i in 1..result.size {
     result[i].phase == chosen_step(result[i - 1].phase, piece, is_held)
@@ -91,7 +91,7 @@ pub fn Schedule.extend(edit self, piece: Piece, is_held: Bool, now: F64) -> List
   // While Hold is on, they never get past one lock.
   claim if is_held {
     every beat in result {
-      beat.phase.lock_lead() == (old self).coming(piece, true).lock_lead()
+      beat.phase.lock_after(0) == (old self).coming(piece, true).lock_after(0)
     }
   }
 
@@ -145,7 +145,7 @@ fn Schedule.following(self, piece: Piece, is_held: Bool, now: F64) -> Beat {
   }
 
   loops = if is_held { none } else { some(piece.loops_at(last.phase.lead)) }
-  goal = (last.phase.lead + 1) % size
+  goal = piece.goal_from(last.phase.lead)
   Beat { phase: last.phase.next(loops, piece.settings.drift, goal), start, seconds }
 }
 
@@ -175,20 +175,23 @@ pub fn Schedule.restart_for_hold(self, shown: Phase, piece: Piece) -> Phase? {
 
   // Either way, the listener gets the lock that's shown, or the one that a slip is shown nearing.
   spec named = if shown.stage is :slipping(_, _, goal) { goal } else { shown.lead }
-  claim (result is none) == (@coming(piece, true).lock_lead() == named)
+  spec laps = if shown.stage is :slipping(_, _, 0) { shown.laps + 1 } else { shown.laps }
+  spec bound_for = @coming(piece, true).lock_after(0)
+  claim (result is none) == (bound_for.lead == named and bound_for.laps == laps)
 
   // It starts again from the top, with its loops behind it.
   claim if result is some(start) {
     start.size == shown.size
       and start.lead == named
+      and start.laps == laps
       and start.step == 0
       and start.stage == :locked(piece.loops_at(named))
   }
 
-  lead = shown.lock_lead()
+  // The lead alone wouldn't tell, since a slip may go from unison to unison.
   latest = @beats.last()?.phase else @opening
-  if latest.fitted(shown.size).lock_lead() == lead { return none }
-  Phase.locked_after(shown.size, lead, piece.loops_at(lead))
+  if latest.fitted(shown.size).lock_after(0) == shown.lock_after(0) { return none }
+  shown.lock_after(piece.loops_at(shown.lock_lead()))
 }
 
 pub fn Schedule.beat_at(self, time: F64) -> Beat? { @beats.last_where(beat => beat.start <= time) }

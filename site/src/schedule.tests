@@ -44,6 +44,7 @@ test "a new tempo begins with the first beat that was taken back" {
 type Meddling =
   | place(u8, Pitch)
   | choose(Tune)
+  | skip(u8)
   | lengthen
   | shorten
   | set(Settings)
@@ -59,6 +60,7 @@ test "whatever is changed in mid-play, no step is lost and the bell only doubles
     match change {
       :place(step, pitch) => piece.toggle_note(Int(step) % piece.pattern.size, pitch)
       :choose(tune) => for lead in 0..piece.pattern.size { piece.toggle_tune(lead, tune) }
+      :skip(lead) => piece.toggle_skip(1 + Int(lead) % (piece.pattern.size - 1))
       :lengthen => piece.add_step()
       :shorten => piece.remove_step()
       :set(settings) => piece.settings = settings
@@ -73,6 +75,13 @@ test "whatever is changed in mid-play, no step is lost and the bell only doubles
 
     for beat in schedule.extend(piece, is_held, now) {
       expect beat.start >= now
+      if beat.phase.stage is :slipping(0, _, goal) {
+        ahead = beat.phase.lead + 1
+        expect goal
+          == (piece.stops[ahead..].find_where(stop => not stop.is_skipped).map(at => ahead + at)
+            else 0)
+      }
+
       booked.append(beat.notes(piece, is_held))
       beats.push(beat)
     }
@@ -83,12 +92,11 @@ test "whatever is changed in mid-play, no step is lost and the bell only doubles
     (before, after) = (beats[i - 1].phase, beats[i].phase)
     expect beats[i].start >= beats[i - 1].start + beats[i - 1].seconds
     if after.size == before.size {
-      gain = if after.is_locked() and not before.is_locked() { 1 } else { 0 }
       expect after.step == (before.step + 1) % after.size
-      expect after.lead == (before.lead + gain) % after.size
+      expect after.lead == if after.is_locked() { before.lock_lead() } else { before.lead }
     } else {
-      expect after
-        == Phase.locked_at(after.size, if before.lead < after.size { before.lead } else { 0 })
+      expect after.step == 0 and after.stage == :locked(0)
+      expect after.lead == if before.lead < after.size { before.lead } else { 0 }
     }
   }
 

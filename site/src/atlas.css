@@ -32,7 +32,9 @@ h3 { flex: 1; font-size: 1rem }
 
 .picture { --note-scale: 0.48; height: 6rem; padding: 0.4rem; border-radius: 6px; background: var(--well) }
 
-.linger { margin: 0; font-size: 0.875rem }
+.skipped h3 { color: var(--faint-ink) }
+.skipped .picture { background: none; outline: 1px dashed var(--steel); outline-offset: -1px }
+.skipped:not([aria-current="true"]) .picture { filter: grayscale(1); opacity: 0.6 }
 
 @media (max-width: 72rem) {
   .groups { --columns: 2 }

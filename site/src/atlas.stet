@@ -4,6 +4,7 @@ import ./groups { Group }
 import ./pattern { Lead }
 import ./player
 import ./roll { Roll }
+import ./stop_choices { LingerBox, SkipBox }
 import ./studio
 import ./tune_choices { TuneChoices }
 import ./wording
@@ -18,7 +19,7 @@ pub view Atlas() {
         {@found.size.with_noun("combined pattern", "combined patterns")}
       </h2>
       <p class="hint">
-        "Tick the ones to linger on, and pick a tune for the bell to bring forward. "
+        "Tick the ones to linger on or skip, and pick a tune for the bell to bring forward. "
         "The whole way round takes " <span class="lap">{wording.lap_time(studio.piece)}</span> "."
       </p>
     </header>
@@ -51,8 +52,9 @@ view GroupPanel(group: Group) {
 view Alignment(lead: Lead) {
   live name = wording.alignment(lead)
   live is_current = player.place.is_locked() and player.place.lead == lead
+  live is_skipped = studio.piece.stops[lead].is_skipped
 
-  <article id="alignment-{lead}" aria-current={@is_current}>
+  <article id="alignment-{lead}" aria-current={@is_current} class.skipped={@is_skipped}>
     <header>
       <button
         class="icon small listen"
@@ -62,23 +64,13 @@ view Alignment(lead: Lead) {
         <Icon name={icons.play}/>
       </button>
       <h3>{@name}</h3>
-      <LingerBox lead={lead}/>
+      if @is_skipped { <span class="badge">"Skipped"</span> }
+      <SkipBox lead={lead}/>
     </header>
+    <LingerBox lead={lead}/>
     <div class="picture">
       <Roll pattern={studio.piece.pattern} gap={F64(lead)} tune={studio.piece.featured(lead)}/>
     </div>
     <TuneChoices lead={lead}/>
   </article>
-}
-
-pub view LingerBox(lead: Lead) {
-  <label class="linger">
-    <input
-      type="checkbox"
-      aria-label="Linger at {wording.alignment(lead)}"
-      checked={studio.piece.stops[lead].lingers}
-      on.change={studio.toggle_linger(lead)}
-    />
-    "Linger"
-  </label>
 }

@@ -26,8 +26,8 @@ pub view Guide() {
         </header>
         <p>
           "The generators begin in unison. Then one runs a little fast, so you hear an echo and "
-          "then a blur, until it has gained exactly one step and locks in. After as many slips as "
-          "the pattern has steps, they're in unison again."
+          "then a blur, until it has gained exactly one step and locks in. It runs faster to pass "
+          "any alignments that you skip. Once it has gained a whole loop, they're in unison again."
         </p>
         <p>
           "At each lock your ear loses track of who plays what. It strings the high notes into "

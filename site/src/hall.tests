@@ -50,7 +50,7 @@ test "a rotor has a peg for each note, further out for a higher one" {
 
 test "the dial marks where the piece lingers and rings, and joins alignments that sound alike" {
   tab = open_tab("/")
-  tab.click(css("#alignment-2 input"))
+  tab.click(css("#alignment-2 .linger input"))
   tab.click(css("#alignment-3 .low"))
   expect tab.texts(css(".mark.lingers")) == ["1", "5", "6", "9"]
   expect tab.texts(css(".mark.rings")) == ["1", "2", "3", "5", "6", "9"]

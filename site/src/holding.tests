@@ -2,12 +2,11 @@
 // begins at 4.85 s and takes 9.6 s.
 import test_tabs { BrowserTab, css, open_tab }
 import ./listening { FakeSpeakers, listen, played }
+import ./reading { readout }
 import ./scales { Scale }
 import ./speakers { Speakers }
 
 with test_tabs, Speakers = FakeSpeakers {}
-
-fn readout(tab: BrowserTab) -> Text { tab.texts(css(".readout > *")).join(": ") }
 
 fn play_for(time: Duration) -> BrowserTab {
   tab = open_tab("/")
@@ -115,7 +114,7 @@ test "ticking Linger after a Hold gives the rest of those loops, whether or not 
   tab = play_for(time)
   tab.click("Hold this lock")
   listen(1s, slice: 200ms)
-  tab.click(css(".spotlight input"))
+  tab.click(css(".spotlight .linger input"))
   tab.click("Hold this lock")
   expect readout(tab) == "Locked in unison: Loop 3 of 4"
   listen(4s, slice: 200ms)

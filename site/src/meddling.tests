@@ -24,6 +24,7 @@ type Move = play_or_pause | hold | restart | listen_at(Lead) | undo | redo | cha
 type Change =
   | note(step: Lead, pitch: Pitch)
   | linger(Lead)
+  | skip(Lead)
   | tune(Lead, Tune)
   | lengthen
   | shorten
@@ -45,10 +46,10 @@ type Session {
 // A step takes 125 ms. The first slip is from 1.05 s to 4.05 s, and the second starts at 5.55 s.
 const quick_piece = "18.5_lHdl_dusk_brisk_480_3"
 
-fn start_playing(lag: F64) -> Session {
-  tab = open_tab("/#{quick_piece}")
+fn start_playing(lag: F64, line: Str = quick_piece) -> Session {
+  tab = open_tab("/#{line}")
   tab.set_frame_rate(1)
-  piece = notation.read(quick_piece) else panic("that isn't a piece")
+  piece = notation.read(line) else panic("that isn't a piece")
 
   // Opening a link can be undone too.
   var session = Session {
@@ -79,7 +80,8 @@ fn Session.make(edit self, move: Move) {
       @model.play()
     }
     :hold => {
-      if @model.is_held { @model.let_go() } else { @model.hold(named_lock(@tab)) }
+      is_locked = @tab.texts(css(".hold")) == ["Hold this lock"]
+      if @model.is_held { @model.let_go() } else { @model.hold(named_lock(@tab), is_locked) }
       @tab.click(css(".hold"))
     }
     :restart => {
@@ -129,8 +131,13 @@ fn apply(change: Change, tab: BrowserTab, edit piece: Piece) -> Text? {
       piece.toggle_note(step % size, pitch)
     }
     :linger(lead) => {
-      tab.click(css("#alignment-{lead % size} input"))
+      tab.click(css("#alignment-{lead % size} .linger input"))
       piece.toggle_linger(lead % size)
+    }
+    :skip(number) => {
+      lead = 1 + number % (size - 1)
+      tab.click(css("#alignment-{lead} .skip input"))
+      piece.toggle_skip(lead)
     }
     :tune(lead, tune) => {
       button = css("#alignment-{lead % size} .{tune.name}")
@@ -218,6 +225,7 @@ const tour: List<Move> = [
   :listen_at(3), :change(:lengthen), :undo, :redo, :listen_at(4), :change(:shorten),
   :change(:linger(0)), :change(:linger_for(5)), :change(:scale(:rain)), :change(:linger(0)),
   :play_or_pause, :restart, :play_or_pause, :change(:preset(:seven_pylons)), :undo, :restart,
+  :change(:skip(0)), :change(:skip(1)), :undo, :redo,
 ]
 
 test "it does so for every kind of move, whether they come at once or far apart" {
@@ -247,6 +255,21 @@ test "Hold keeps the lock that its label names, whenever it's pressed" {
   expect session.tab.is_visible("Held until you let go") and named_lock(session.tab) == named
 
   // Letting go shows that the lock's loops were counted.
+  session.make(:hold)
+  session.listen(1500)
+  session.compare()
+}
+
+// With every alignment skipped, one lock in unison is from 4.05 s to 5.05 s, and the next at 8.05
+// s.
+test "Hold tells one lock in unison from the next" {
+  set_time_limit(240s)
+  Speakers.lag = each(0.0, 1.8)
+  var session = start_playing(Speakers.lag, line: "18.5_lH-d-l-_dusk_brisk_480_3")
+  session.listen(each(1020, 3900, 5020, 5800, 6500))
+  session.make(:hold)
+  session.listen(5000)
+  expect session.tab.is_visible("Held until you let go") and named_lock(session.tab) == 0
   session.make(:hold)
   session.listen(1500)
   session.compare()

@@ -10,14 +10,20 @@ const reaction = 0.05
 
 pub data Sound { voice: Voice, hertz: F64, start: F64 }
 
-// `count` is how many steps of this lock or slip have gone before. `slip` is none at a lock.
-data Place { size: Int, lead: Int, count: Int = 0, slip: Int? = none }
+// `count` is how many steps of this lock or slip have gone before. `slip` is none at a lock,
+// and `gain` is 0. `laps` is how often a slip has led to unison.
+data Place { size: Int, lead: Int, count: Int = 0, slip: Int? = none, gain: Int = 0, laps: Int = 0 }
+
+// The start of this lock, or of the one that this slip leads to.
+fn Place.lock(self) -> Place {
+  Place { size: @size, lead: (@lead + @gain) % @size, laps: @laps + (@lead + @gain) / @size }
+}
 
 fn Place.resized(self, size: Int) -> Place {
   if size == @size {
     self
   } else {
-    Place { size, lead: if @lead < size { @lead } else { 0 } }
+    Place { size, lead: if @lead < size { @lead } else { 0 }, laps: @laps }
   }
 }
 
@@ -66,12 +72,22 @@ pub fn PlainPlayer.jump(edit self, lead: Int) {
 
 // `named` is the lock that the page names at the press. If the machines have left it, they start it
 // again, with all of its loops behind them.
-pub fn PlainPlayer.hold(edit self, named: Int) {
+pub fn PlainPlayer.hold(edit self, named: Int, is_shown_locked: Bool) {
   @is_held = true
-  Place { size, lead, slip, .. } = @next_place()
-  bound_for = if slip is none { lead } else { (lead + 1) % size }
-  if not @is_playing or bound_for == named { return }
-  @bookmark = Place { size, lead: named, count: @loops_at(named) * size }
+  if not @is_playing { return }
+
+  // The page may be a frame behind the ear.
+  size = @piece.pattern.size
+  var shown = @opening.resized(size)
+  for (start, heard) in @steps {
+    place = heard.resized(size)
+    fits = place.lock().lead == named and (place.slip is none) == is_shown_locked
+    if fits and start <= @now - @lag { shown = place }
+  }
+
+  expect shown.lock().lead == named
+  if @next_place().lock() == shown.lock() { return }
+  @bookmark = Place { ..shown.lock(), count: @loops_at(named) * size }
   @play()
 }
 
@@ -102,20 +118,22 @@ fn PlainPlayer.next_place(self) -> Place {
   if last.size != size { return last.resized(size) }
 
   count = last.count + 1
-  if last.slip == count { return Place { size, lead: (last.lead + 1) % size } }
+  if last.slip == count { return last.lock() }
 
   loops = @loops_at(last.lead)
   if last.slip is none and not @is_held and count % size == 0 and count >= loops * size {
     var slip = size
     while slip < @piece.settings.drift.steps { slip += size }
-    return Place { size, lead: last.lead, slip }
+    var gain = 1
+    while @piece.stops[(last.lead + gain) % size].is_skipped { gain += 1 }
+    return Place { ..last, count: 0, slip, gain }
   }
 
   Place { ..last, count }
 }
 
 fn PlainPlayer.play_step(edit self, place: Place) {
-  Place { size, lead, count, slip } = place
+  Place { size, lead, count, slip, gain, .. } = place
   (start, seconds) = (@next_due, 60.0 / F64(@piece.settings.tempo))
   pattern = copy @piece.pattern
   @steps.push((start, place))
@@ -129,11 +147,11 @@ fn PlainPlayer.play_step(edit self, place: Place) {
     return
   }
 
-  // The drifting generator spreads one extra step evenly over the slip.
-  @hum_speeds.push((start, F64(length + 1) / F64(length)))
-  for nth in 0..=length {
-    if nth * length / (length + 1) != count { continue }
-    late = F64(nth * length) / F64(length + 1) - F64(count)
+  // The drifting generator spreads its extra steps evenly over the slip.
+  @hum_speeds.push((start, F64(length + gain) / F64(length)))
+  for nth in 0..length + gain {
+    if nth * length / (length + gain) != count { continue }
+    late = F64(nth * length) / F64(length + gain) - F64(count)
     @sound(:drifting, pattern[(lead + nth) % size], start + late * seconds)
   }
 }

@@ -1,5 +1,6 @@
-import test_tabs { BrowserTab, css, open_tab, role }
+import test_tabs { open_tab, role }
 import ./listening { FakeSpeakers, listen, played }
+import ./reading { readout }
 
 with test_tabs, Speakers = FakeSpeakers {}
 
@@ -11,8 +12,6 @@ test "a note sounds as it's placed, but not as it's cleared" {
   tab.click("A4 on step 3")
   expect Speakers.notes.map(note => (note.hertz, note.start)) == [(440.0, 0.05), (440.0, 1.05)]
 }
-
-fn readout(tab: BrowserTab) -> Text { tab.texts(css(".readout > *")).join(": ") }
 
 // In the first preset a loop takes 2.4 s, and a slip or a lingering lock takes four of them.
 test "the machines lock, slip a step, and lock again with the chosen tune" {

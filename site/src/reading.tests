@@ -19,6 +19,8 @@ pub fn drawn(tab: BrowserTab, selector: Str, size: Int) -> Text {
   text
 }
 
+pub fn readout(tab: BrowserTab) -> Text { tab.texts(css(".readout > *")).join(": ") }
+
 // The alignment that Hold's label stands for, which the readout beside it names.
 pub fn named_lock(tab: BrowserTab) -> Int {
   headline = tab.texts(css(".readout strong"))[0]

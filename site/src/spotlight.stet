@@ -1,7 +1,7 @@
 // The tunes of the lock that's sounding, or of the one that's coming.
 import icons { Icon }
-import ./atlas { LingerBox }
 import ./player
+import ./stop_choices { LingerBox, SkipBox }
 import ./studio
 import ./tune_choices { TuneChoices }
 import ./wording
@@ -16,8 +16,9 @@ pub view Spotlight() {
       <h2 id="spotlight-title">
         if @is_locked { "Hidden at {@name}" } else { "Coming at {@name}" }
       </h2>
-      <LingerBox lead={@lead}/>
+      <SkipBox lead={@lead}/>
     </header>
+    <LingerBox lead={@lead}/>
     <TuneChoices lead={@lead} is_large={true}/>
     <p class="hint bell-line">{wording.bell_line(studio.piece, @lead)}</p>
     <button class="link" on.click={Window.scroll_to("atlas-title")}>

@@ -36,8 +36,8 @@ test "during a slip no tune is traced, and choices go to the lock that's coming"
   listen(11s, slice: 200ms)
   expect tab.is_visible("Coming at 3 ahead")
   expect tab.count(css(".editor .bead")) == 0 and tab.count(css("[aria-current='true'] h3")) == 0
-  tab.click(css(".spotlight input"))
-  expect tab.is_checked(css("#alignment-3 input"))
+  tab.click(css(".spotlight .linger input"))
+  expect tab.is_checked(css("#alignment-3 .linger input"))
   listen(10s, slice: 200ms)
   expect tab.is_visible("Hidden at 3 ahead") and tab.is_visible("Loop 1 of 4")
 }
@@ -47,7 +47,7 @@ test "unticking Linger lets the lock end with the loop that it's on" {
   tab.set_frame_rate(5)
   tab.click("Listen at 2 ahead")
   listen(5s)
-  tab.click(css("#alignment-2 input"))
+  tab.click(css("#alignment-2 .linger input"))
   listen(3s)
   expect tab.is_visible("Slipping toward 3 ahead")
 }

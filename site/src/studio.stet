@@ -31,6 +31,7 @@ pub fn toggle_note(step: Size, pitch: Pitch) { change(it => it.toggle_note(step,
 pub fn add_step() { change(it => it.add_step()) }
 pub fn remove_step() { change(it => it.remove_step()) }
 pub fn toggle_linger(lead: Lead) { change(it => it.toggle_linger(lead)) }
+pub fn toggle_skip(lead: Lead) { change(it => it.toggle_skip(lead)) }
 pub fn toggle_tune(lead: Lead, tune: Tune) { change(it => it.toggle_tune(lead, tune)) }
 pub fn adjust(knob: Knob, settings: Settings) { change(it => it.settings = settings, knob: knob) }
 pub fn load(other: Piece) { change(it => it = other) }

@@ -7,7 +7,7 @@ import ./wording
 
 with test_tabs, Speakers = FakeSpeakers {}
 
-type Edit = note(Lead, Pitch) | linger(Lead) | lengthen | shorten | preset(Preset)
+type Edit = note(Lead, Pitch) | linger(Lead) | skip(Lead) | lengthen | shorten | preset(Preset)
 type Move = change(Edit) | undo | redo | reload | copy_link | open_link(Text) | peek_at(Text)
 
 const links: List<Text> = ["14.8_nHnn_dusk_brisk_200_5", "22.31_Lnnnd_rain_gentle_300_4"]
@@ -20,6 +20,7 @@ fn drawn_moves(seed: u32) -> List<(Int, Move)> {
     choices: List<Move> = [
       :change(:note(dice.below(16), dice.below(8))),
       :change(:linger(dice.below(16))),
+      :change(:skip(dice.below(16))),
       :change(:lengthen),
       :change(:shorten),
       :change(:preset(Preset.all[dice.below(Preset.all.size)])),
@@ -49,8 +50,13 @@ fn edited(tab: BrowserTab, before: Piece, how: Edit) -> Piece {
       after.toggle_note(step % size, pitch)
     }
     :linger(lead) => {
-      tab.click(css("#alignment-{lead % size} input"))
+      tab.click(css("#alignment-{lead % size} .linger input"))
       after.toggle_linger(lead % size)
+    }
+    :skip(number) => {
+      lead = 1 + number % (size - 1)
+      tab.click(css("#alignment-{lead} .skip input"))
+      after.toggle_skip(lead)
     }
     :lengthen => if size < 16 {
       tab.click("Add a step")
@@ -76,6 +82,8 @@ fn expect_shown(tab: BrowserTab, due: Piece) {
     == wording.spell(due.pattern, due.settings.scale)
   lingering = List.filled_by(due.stops.size, lead => lead).filter(lead => due.stops[lead].lingers)
   expect tab.texts(css(".mark.lingers")) == lingering.map(lead => "{lead}")
+  skipped = List.filled_by(due.stops.size, lead => lead).filter(lead => due.stops[lead].is_skipped)
+  expect tab.texts(css(".mark.skipped")) == skipped.map(lead => "{lead}")
 }
 
 // The listener's pieces, oldest first, with the position of the one that's saved. `linked` has

@@ -15,6 +15,8 @@ text { text-anchor: middle }
 .lingers circle { stroke: #1d272d }
 .rings circle { fill: var(--bell) }
 .current circle { fill: var(--drifting) }
+.skipped:not(.current) :is(circle, text) { opacity: 0.5 }
+.stroke { stroke: #a3362b; stroke-width: 1.75; stroke-linecap: round }
 
 @media (max-width: 40rem) {
   .plate { font-size: 17px; translate: 0 2px }

@@ -40,6 +40,7 @@ view Mark(lead: Lead) {
     class="mark"
     role="presentation"
     class.lingers={@stop.lingers}
+    class.skipped={@stop.is_skipped}
     class.rings={@stop.tune is not none}
     class.current={player.place.is_locked() and player.place.lead == lead}
     transform="translate({@center.x} {@center.y})"
@@ -48,5 +49,6 @@ view Mark(lead: Lead) {
   >
     <circle r="11.5"/>
     <text y="4">"{lead}"</text>
+    if @stop.is_skipped { <path class="stroke" d="M -8 8 L 8 -8"/> }
   </g>
 }

@@ -53,6 +53,7 @@ pub fn bell_line(piece: Piece, lead: Lead) -> Text {
 }
 
 pub fn plan_at(piece: Piece, lead: Lead) -> Text {
+  if piece.stops[lead].is_skipped { return "{alignment(lead)}: skipped" }
   stay = "{alignment(lead)}: {piece.loops_at(lead)} loops"
   if piece.stops[lead].tune is some(tune) { "{stay}, with the {tune.name} tune" } else { stay }
 }

@@ -1,0 +1,1 @@
+label { margin: 0; font-size: 0.875rem }

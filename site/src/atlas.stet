@@ -4,7 +4,7 @@ import ./groups { Group }
 import ./pattern { Lead }
 import ./player
 import ./roll { Roll }
-import ./stop_choices { LingerBox, SkipBox }
+import ./stop_choices { SkipBox, Stay }
 import ./studio
 import ./tune_choices { TuneChoices }
 import ./wording
@@ -67,7 +67,7 @@ view Alignment(lead: Lead) {
       if @is_skipped { <span class="badge">"Skipped"</span> }
       <SkipBox lead={lead}/>
     </header>
-    <LingerBox lead={lead}/>
+    <Stay lead={lead}/>
     <div class="picture">
       <Roll pattern={studio.piece.pattern} gap={F64(lead)} tune={studio.piece.featured(lead)}/>
     </div>

@@ -24,6 +24,7 @@ type Move = play_or_pause | hold | restart | listen_at(Lead) | undo | redo | cha
 type Change =
   | note(step: Lead, pitch: Pitch)
   | linger(Lead)
+  | own_loops(Lead, LingerLoops?)
   | skip(Lead)
   | tune(Lead, Tune)
   | lengthen
@@ -134,6 +135,14 @@ fn apply(change: Change, tab: BrowserTab, edit piece: Piece) -> Text? {
       tab.click(css("#alignment-{lead % size} .linger input"))
       piece.toggle_linger(lead % size)
     }
+    :own_loops(lead, loops) => if piece.stops[lead % size].lingers {
+      following = "Linger for ({piece.settings.linger_loops})"
+      tab.type(
+        css("#alignment-{lead % size} select"),
+        loops.map(own => "{own} loops") else following,
+      )
+      piece.set_own_loops(lead % size, loops)
+    }
     :skip(number) => {
       lead = 1 + number % (size - 1)
       tab.click(css("#alignment-{lead} .skip input"))
@@ -223,7 +232,9 @@ const tour: List<Move> = [
   :change(:note(2, 6)), :hold, :change(:tune(0, :high)), :undo, :hold, :change(:tempo(33)),
   :play_or_pause, :redo, :change(:note(0, 3)), :play_or_pause, :change(:drift(:gentle)), :undo,
   :listen_at(3), :change(:lengthen), :undo, :redo, :listen_at(4), :change(:shorten),
-  :change(:linger(0)), :change(:linger_for(5)), :change(:scale(:rain)), :change(:linger(0)),
+  :change(:linger(0)), :change(:linger_for(5)), :change(:own_loops(0, 3)),
+  :change(:own_loops(0, none)),
+  :change(:scale(:rain)), :change(:linger(0)),
   :play_or_pause, :restart, :play_or_pause, :change(:preset(:seven_pylons)), :undo, :restart,
   :change(:skip(0)), :change(:skip(1)), :undo, :redo,
 ]

@@ -1,7 +1,7 @@
 // A whole piece as one short line that's safe in an address, such as
-// "1461.8_nLhn-nn_dusk_gentle_300_4". The second part has a letter for each alignment's tune, which
-// is a capital if the piece lingers there, and is followed by a dash if it's skipped. Links and
-// saved pieces use it, so it has to stay readable.
+// "1461.8_nL10hn-nn_dusk_gentle_300_4". The second part has a letter for each alignment's tune,
+// which is a capital if the piece lingers there. After the letter come its own loops if it has any,
+// and a dash if it's skipped. Links and saved pieces use it, so it has to stay readable.
 import ./pattern { read_pattern, write_steps }
 import ./phase { Drift }
 import ./piece { LingerLoops, Piece, Settings, Stop, Tempo }
@@ -18,25 +18,35 @@ table letter_of(tune: Tune?) -> Str {
 fn write_stop(stop: Stop) -> Text {
   var text: Text = letter_of(stop.tune)
   if stop.lingers { text = text.upper_ascii() }
+  if stop.own_loops is some(loops) { text.add("{loops}") }
   if stop.is_skipped { text.add("-") }
   text
 }
 
+const after_letter = ascii_set("0123456789-")
+
 fn read_stops(text: Str) -> List<Stop>? {
-  var stops = List<Stop>()
-  for byte in text.bytes {
-    if byte == '-' {
-      edit stop = try stops.last()
-      stop.is_skipped = true
-    } else {
-      letter = "{Char(byte)}".lower_ascii()
-      tune = Tune.all.first_where(known => letter_of(known) == letter)
-      stops.push(Stop { lingers: byte is 'A'..='Z', tune })
-    }
+  var stops = List<Stop>(), start = 0
+  while start < text.size {
+    end = text.bytes.skip(start + 1, after_letter)
+    stops.push(try read_stop(try text.bytes[start..end].utf8()))
+    start = end
+  }
+
+  stops
+}
+
+fn read_stop(text: Str) -> Stop? {
+  letter = text[..1].lower_ascii()
+  stop = Stop {
+    lingers: text[0] is 'A'..='Z',
+    own_loops: LingerLoops.of(text[1..].replace("-", "").to_int() else 0),
+    tune: Tune.all.first_where(tune => letter_of(tune) == letter),
+    is_skipped: text.ends_with("-"),
   }
 
   // Anything that wasn't understood would be written differently.
-  if stops.map(write_stop).join("") == text { stops } else { none }
+  if write_stop(stop) == text { stop } else { none }
 }
 
 pub fn write(piece: Piece) -> Text {
@@ -60,6 +70,7 @@ pub fn read(text: Str) -> Piece? {
   for lead, stop in stops {
     if stop.lingers { piece.toggle_linger(lead) }
     if stop.tune is some(tune) { piece.toggle_tune(lead, tune) }
+    piece.set_own_loops(lead, stop.own_loops)
     if stop.is_skipped { piece.toggle_skip(lead) }
   }
 

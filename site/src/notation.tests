@@ -9,6 +9,7 @@ test "a piece reads back as it was written" (
   for lead, stop in stops[..min(stops.size, pattern.size)] {
     if stop.lingers { piece.toggle_linger(lead) }
     if stop.tune is some(tune) { piece.toggle_tune(lead, tune) }
+    piece.set_own_loops(lead, stop.own_loops)
     if stop.is_skipped and lead > 0 { piece.toggle_skip(lead) }
   }
 
@@ -21,12 +22,13 @@ test "a link that has been sent keeps its meaning" {
   expect piece.stops.map(stop => stop.lingers) == [true, false, true, false]
   expect piece.stops.map(stop => stop.tune) == [none, :high, :low, :doubled]
   expect piece.settings == Settings { scale: :rain, drift: :glacial, tempo: 120, linger_loops: 16 }
-  expect not piece.stops.any(stop => stop.is_skipped)
+  expect piece.stops.all(stop => not stop.is_skipped and stop.own_loops is none)
 }
 
-test "so does one with skips" {
-  piece = read("14.8_Nh-Ld-_rain_glacial_120_16") else panic("it wasn't read")
+test "so does one with skips and own lengths" {
+  piece = read("14.8_N16h3-Ld-_rain_glacial_120_16") else panic("it wasn't read")
   expect piece.stops.map(stop => stop.is_skipped) == [false, true, false, true]
+  expect piece.stops.map(stop => stop.own_loops) == [16, 3, none, none]
   expect piece.stops.map(stop => stop.tune) == [none, :high, :low, :doubled]
 }
 
@@ -42,6 +44,10 @@ test "a damaged line is refused" {
       "14.8_N-hLd_rain_glacial_120_16",
       "14.8_-NhLd_rain_glacial_120_16",
       "14.8_Nh--Ld_rain_glacial_120_16",
+      "14.8_N2hLd_rain_glacial_120_16",
+      "14.8_N17hLd_rain_glacial_120_16",
+      "14.8_Nh-5Ld_rain_glacial_120_16",
+      "14.8_5NhLd_rain_glacial_120_16",
       "14.9_NhLd_rain_glacial_120_16",
       "14.8_NhLd_snow_glacial_120_16",
       "14.8_NhLd_rain_glacial_0_16",

@@ -16,7 +16,13 @@ pub type Tempo = Int where min_tempo <= it <= max_tempo
 pub type LingerLoops = Int where passing_loops < it <= max_loops
 
 // What to do at one alignment. One that's skipped keeps its other choices.
-pub data Stop { lingers: Bool = false, tune: Tune? = none, is_skipped: Bool = false }
+pub data Stop {
+  lingers: Bool = false,
+  // How long it lingers. If this is none, it follows the settings.
+  own_loops: LingerLoops? = none,
+  tune: Tune? = none,
+  is_skipped: Bool = false,
+}
 
 pub data Settings {
   scale: Scale = :dusk,
@@ -82,6 +88,13 @@ pub fn Piece.toggle_linger(edit self, lead: Lead) {
   @stops[lead].lingers = not @stops[lead].lingers
 }
 
+pub fn Piece.set_own_loops(edit self, lead: Lead, loops: LingerLoops?) {
+  claim @stops[lead] == Stop { ..old @stops[lead], own_loops: loops }
+  claim differs_only_at(self, old self, lead)
+
+  @stops[lead].own_loops = loops
+}
+
 pub fn Piece.toggle_skip(edit self, lead: Lead) {
   require lead > 0
   claim @stops[lead] == Stop { ..old @stops[lead], is_skipped: not old @stops[lead].is_skipped }
@@ -123,7 +136,8 @@ pub fn Piece.featured(self, lead: Lead) -> List<Pitch?> {
 }
 
 pub fn Piece.loops_at(self, lead: Lead) -> Loops {
-  if @stops[lead].lingers { @settings.linger_loops } else { passing_loops }
+  stop = @stops[lead]
+  if stop.lingers { stop.own_loops else @settings.linger_loops } else { passing_loops }
 }
 
 // Where a slip from `lead` heads.

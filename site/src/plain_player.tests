@@ -109,7 +109,8 @@ fn PlainPlayer.fall_silent(edit self) {
 }
 
 fn PlainPlayer.loops_at(self, lead: Int) -> Int {
-  if @piece.stops[lead].lingers { @piece.settings.linger_loops } else { 2 }
+  if not @piece.stops[lead].lingers { return 2 }
+  @piece.stops[lead].own_loops else @piece.settings.linger_loops
 }
 
 fn PlainPlayer.next_place(self) -> Place {

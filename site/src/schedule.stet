@@ -70,7 +70,8 @@ spec fn chosen_step(before: Phase, piece: Piece, is_held: Bool) -> Phase {
   if before.size != piece.pattern.size { return before.fitted(piece.pattern.size) }
   spec goal = piece.goal_from(before.lead)
   if is_held { return before.next(none, drift, goal) }
-  before.next(if piece.stops[before.lead].lingers { linger_loops } else { 2 }, drift, goal)
+  spec stop = piece.stops[before.lead]
+  before.next(if stop.lingers { stop.own_loops else linger_loops } else { 2 }, drift, goal)
 }
 
 spec fn keeps_time(before: Beat, after: Beat, now: F64) -> Bool {

@@ -1,7 +1,7 @@
 // The tunes of the lock that's sounding, or of the one that's coming.
 import icons { Icon }
 import ./player
-import ./stop_choices { LingerBox, SkipBox }
+import ./stop_choices { SkipBox, Stay }
 import ./studio
 import ./tune_choices { TuneChoices }
 import ./wording
@@ -18,7 +18,7 @@ pub view Spotlight() {
       </h2>
       <SkipBox lead={@lead}/>
     </header>
-    <LingerBox lead={@lead}/>
+    <Stay lead={@lead}/>
     <TuneChoices lead={@lead} is_large={true}/>
     <p class="hint bell-line">{wording.bell_line(studio.piece, @lead)}</p>
     <button class="link" on.click={Window.scroll_to("atlas-title")}>

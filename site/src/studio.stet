@@ -5,7 +5,7 @@ import ./history { History }
 import ./invention
 import ./notation
 import ./pattern { Lead, Pitch }
-import ./piece { Piece, Settings }
+import ./piece { LingerLoops, Piece, Settings }
 import ./presets { Preset }
 import ./tunes { Tune }
 
@@ -34,6 +34,11 @@ pub fn toggle_linger(lead: Lead) { change(it => it.toggle_linger(lead)) }
 pub fn toggle_skip(lead: Lead) { change(it => it.toggle_skip(lead)) }
 pub fn toggle_tune(lead: Lead, tune: Tune) { change(it => it.toggle_tune(lead, tune)) }
 pub fn adjust(knob: Knob, settings: Settings) { change(it => it.settings = settings, knob: knob) }
+
+pub fn set_own_loops(lead: Lead, loops: LingerLoops?) {
+  change(it => it.set_own_loops(lead, loops))
+}
+
 pub fn load(other: Piece) { change(it => it = other) }
 
 pub fn blank() -> Piece {

@@ -16,8 +16,8 @@ It's written in Stet, whose pages are experimental. It has only been tried in Ch
 - A lingered alignment can have its own number of loops, from 3 to 16, chosen from the list beside its tick. Until then it follows **Linger for**, and the list's first choice puts it back. Unticking Linger gives two loops, and remembers the number.
 - Tick **Skip** at any alignment but unison, and slips pass over it. A slip heads for the next alignment that isn't skipped, and gains all those steps in the usual time. Skip only counts as a slip begins: one that's under way keeps its goal, and a lock at a skipped alignment plays as usual. An added step's alignment isn't skipped.
 - **Ending** is **Go round** or **End at unison**. With the second, a unison that a slip led to is the closing lock. It has unison's loops and tune, and ends where it would have slipped. The last notes then ring out, and the page waits at the opening.
-- Restart, or a jump to unison, is the opening. So is a unison that a change of length goes back to, from a slip or from an alignment that has gone. A pause, a late Hold or a change of length in the closing lock leaves it the closing lock.
-- Until the closing lock's last step has been heard, Hold, Go round or more loops keep the machines going. If they had already stopped, there's a short gap. End at unison that's chosen too late to call off the slip out of unison ends the next lap.
+- Restart, or a jump to unison, is the opening. So is the unison that a change of length falls back to when its alignment has gone. A pause, a late Hold or a change of length in the closing lock leaves it the closing lock.
+- Until the closing lock's last step has been heard, Hold, Go round or more loops keep the machines going. If they had already stopped, there's a short gap. End at unison counts for as long as that lock is in the ear. If the slip out of it has begun by then, the machines stop at once.
 - **Save MIDI** downloads the time that's shown above the cards, from the opening: one lap, or through to the end. Its tracks are Steady, Drifting and Bell, on channels 1 to 3, after one for the tempo. A step is a sixteenth note, a loop is a bar, and D4 is note 62. A note lasts until its instrument's next step, even if that's a rest. The generators' velocity is 100, and the bell's swells from 30 to 100. The file depends on the piece alone.
 - To go straight to an alignment, press its round button, or its number on the dial.
 - **Hold** keeps the lock that its label names, whenever you press it. If the slip out of that lock can still be called off, no note moves. If it's too late, both machines start the lock again from the top of the pattern. It has had its loops, so once you let go it slips at the end of the loop that it's on, unless you've since asked to linger there for longer. Once the label reads **Hold next lock**, the slip that's shown goes on to the next lock.

@@ -20,7 +20,11 @@ pub view Atlas() {
       </h2>
       <p class="hint">
         "Tick the ones to linger on or skip, and pick a tune for the bell to bring forward. "
-        "The whole way round takes " <span class="lap">{wording.lap_time(studio.piece)}</span> "."
+        match studio.piece.settings.ending {
+          :go_round => "The whole way round takes "
+          :end_at_unison => "From the opening to the end takes "
+        }
+        <span class="lap">{wording.total_time(studio.piece)}</span> "."
       </p>
     </header>
     <div class="groups">

@@ -5,7 +5,7 @@ import ./listening { FakeSpeakers }
 import ./notation
 import ./pattern { Lead, Pitch }
 import ./phase { Drift }
-import ./piece { LingerLoops, Piece }
+import ./piece { Ending, LingerLoops, Piece }
 import ./plain_player { PlainPlayer }
 import ./presets { Preset }
 import ./reading { named_lock }
@@ -32,6 +32,7 @@ type Change =
   | tempo(TempoNotch)
   | drift(Drift)
   | scale(Scale)
+  | ending(Ending)
   | linger_for(LingerLoops)
   | preset(Preset)
 
@@ -46,6 +47,9 @@ type Session {
 
 // A step takes 125 ms. The first slip is from 1.05 s to 4.05 s, and the second starts at 5.55 s.
 const quick_piece = "18.5_lHdl_dusk_brisk_480_3"
+
+// This one slips from unison to unison, and its closing lock is from 4.05 s to 5.05 s.
+const short_piece = "end_18.5_lH-d-l-_dusk_brisk_480_3"
 
 fn start_playing(lag: F64, line: Str = quick_piece) -> Session {
   tab = open_tab("/#{line}")
@@ -68,6 +72,12 @@ fn Session.listen(edit self, ms: Int) {
   for done in 0..ms by 500 { wait(Duration.from_ms(min(500, ms - done))) }
   @elapsed_ms += ms
   @model.wait_until(F64(@elapsed_ms) / 1000.0)
+
+  // The page may only notice the end at its next timer.
+  if @model.has_heard_the_end() {
+    @model.finish()
+    for _ in 0..2 { @listen(250) }
+  }
 }
 
 fn Session.make(edit self, move: Move) {
@@ -107,6 +117,8 @@ fn Session.make(edit self, move: Move) {
     }
     :change(change) => @change(change)
   }
+
+  @model.reconsider()
 }
 
 fn Session.change(edit self, change: Change) {
@@ -179,6 +191,10 @@ fn apply(change: Change, tab: BrowserTab, edit piece: Piece) -> Text? {
       piece.settings.scale = scale
       return turn(tab, "Scale", scale.title)
     }
+    :ending(ending) => {
+      tab.type("Ending", ending.title)
+      piece.settings.ending = ending
+    }
     :linger_for(loops) => {
       piece.settings.linger_loops = loops
       return turn(tab, "Linger for", "{loops}")
@@ -214,10 +230,11 @@ type Moves = List<(Gap, Move)> where it.size <= 20
 test "whatever is pressed in mid-play, the page plays what the plain player does" (
   moves: Moves,
   lag: Lag,
+  is_short: Bool,
 ) {
   set_time_limit(240s)
   Speakers.lag = F64(lag) / 1000.0
-  var session = start_playing(Speakers.lag)
+  var session = start_playing(Speakers.lag, line: if is_short { short_piece } else { quick_piece })
   for (gap, move) in moves {
     session.listen(gap)
     session.make(move)
@@ -283,5 +300,27 @@ test "Hold tells one lock in unison from the next" {
   expect session.tab.is_visible("Held until you let go") and named_lock(session.tab) == 0
   session.make(:hold)
   session.listen(1500)
+  session.compare()
+}
+
+// These come as the end is booked, just too late to cancel a step, and as its last steps are heard.
+test "a press near the end does what the plain player does" {
+  set_time_limit(240s)
+  (lag, time) = each((0.0, 4700), (0.0, 5020), (0.3, 5200), (1.8, 5400))
+  Speakers.lag = lag
+  moves: List<(Text, Move)> = [
+    (short_piece, :hold),
+    (short_piece, :change(:ending(:go_round))),
+    (short_piece, :change(:lengthen)),
+    (short_piece, :change(:linger(0))),
+    (short_piece.replace("end_", ""), :change(:ending(:end_at_unison))),
+  ]
+
+  (line, move) = moves[each(0..5)]
+  var session = start_playing(lag, line: line)
+  session.listen(time)
+  session.make(move)
+  session.listen(3500)
+  expect session.tab.is_visible("Pause") == session.model.is_playing
   session.compare()
 }

@@ -1,7 +1,8 @@
 // A whole piece as one short line that's safe in an address, such as
 // "1461.8_nL10hn-nn_dusk_gentle_300_4". The second part has a letter for each alignment's tune,
 // which is a capital if the piece lingers there. After the letter come its own loops if it has any,
-// and a dash if it's skipped. Links and saved pieces use it, so it has to stay readable.
+// and a dash if it's skipped. A piece that ends at unison has "end_" in front, where a link that's
+// cut short can't lose it. Links and saved pieces use it, so it has to stay readable.
 import ./pattern { read_pattern, write_steps }
 import ./phase { Drift }
 import ./piece { LingerLoops, Piece, Settings, Stop, Tempo }
@@ -49,19 +50,24 @@ fn read_stop(text: Str) -> Stop? {
   if write_stop(stop) == text { stop } else { none }
 }
 
+const ending_mark = "end_"
+
 pub fn write(piece: Piece) -> Text {
-  Settings { scale, drift, tempo, linger_loops } = piece.settings
+  Settings { scale, drift, tempo, linger_loops, ending } = piece.settings
   stops = piece.stops.map(write_stop).join("")
-  "{write_steps(piece.pattern)}_{stops}_{scale.name}_{drift.name}_{tempo}_{linger_loops}"
+  mark = if ending == :end_at_unison { ending_mark } else { "" }
+  "{mark}{write_steps(piece.pattern)}_{stops}_{scale.name}_{drift.name}_{tempo}_{linger_loops}"
 }
 
 pub fn read(text: Str) -> Piece? {
-  [notes, choices, scale, drift, tempo, linger_loops] = text.split('_').list() else return none
+  rest = text.strip_prefix(ending_mark) else text
+  [notes, choices, scale, drift, tempo, linger_loops] = rest.split('_').list() else return none
   settings = Settings {
     scale: try Scale.from_name(scale),
     drift: try Drift.from_name(drift),
     tempo: try Tempo.of(try tempo.to_int()),
     linger_loops: try LingerLoops.of(try linger_loops.to_int()),
+    ending: if text.starts_with(ending_mark) { :end_at_unison } else { :go_round },
   }
 
   var piece = Piece(try read_pattern(notes), settings: settings)

@@ -25,10 +25,11 @@ test "a link that has been sent keeps its meaning" {
   expect piece.stops.all(stop => not stop.is_skipped and stop.own_loops is none)
 }
 
-test "so does one with skips and own lengths" {
-  piece = read("14.8_N16h3-Ld-_rain_glacial_120_16") else panic("it wasn't read")
+test "so does one with skips, own lengths and an ending" {
+  piece = read("end_14.8_N16h3-Ld-_rain_glacial_120_16") else panic("it wasn't read")
   expect piece.stops.map(stop => stop.is_skipped) == [false, true, false, true]
   expect piece.stops.map(stop => stop.own_loops) == [16, 3, none, none]
+  expect piece.settings.ending == :end_at_unison
   expect piece.stops.map(stop => stop.tune) == [none, :high, :low, :doubled]
 }
 
@@ -48,6 +49,7 @@ test "a damaged line is refused" {
       "14.8_N17hLd_rain_glacial_120_16",
       "14.8_Nh-5Ld_rain_glacial_120_16",
       "14.8_5NhLd_rain_glacial_120_16",
+      "end_14.8_NhLd_rain_glacial_120",
       "14.9_NhLd_rain_glacial_120_16",
       "14.8_NhLd_snow_glacial_120_16",
       "14.8_NhLd_rain_glacial_0_16",

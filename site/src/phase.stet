@@ -57,6 +57,9 @@ pub spec fn starts_a_lock(phase: Phase) -> Bool { phase.step == 0 and phase.stag
 
 pub fn Phase.is_locked(self) -> Bool { @stage is :locked(_) }
 
+// Whether this is a lock in unison that a slip led to, and not the opening.
+pub fn Phase.has_come_round(self) -> Bool { @is_locked() and @lead == 0 and @laps > 0 }
+
 // A slip may go any distance, but never past unison.
 pub fn Phase.can_head_for(self, goal: Lead) -> Bool { goal == 0 or @lead < goal < @size }
 
@@ -81,19 +84,21 @@ pub fn Phase.gain(self) -> Int {
   if goal == 0 { @size - @lead } else { goal - @lead }
 }
 
-// If the pattern has changed length, the generators start this alignment again, or unison if it has
-// gone.
+// If the pattern has changed length, the generators start this alignment again, or the opening if
+// it has gone.
 pub fn Phase.fitted(self, size: LoopSize) -> Phase {
-  claim result.size == size and if @lead < size { result.lead == @lead }
+  claim result.size == size and if @lead < size { result.lead == @lead and result.laps == @laps }
   claim if size == @size { result == self } else { starts_a_lock(result) }
 
   // It never puts the listener at an alignment that the machines didn't slip to.
-  claim result.lead == @lead or result.lead == 0
+  claim result.lead == @lead or (result.lead == 0 and not result.has_come_round())
 
   if size == @size {
     self
+  } else if @lead < size {
+    Phase { ..Phase.locked_at(size, @lead), laps: @laps }
   } else {
-    Phase { ..Phase.locked_at(size, if @lead < size { @lead } else { 0 }), laps: @laps }
+    Phase.locked_at(size, 0)
   }
 }
 
@@ -111,6 +116,8 @@ pub fn Phase.next(self, lock_loops: Loops?, drift: Drift, goal: Lead) -> Phase {
 
   // A slip ends at its goal, and nothing else changes the alignment.
   claim result.lead == if result.is_locked() { @lock_lead() } else { @lead }
+  claim result.laps
+    == if @stage is :slipping(_, _, 0) and result.is_locked() { @laps + 1 } else { @laps }
 
   // A lock ends just when it finishes a loop and has had all of its loops. Until then it counts
   // them. So one that's held never ends, and one that has outstayed a new limit finishes its loop.

@@ -1,6 +1,6 @@
 // Everything that the listener has chosen.
 import ./pattern { Lead, Pattern, Pitch, max_steps, min_steps }
-import ./phase { Drift, Loops, max_loops }
+import ./phase { Drift, Loops, Phase, max_loops }
 import ./scales { Scale }
 import ./tunes { Tune }
 
@@ -24,11 +24,17 @@ pub data Stop {
   is_skipped: Bool = false,
 }
 
+pub table Ending | title: Str {
+  go_round       | "Go round"
+  end_at_unison  | "End at unison"
+}
+
 pub data Settings {
   scale: Scale = :dusk,
   tempo: Tempo = 300,
   drift: Drift = :gentle,
   linger_loops: LingerLoops = 6,
+  ending: Ending = :go_round,
 }
 
 // There's a stop for each alignment, at the position of its lead.
@@ -157,12 +163,38 @@ pub fn Piece.goal_from(self, lead: Lead) -> Lead {
   0
 }
 
+pub fn Piece.is_closing(self, phase: Phase) -> Bool {
+  @settings.ending == :end_at_unison and phase.has_come_round()
+}
+
+// The step that follows `phase`, or none if the piece ends there.
+pub fn Piece.step_after(self, phase: Phase, is_held: Bool) -> Phase? {
+  // It never stops in mid-loop, out of unison, at the opening, on Hold, or if it's to go round.
+  claim if result is none {
+    phase.step == @pattern.size - 1
+      and phase.is_locked()
+      and phase.lead == 0
+      and phase.laps > 0
+      and not is_held
+      and @settings.ending == :end_at_unison
+  }
+
+  // Nothing slips out of the closing lock.
+  claim if @is_closing(phase) and result is some(next) { @is_closing(next) }
+
+  if phase.size != @pattern.size { return phase.fitted(@pattern.size) }
+  loops = if is_held { none } else { some(@loops_at(phase.lead)) }
+  next = phase.next(loops, @settings.drift, @goal_from(phase.lead))
+  if @is_closing(phase) and not next.is_locked() { none } else { next }
+}
+
 pub fn Piece.step_seconds(self) -> F64 { 60.0 / F64(@settings.tempo) }
 
-// How long it takes to visit every alignment that isn't skipped, and come back to unison.
-pub fn Piece.lap_steps(self) -> Int {
+// How long it takes to visit every alignment that isn't skipped, come back to unison, and play any
+// closing lock.
+pub fn Piece.total_steps(self) -> Int {
   size = @pattern.size
-  var steps = 0
+  var steps = if @settings.ending == :end_at_unison { @loops_at(0) * size } else { 0 }
   for lead in 0..size {
     if @stops[lead].is_skipped { continue }
     steps += @loops_at(lead) * size + @settings.drift.slip_steps(size)

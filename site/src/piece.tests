@@ -27,9 +27,9 @@ test "an alignment has at most one tune" {
 
 test "a lap counts every lock and every slip" {
   var piece = Piece(written("12345"))
-  expect piece.lap_steps() == 5 * (10 + 50)
+  expect piece.total_steps() == 5 * (10 + 50)
   piece.toggle_linger(3)
-  expect piece.lap_steps() == 4 * 10 + 6 * 5 + 5 * 50
+  expect piece.total_steps() == 4 * 10 + 6 * 5 + 5 * 50
 }
 
 test "a slip heads for the next alignment that isn't skipped, and a lap leaves out the others" {
@@ -37,7 +37,7 @@ test "a slip heads for the next alignment that isn't skipped, and a lap leaves o
   piece.toggle_linger(1)
   for lead in [1, 2, 4] { piece.toggle_skip(lead) }
   expect List.filled_by(5, lead => piece.goal_from(lead)) == [3, 3, 3, 0, 0]
-  expect piece.lap_steps() == 2 * (10 + 50)
+  expect piece.total_steps() == 2 * (10 + 50)
 }
 
 test "an added step's alignment isn't skipped, even if it was before it was removed" {
@@ -46,4 +46,12 @@ test "an added step's alignment isn't skipped, even if it was before it was remo
   piece.remove_step()
   piece.add_step()
   expect piece.goal_from(3) == 4
+}
+
+test "a closing lock has unison's loops, and counts in the time" {
+  var piece = Piece(written("12345"), settings: Settings { ending: :end_at_unison })
+  expect piece.total_steps() == 5 * (10 + 50) + 10
+  piece.toggle_linger(0)
+  piece.set_own_loops(0, 7)
+  expect piece.total_steps() == 4 * 10 + 5 * 50 + 2 * 35
 }

@@ -22,8 +22,10 @@ fn Place.lock(self) -> Place {
 fn Place.resized(self, size: Int) -> Place {
   if size == @size {
     self
+  } else if @lead < size {
+    Place { size, lead: @lead, laps: @laps }
   } else {
-    Place { size, lead: if @lead < size { @lead } else { 0 }, laps: @laps }
+    Place { size, lead: 0 }
   }
 }
 
@@ -86,7 +88,7 @@ pub fn PlainPlayer.hold(edit self, named: Int, is_shown_locked: Bool) {
   }
 
   expect shown.lock().lead == named
-  if @next_place().lock() == shown.lock() { return }
+  if not @has_left(shown) { return }
   @bookmark = Place { ..shown.lock(), count: @loops_at(named) * size }
   @play()
 }
@@ -99,7 +101,33 @@ pub fn PlainPlayer.audition(edit self, pitch: Pitch?) {
 
 pub fn PlainPlayer.wait_until(edit self, now: F64) {
   @now = now
-  while @is_playing and @next_due < now + reaction { @play_step(@next_place()) }
+  while @is_playing and @next_due < now + reaction { @play_step(@next_place() else return) }
+}
+
+// Call this after each press, since it may have brought the end on or called it off.
+pub fn PlainPlayer.reconsider(edit self) {
+  if not @is_playing { return }
+  if @next_due < @now and @next_place() is not none { @next_due = @now + reaction }
+  (_, heard) = @steps.last_where(((start, _)) => start <= @now - @lag) else return
+  if @is_closing(heard) and @has_left(heard.resized(@piece.pattern.size)) { @finish() }
+}
+
+pub fn PlainPlayer.has_heard_the_end(self) -> Bool {
+  @is_playing and @next_place() is none and @next_due <= @now - @lag
+}
+
+pub fn PlainPlayer.finish(edit self) {
+  @pause()
+  @jump(0)
+}
+
+fn PlainPlayer.is_closing(self, place: Place) -> Bool {
+  @piece.settings.ending == :end_at_unison and place.slip is none and place.lead == 0 and place.laps > 0
+}
+
+fn PlainPlayer.has_left(self, place: Place) -> Bool {
+  latest = @steps.last()?.1 else @opening
+  latest.resized(place.size).lock() != place.lock()
 }
 
 fn PlainPlayer.fall_silent(edit self) {
@@ -113,7 +141,7 @@ fn PlainPlayer.loops_at(self, lead: Int) -> Int {
   @piece.stops[lead].own_loops else @piece.settings.linger_loops
 }
 
-fn PlainPlayer.next_place(self) -> Place {
+fn PlainPlayer.next_place(self) -> Place? {
   size = @piece.pattern.size
   (_, last) = @steps.last() else return @opening.resized(size)
   if last.size != size { return last.resized(size) }
@@ -123,6 +151,7 @@ fn PlainPlayer.next_place(self) -> Place {
 
   loops = @loops_at(last.lead)
   if last.slip is none and not @is_held and count % size == 0 and count >= loops * size {
+    if @is_closing(last) { return none }
     var slip = size
     while slip < @piece.settings.drift.steps { slip += size }
     var gain = 1

@@ -93,6 +93,19 @@ fn pause() {
   Speakers.set_humming(false)
 }
 
+// The notes that have begun ring out.
+fn finish() {
+  pause()
+  go_to(0)
+}
+
+// Until the last step has been heard, the listener can still keep the machines going.
+fn finish_if_over() {
+  if @booked.is_over(studio.piece, @is_held, time_in_the_ear()) { finish() }
+}
+
+fn time_in_the_ear() -> F64 { Speakers.now() - Speakers.latency() }
+
 fn book_ahead() {
   beats = @booked.extend(studio.piece, @is_held, Speakers.now())
   for beat in beats {
@@ -111,8 +124,14 @@ task keep_booking {
   restart on studio.piece, @is_held
 
   take_back()
+  if @booked.has_overrun(studio.piece, time_in_the_ear()) {
+    finish()
+    return
+  }
+
   loop {
     book_ahead()
+    finish_if_over()
     await sleep(200ms)
   }
 }
@@ -124,11 +143,12 @@ task follow_sound {
   loop {
     _ = await Window.next_frame()
     catch_up()
+    finish_if_over()
   }
 }
 
 fn catch_up() {
-  time = Speakers.now() - Speakers.latency()
+  time = time_in_the_ear()
   beat = @booked.beat_at(time) else return
   @heard = beat.phase
   @part = beat.part_at(time)

@@ -24,7 +24,7 @@ pub fn readout(tab: BrowserTab) -> Text { tab.texts(css(".readout > *")).join(":
 // The alignment that Hold's label stands for, which the readout beside it names.
 pub fn named_lock(tab: BrowserTab) -> Int {
   headline = tab.texts(css(".readout strong"))[0]
-  label = if headline.starts_with("Locked") { "Hold this lock" } else { "Hold next lock" }
+  label = if headline.starts_with("Slipping") { "Hold next lock" } else { "Hold this lock" }
   expect tab.texts(css(".hold")) == [label]
   if headline.ends_with("unison") { return 0 }
   headline.words().list().filter_map(word => word.to_int())[0]

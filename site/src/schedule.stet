@@ -64,14 +64,17 @@ spec fn goes_on(before: Phase, after: Phase) -> Bool {
   }
 }
 
-// The step that the listener's choices call for, after `before`.
-spec fn chosen_step(before: Phase, piece: Piece, is_held: Bool) -> Phase {
-  Settings { linger_loops, drift, .. } = piece.settings
+// The step that the listener's choices call for, after `before`. It's none at the end.
+spec fn chosen_step(before: Phase, piece: Piece, is_held: Bool) -> Phase? {
+  Settings { linger_loops, drift, ending, .. } = piece.settings
   if before.size != piece.pattern.size { return before.fitted(piece.pattern.size) }
   spec goal = piece.goal_from(before.lead)
   if is_held { return before.next(none, drift, goal) }
   spec stop = piece.stops[before.lead]
-  before.next(if stop.lingers { stop.own_loops else linger_loops } else { 2 }, drift, goal)
+  spec after =
+    before.next(if stop.lingers { stop.own_loops else linger_loops } else { 2 }, drift, goal)
+  spec leaves_unison = before.lead == 0 and after.stage is :slipping(0, _, _)
+  if ending == :end_at_unison and leaves_unison and before.laps > 0 { none } else { after }
 }
 
 spec fn keeps_time(before: Beat, after: Beat, now: F64) -> Bool {
@@ -81,9 +84,9 @@ spec fn keeps_time(before: Beat, after: Beat, now: F64) -> Bool {
 
 pub fn Schedule.new(opening: Phase) -> Schedule { Schedule { opening } }
 
-// Books beats until the lookahead is full, and returns the new ones.
+// Books beats until the lookahead is full or the piece ends, and returns the new ones.
 pub fn Schedule.extend(edit self, piece: Piece, is_held: Bool, now: F64) -> List<Beat> {
-  // The new beats go on from the last that was booked, and follow Linger, Hold, Drift and Skip.
+  // The new beats go on from the last that was booked, and follow the listener's choices.
   claim if result.first() is some(first) { first.phase == (old self).coming(piece, is_held) }
   claim every i in 1..result.size {
     result[i].phase == chosen_step(result[i - 1].phase, piece, is_held)
@@ -92,11 +95,11 @@ pub fn Schedule.extend(edit self, piece: Piece, is_held: Bool, now: F64) -> List
   // While Hold is on, they never get past one lock.
   claim if is_held {
     every beat in result {
-      beat.phase.lock_after(0) == (old self).coming(piece, true).lock_after(0)
+      beat.phase.lock_after(0) == (old self).coming(piece, true)?.lock_after(0)
     }
   }
 
-  // Each lasts for a step at the chosen tempo. Only a stall leaves a gap between two beats.
+  // Each lasts for a step at the chosen tempo. There's a gap only before one that's overdue.
   claim every beat in result { identical(beat.seconds, 60.0 / F64(piece.settings.tempo)) }
   claim if (old @beats).last() is some(last) and result.first() is some(first) {
     keeps_time(last, first, now)
@@ -104,8 +107,8 @@ pub fn Schedule.extend(edit self, piece: Piece, is_held: Bool, now: F64) -> List
 
   claim every i in 1..result.size { keeps_time(result[i - 1], result[i], now) }
 
-  // Booking nothing would keep those claims, so it mustn't stop short of the lookahead.
-  claim not ((@beats.last()?.end() else now) < now + lookahead)
+  // Booking nothing would keep those claims, so it mustn't stop short, except at the end.
+  claim not ((@beats.last()?.end() else now) < now + lookahead) or @coming(piece, is_held) is none
 
   // It forgets only the oldest beats, and never the latest.
   spec all = old @beats + result
@@ -116,7 +119,7 @@ pub fn Schedule.extend(edit self, piece: Piece, is_held: Bool, now: F64) -> List
   while (@beats.last()?.end() else now) < now + lookahead {
     invariant identical(@beats[..], old @beats + added) and @opening == old @opening
 
-    beat = @following(piece, is_held, now)
+    beat = @following(piece, is_held, now) else break
     @beats.push(beat)
     added.push(beat)
   }
@@ -126,28 +129,23 @@ pub fn Schedule.extend(edit self, piece: Piece, is_held: Bool, now: F64) -> List
   added
 }
 
-spec fn Schedule.coming(self, piece: Piece, is_held: Bool) -> Phase {
+spec fn Schedule.coming(self, piece: Piece, is_held: Bool) -> Phase? {
   last = @beats.last() else return @opening.fitted(piece.pattern.size)
   chosen_step(last.phase, piece, is_held)
 }
 
-fn Schedule.following(self, piece: Piece, is_held: Bool, now: F64) -> Beat {
-  claim result.phase == @coming(piece, is_held)
-  claim if @beats.last() is some(last) { goes_on(last.phase, result.phase) }
+fn Schedule.following(self, piece: Piece, is_held: Bool, now: F64) -> Beat? {
+  claim result?.phase == @coming(piece, is_held)
+  claim if @beats.last() is some(last) and result is some(beat) { goes_on(last.phase, beat.phase) }
 
-  (size, seconds) = (piece.pattern.size, piece.step_seconds())
+  seconds = piece.step_seconds()
   last = @beats.last()
-    else return Beat { phase: @opening.fitted(size), start: now + notice, seconds }
+    else return Beat { phase: @opening.fitted(piece.pattern.size), start: now + notice, seconds }
 
-  // After a stall, the music goes on from where it stopped, and doesn't rush to catch up.
+  // After a stall, or an end that's called off late, the music goes on from where it stopped, and
+  // doesn't rush to catch up.
   start = if last.end() < now { now + notice } else { last.end() }
-  if last.phase.size != size {
-    return Beat { phase: last.phase.fitted(size), start, seconds }
-  }
-
-  loops = if is_held { none } else { some(piece.loops_at(last.phase.lead)) }
-  goal = piece.goal_from(last.phase.lead)
-  Beat { phase: last.phase.next(loops, piece.settings.drift, goal), start, seconds }
+  Beat { phase: try piece.step_after(last.phase, is_held), start, seconds }
 }
 
 // Takes back the beats that haven't begun, so that a change is heard at once. Returns when the
@@ -177,8 +175,8 @@ pub fn Schedule.restart_for_hold(self, shown: Phase, piece: Piece) -> Phase? {
   // Either way, the listener gets the lock that's shown, or the one that a slip is shown nearing.
   spec named = if shown.stage is :slipping(_, _, goal) { goal } else { shown.lead }
   spec laps = if shown.stage is :slipping(_, _, 0) { shown.laps + 1 } else { shown.laps }
-  spec bound_for = @coming(piece, true).lock_after(0)
-  claim (result is none) == (bound_for.lead == named and bound_for.laps == laps)
+  spec bound_for = @coming(piece, true)?.lock_after(0)
+  claim (result is none) == (bound_for?.lead == named and bound_for?.laps == laps)
 
   // It starts again from the top, with its loops behind it.
   claim if result is some(start) {
@@ -189,10 +187,33 @@ pub fn Schedule.restart_for_hold(self, shown: Phase, piece: Piece) -> Phase? {
       and start.stage == :locked(piece.loops_at(named))
   }
 
-  // The lead alone wouldn't tell, since a slip may go from unison to unison.
-  latest = @beats.last()?.phase else @opening
-  if latest.fitted(shown.size).lock_after(0) == shown.lock_after(0) { return none }
+  if not @has_left(shown) { return none }
   shown.lock_after(piece.loops_at(shown.lock_lead()))
+}
+
+// Whether the booked beats have got past the lock that `phase` is at or is nearing. The lead alone
+// wouldn't tell, since a slip may go from unison to unison.
+fn Schedule.has_left(self, phase: Phase) -> Bool {
+  latest = @beats.last()?.phase else @opening
+  latest.fitted(phase.size).lock_after(0) != phase.lock_after(0)
+}
+
+// Whether the piece has ended, and its last step is over by `time`.
+pub fn Schedule.is_over(self, piece: Piece, is_held: Bool, time: F64) -> Bool {
+  claim result
+    == (@coming(piece, is_held) is none
+      and @beats.last() is some(last)
+      and last.start + last.seconds <= time)
+
+  last = @beats.last() else return false
+  last.end() <= time and piece.step_after(last.phase, is_held) is none
+}
+
+// Whether the closing lock is heard at `time`, but the machines have slipped out of it, since the
+// ending was chosen too late. Take back what can still be canceled first.
+pub fn Schedule.has_overrun(self, piece: Piece, time: F64) -> Bool {
+  heard = @beat_at(time)?.phase else return false
+  piece.is_closing(heard) and @has_left(heard.fitted(piece.pattern.size))
 }
 
 pub fn Schedule.beat_at(self, time: F64) -> Beat? { @beats.last_where(beat => beat.start <= time) }

@@ -1,6 +1,6 @@
 // The controls for how the piece sounds and moves.
 import ./phase { Drift, max_loops }
-import ./piece { LingerLoops, Settings, Tempo, max_tempo, min_tempo, passing_loops }
+import ./piece { Ending, LingerLoops, Settings, Tempo, max_tempo, min_tempo, passing_loops }
 import ./scales { Scale }
 import ./studio
 
@@ -24,6 +24,12 @@ pub view SettingsPanel() {
         on.change={studio.adjust(:drift, Settings { ..@now, drift: value })}
       >
         for drift in Drift.all { <option value={drift.name}>{drift.title}</option> }
+      </select>
+    </label>
+    <label class="ending">
+      "Ending"
+      <select value={@now.ending} on.change={studio.set_ending(value)}>
+        for ending in Ending.all { <option value={ending.name}>{ending.title}</option> }
       </select>
     </label>
     <Slider

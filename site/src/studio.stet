@@ -5,7 +5,7 @@ import ./history { History }
 import ./invention
 import ./notation
 import ./pattern { Lead, Pitch }
-import ./piece { LingerLoops, Piece, Settings }
+import ./piece { Ending, LingerLoops, Piece, Settings }
 import ./presets { Preset }
 import ./tunes { Tune }
 
@@ -39,6 +39,7 @@ pub fn set_own_loops(lead: Lead, loops: LingerLoops?) {
   change(it => it.set_own_loops(lead, loops))
 }
 
+pub fn set_ending(ending: Ending) { change(it => it.settings.ending = ending) }
 pub fn load(other: Piece) { change(it => it = other) }
 
 pub fn blank() -> Piece {

@@ -14,7 +14,7 @@ pub view Transport() {
       }
     </button>
     <div class="readout">
-      <strong>{wording.headline(player.place)}</strong>
+      <strong>{wording.headline(studio.piece, player.place)}</strong>
       <span class="hint">{wording.progress(studio.piece, player.place, player.is_held)}</span>
     </div>
     <div class="controls">

@@ -23,11 +23,12 @@ pub fn group_caption(pattern: Pattern, group: Group) -> Text {
   }
 }
 
-pub fn headline(phase: Phase) -> Text {
+pub fn headline(piece: Piece, phase: Phase) -> Text {
   if not phase.is_locked() {
     return "Slipping toward {alignment(phase.lock_lead()).lower_ascii()}"
   }
 
+  if piece.is_closing(phase) { return "Closing lock in unison" }
   if phase.lead == 0 { return "Locked in unison" }
   "Locked {phase.lead.with_noun("step", "steps")} apart"
 }
@@ -58,8 +59,8 @@ pub fn plan_at(piece: Piece, lead: Lead) -> Text {
   if piece.stops[lead].tune is some(tune) { "{stay}, with the {tune.name} tune" } else { stay }
 }
 
-pub fn lap_time(piece: Piece) -> Text {
+pub fn total_time(piece: Piece) -> Text {
   tempo = piece.settings.tempo
-  seconds = (piece.lap_steps() * 60 + tempo / 2) / tempo
+  seconds = (piece.total_steps() * 60 + tempo / 2) / tempo
   "{seconds / 60}:{(seconds % 60).zero_pad(2)}"
 }

@@ -1,0 +1,230 @@
+// Plays pieces that end. The first note comes 0.05 s after Play, and the times here count from it.
+import test_tabs { BrowserTab, css, open_tab }
+import ./listening { FakeSpeakers, listen }
+import ./pattern { pitch_count }
+import ./reading { readout }
+import ./scales { Scale }
+import ./score { Voice }
+import ./speakers { Speakers }
+
+with test_tabs, Speakers = FakeSpeakers {}
+
+const waiting = "Play, Locked in unison, Loop 1 of 2"
+
+fn small_piece() -> BrowserTab {
+  tab = open_tab("/#1425_nHnn_dusk_brisk_120_3")
+  tab.set_frame_rate(1)
+  for lead in [2, 3] { tab.click("Skip at {lead} ahead") }
+  tab.type("Ending", "End at unison")
+  tab
+}
+
+fn bar(tab: BrowserTab) -> Text { tab.texts(css(".play, .readout > *")).join(", ") }
+fn time(tab: BrowserTab) -> Text { tab.texts(css(".lap"))[0] }
+fn wait(span: Duration) { listen(span, slice: 250ms) }
+
+// What one voice plays from `start` on, as in "A4 at 0.500", with times that count from `start`.
+fn heard(voice: Voice, start: F64 = 0.05) -> List<Text> {
+  names = Map.of(
+    List.filled_by(pitch_count, pitch => pitch),
+    pitch => (Scale.dusk.hertz(pitch).to_fixed(0), Scale.dusk.note_name(pitch)),
+  )
+
+  Speakers.notes
+    .filter(note => note.voice == voice and note.start > start - 0.001)
+    .map(note => "{names[note.hertz.to_fixed(0)]} at {(note.start - start).abs().to_fixed(3)}")
+}
+
+// `count` notes that go round `names`, spread evenly from `start` up to `end`.
+fn spread(names: Str, count: Int, start: Int, end: Int) -> List<Text> {
+  notes = names.words().list()
+  List.filled_by(count, nth => {
+    "{notes[nth % 4]} at {(F64(start) + F64((end - start) * nth) / F64(count)).to_fixed(3)}"
+  })
+}
+
+fn expect_small_piece(start: F64) {
+  (unison, ahead) = ("D4 A4 F4 C5", "A4 F4 C5 D4")
+  expect heard(:steady, start: start) == spread(unison, 76, 0, 38)
+  expect heard(:bell, start: start) == spread("A4 A4 C5 C5", 12, 16, 22)
+  expect heard(:drifting, start: start)
+    == spread(unison, 8, 0, 4)
+      + spread(unison, 25, 4, 16)
+      + spread(ahead, 12, 16, 22)
+      + spread(ahead, 27, 22, 34)
+      + spread(unison, 8, 34, 38)
+}
+
+// When each slip begins.
+fn slips() -> List<Text> {
+  var found = List<Text>(), before = 1.0
+  for (start, speed) in Speakers.hum_speeds {
+    if speed > before { found.push((start - 0.05).to_fixed(2)) }
+    before = speed
+  }
+
+  found
+}
+
+test "the time counts skips, own lengths and the closing lock, which a reload and a link keep" {
+  set_time_limit(120s)
+  tab = open_tab("/")
+  for lead in [3, 4, 7, 8, 10, 11] { tab.click("Skip at {lead} ahead") }
+  tab.type("Loops at 5 ahead", "10 loops")
+  tab.type("Ending", "End at unison")
+  expect time(tab) == "2:10"
+  tab.type("Linger for", "3")
+  expect time(tab) == "2:00"
+  tab.click("Linger at 5 ahead")
+  expect time(tab) == "1:41"
+  tab.click("Linger at 5 ahead")
+  expect time(tab) == "2:00" and time(open_tab("/")) == "2:00"
+
+  if each(false, true) { tab.reload() }
+  tab.click("Copy link")
+  for copy_of_it in [tab, open_tab(tab.address(), browser: "friend")] {
+    expect time(copy_of_it) == "2:00" and copy_of_it.value("Ending") == "end_at_unison"
+    expect copy_of_it.texts(css(".mark.skipped")) == ["3", "4", "7", "8", "10", "11"]
+    expect copy_of_it.value("Loops at 5 ahead") == "10"
+  }
+
+  tab.click("Undo")
+  expect time(tab) == "1:41"
+}
+
+test "the small piece plays to its end, waits at the opening, and plays again" {
+  set_time_limit(120s)
+  tab = small_piece()
+  expect time(tab) == "0:38"
+  for start in [0.05, 45.05] {
+    tab.click("Play")
+    wait(35500ms)
+    expect bar(tab) == "Pause, Closing lock in unison, Loop 1 of 2"
+    wait(2500ms)
+    expect bar(tab) == "Pause, Closing lock in unison, Loop 2 of 2" and Speakers.is_humming
+    wait(500ms)
+    expect bar(tab) == waiting and not Speakers.is_humming
+    wait(6500ms)
+    expect_small_piece(start)
+  }
+}
+
+test "it ends in a hidden tab too" {
+  tab = small_piece()
+  tab.click("Play")
+  tab.hide()
+  listen(41s, slice: 1s)
+  expect not Speakers.is_humming
+  expect_small_piece(0.05)
+}
+
+test "with every alignment skipped, its one slip gains a whole loop" {
+  tab = small_piece()
+  tab.click("Skip at 1 ahead")
+  expect time(tab) == "0:20"
+  tab.click("Play")
+  wait(6s)
+  expect readout(tab) == "Slipping toward unison: Running 16.7% fast"
+  wait(15s)
+  expect bar(tab) == waiting and Voice.all.map(voice => heard(voice).size) == [40, 44, 0]
+}
+
+test "a slip that's under way keeps its goal, and the next one follows the new ticks" {
+  set_time_limit(120s)
+  tab = small_piece()
+  tab.click("Play")
+  wait(8s)
+  tab.click(css("#alignment-1 .skip input"))
+  wait(17s)
+  tab.click(css("#alignment-2 .skip input"))
+  wait(15s)
+  expect_small_piece(0.05)
+  tab.click("Play")
+  wait(17500ms)
+  expect readout(tab) == "Locked 2 steps apart: Loop 1 of 2"
+}
+
+test "Hold keeps the closing lock while its last step is in the ear"
+    with Speakers = FakeSpeakers { lag: 0.25 } {
+  set_time_limit(120s)
+  tab = small_piece()
+  tab.click("Play")
+  wait(38s)
+  listen(100ms)
+  tab.click("Hold this lock")
+  wait(20500ms)
+  expect bar(tab) == "Pause, Closing lock in unison, Held until you let go" and Speakers.is_humming
+
+  // It started again 38.15 s after Play, and is let go in its eleventh loop since.
+  tab.click("Hold this lock")
+  wait(5s)
+  expect bar(tab) == waiting and slips() == ["4.00", "22.00"]
+  for voice in [Voice.steady, :drifting] {
+    expect heard(voice, start: 38.15) == spread("D4 A4 F4 C5", 44, 0, 22)
+  }
+}
+
+test "a jump to a skipped alignment locks there, and Go round calls off the end" {
+  goes_round = each(false, true)
+  tab = small_piece()
+  tab.click("Listen at 2 ahead")
+  wait(17250ms)
+  expect readout(tab) == "Closing lock in unison: Loop 1 of 2"
+  if goes_round { tab.type("Ending", "Go round") }
+  wait(5s)
+  if goes_round {
+    expect slips() == ["4.00", "20.00"] and tab.is_visible("Slipping toward 1 ahead")
+  } else {
+    expect slips() == ["4.00"] and bar(tab) == waiting
+    expect heard(:drifting)[8..]
+      == spread("F4 C5 D4 A4", 26, 4, 16) + spread("D4 A4 F4 C5", 8, 16, 20)
+  }
+}
+
+// Its closing lock, or its second lock in unison, is from 4 s to 5 s.
+const quick_piece = "1425_nn-n-n-_dusk_brisk_480_3"
+
+fn play_until(time_ms: Int, line: Str) -> BrowserTab {
+  tab = open_tab("/#{line}")
+  tab.set_frame_rate(10)
+  tab.click("Play")
+  listen(Duration.from_ms(time_ms), slice: 100ms)
+  tab
+}
+
+test "a pause or a change of length leaves it the closing lock, but a restart or a jump doesn't" {
+  set_time_limit(120s)
+  (labels, is_closing) = each(
+    ("Pause,Play", true),
+    ("Add a step", true),
+    ("Pause,Add a step,Play", true),
+    ("Restart", false),
+    ("Listen at Unison", false),
+  )
+  tab = play_until(4400, "end_{quick_piece}")
+  for label in labels.split(',') { tab.click(label) }
+  listen(300ms, slice: 100ms)
+  expect tab.is_visible(if is_closing { "Closing lock in unison" } else { "Locked in unison" })
+  wait(2s)
+  expect (bar(tab) == waiting) == is_closing and slips().size == if is_closing { 1 } else { 2 }
+}
+
+test "End at unison can be chosen for as long as that lock is in the ear"
+    with Speakers = FakeSpeakers { lag: 0.25 } {
+  set_time_limit(120s)
+
+  // The second is too late to call off the slip's first two steps.
+  (time_ms, steps) = each((4500, 40), (5200, 42))
+  tab = play_until(time_ms, quick_piece)
+  expect tab.is_visible("Locked in unison")
+  tab.type("Ending", "End at unison")
+  wait(2s)
+  expect bar(tab) == waiting and heard(:steady).size == steps
+}
+
+test "so can Go round" with Speakers = FakeSpeakers { lag: 0.25 } {
+  tab = play_until(5200, "end_{quick_piece}")
+  tab.type("Ending", "Go round")
+  wait(1s)
+  expect tab.is_visible("Slipping toward unison") and slips() == ["1.00", "5.20"]
+}

@@ -14,7 +14,7 @@ const note_names: [Str] = ["C", "C♯", "D", "E♭", "E", "F", "F♯", "G", "A�
 const root_key = 62
 const concert_a_key = 69
 
-fn Scale.key_of(self, pitch: Pitch) -> Int { root_key + @semitones[pitch] }
+pub fn Scale.key_of(self, pitch: Pitch) -> Int { root_key + @semitones[pitch] }
 
 pub fn Scale.note_name(self, pitch: Pitch) -> Text {
   key = @key_of(pitch)

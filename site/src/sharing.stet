@@ -1,7 +1,8 @@
-// Links that carry a whole piece.
+// Ways to take a piece away: a link that carries all of it, or a MIDI file.
 import browser
 import router
 import widgets/toasts
+import ./midi
 import ./notation
 import ./player
 import ./studio
@@ -15,6 +16,11 @@ pub action copy_link() {
   } else {
     toasts.show("This browser wouldn't copy it, but the link is in the address bar.")
   }
+}
+
+pub fn save_midi() {
+  bytes = midi.file_of(studio.piece)
+  Files.download(Files.from_bytes("two-generators-drifting.mid", "audio/midi", bytes))
 }
 
 task open_link {

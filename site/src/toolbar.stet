@@ -44,5 +44,6 @@ pub view Toolbar() {
       }
     </menus.Menu>
     <button on.click={sharing.copy_link()}><Icon name={icons.link}/>"Copy link"</button>
+    <button on.click={sharing.save_midi()}><Icon name={icons.download}/>"Save MIDI"</button>
   </div>
 }

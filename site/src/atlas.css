@@ -22,7 +22,7 @@
   font-size: 0.8rem;
 }
 
-article { display: grid; gap: 0.4rem }
+article { --picture-inset: 0.4rem; display: grid; grid-template-columns: minmax(0, 1fr); gap: 0.4rem }
 article header { display: flex; gap: 0.5rem; align-items: center }
 h3 { flex: 1; font-size: 1rem }
 .listen { border-radius: 50% }
@@ -30,9 +30,9 @@ h3 { flex: 1; font-size: 1rem }
 [aria-current="true"] .listen { color: var(--night); background: var(--drifting) }
 [aria-current="true"] .picture { box-shadow: 0 0 0 1.5px var(--drifting), 0 0 1.2rem -0.3rem var(--drifting) }
 
-.picture { --note-scale: 0.48; height: 6rem; padding: 0.4rem; border-radius: 6px; background: var(--well) }
+.picture { --note-scale: 0.48; height: 6rem; padding: 0.4rem var(--picture-inset); border-radius: 6px; background: var(--well) }
 
-.skipped h3 { color: var(--faint-ink) }
+.skipped h3 { color: var(--faint-ink); text-decoration: line-through }
 .skipped .picture { background: none; outline: 1px dashed var(--steel); outline-offset: -1px }
 .skipped:not([aria-current="true"]) .picture { filter: grayscale(1); opacity: 0.6 }
 

@@ -68,7 +68,6 @@ view Alignment(lead: Lead) {
         <Icon name={icons.play}/>
       </button>
       <h3>{@name}</h3>
-      if @is_skipped { <span class="badge">"Skipped"</span> }
       <SkipBox lead={lead}/>
     </header>
     <Stay lead={lead}/>

@@ -77,3 +77,17 @@ test "a tune's line runs from each of its notes to the next" {
   )
   expect ends == ["12.50%", "93.75%", "62.50%", "6.25%"]
 }
+
+test "a card's tunes line up with its picture, and its choices fit, on any screen" {
+  set_time_limit(120s)
+  tab = open_tab("/#end_136.71.63.87.1.6_nnLnnHnnDnnnH16-nnn_copper_gentle_340_16")
+  for width in [320, 600, 1160, 1400] {
+    tab.resize(width, 700)
+    expect not tab.overflows_horizontally(css("html, .panel, article header, .stay"))
+    picture = tab.bounding_box(css("#alignment-12 .roll"))
+    for tune in ["high", "low"] {
+      shape = tab.bounding_box(css("#alignment-12 .{tune} .contour"))
+      expect (shape.x - picture.x).abs() < 0.1 and (shape.width - picture.width).abs() < 0.1
+    }
+  }
+}

@@ -45,7 +45,7 @@ test "the needle passes the skipped marks at the slip's pace"
 test "a skipped alignment shows it, and keeps its group, its Linger and its tune" {
   tab = open_tab("/")
   tab.click("Skip at 5 ahead")
-  expect tab.texts(css("article.skipped :is(h3, .badge)")) == ["5 ahead", "Skipped"]
+  expect tab.texts(css("article.skipped h3")) == ["5 ahead"]
   expect tab.texts(css(".mark.skipped")) == ["5"]
   expect tab.attribute(css(".mark.skipped"), "data-tip") == "5 ahead: skipped"
   expect tab.texts(css(".group:nth-child(6) h3")) == ["5 ahead", "7 ahead"]

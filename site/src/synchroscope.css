@@ -15,7 +15,8 @@ text { text-anchor: middle }
 .lingers circle { stroke: #1d272d }
 .rings circle { fill: var(--bell) }
 .current circle { fill: var(--drifting) }
-.skipped:not(.current) :is(circle, text) { opacity: 0.5 }
+.skipped:not(.current) text { opacity: 0.65 }
+.skipped:is(.lingers, .rings):not(.current) circle { opacity: 0.45 }
 .stroke { stroke: #a3362b; stroke-width: 1.75; stroke-linecap: round }
 
 @media (max-width: 40rem) {

@@ -1,17 +1,19 @@
 .tunes { display: grid; gap: 3px }
 
+/* The shape is as wide as the card's picture, so that their steps line up. */
 .tune {
   display: grid;
-  grid-template-columns: 4.3rem minmax(0, 1fr);
+  grid-template-columns: minmax(0, 1fr);
+  grid-template-rows: auto 1fr;
   gap: 0;
   align-items: center;
-  min-height: 2.25rem;
-  padding: 0.2rem 0.4rem;
+  padding: 0.15rem calc(var(--picture-inset) - 1px) 0.3rem;
   border: 1px solid transparent;
   border-radius: 6px;
   color: var(--faint-ink);
   background: rgb(255 255 255 / 4%);
   font-size: 0.8rem;
+  line-height: 1.2;
   text-align: left;
   transition: color 0.2s, background-color 0.2s;
 }
@@ -25,11 +27,11 @@
 }
 
 .title { display: flex; gap: 0.25rem; align-items: center }
-.shape { height: 1.6rem }
-.silent { font-style: italic; text-align: center }
+.shape, .silent { height: 1.5rem }
+.silent { align-content: center; font-style: italic; text-align: center }
 
 .large { grid-auto-rows: 1fr; gap: 0.4rem }
-.large .tune { grid-template-columns: minmax(0, 1fr); grid-template-rows: auto 1fr; padding: 0.35rem 0.6rem 0.5rem }
+.large .tune { padding: 0.35rem 0.6rem 0.5rem }
 .large .title { gap: 0.4rem; font-size: 0.95rem }
 .large .tune:not([aria-pressed="true"]) .title { color: var(--ink) }
 .large .shape { --bead-scale: 0.26; height: 2.1rem }

@@ -306,7 +306,7 @@ test "Hold tells one lock in unison from the next" {
 // These come as the end is booked, just too late to cancel a step, and as its last steps are heard.
 test "a press near the end does what the plain player does" {
   set_time_limit(240s)
-  (lag, time) = each((0.0, 4700), (0.0, 5020), (0.3, 5200), (1.8, 5400))
+  (lag, time) = each((0.0, 4700), (0.0, 5020), (0.3, 5200), (1.8, 5400), (1.8, 6300))
   Speakers.lag = lag
   moves: List<(Text, Move)> = [
     (short_piece, :hold),

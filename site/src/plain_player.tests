@@ -108,8 +108,12 @@ pub fn PlainPlayer.wait_until(edit self, now: F64) {
 pub fn PlainPlayer.reconsider(edit self) {
   if not @is_playing { return }
   if @next_due < @now and @next_place() is not none { @next_due = @now + reaction }
-  (_, heard) = @steps.last_where(((start, _)) => start <= @now - @lag) else return
-  if @is_closing(heard) and @has_left(heard.resized(@piece.pattern.size)) { @finish() }
+
+  // A slip that the ear hasn't reached mustn't lead out of the closing lock.
+  heard = @steps.count(((start, _)) => start <= @now - @lag)
+  unheard = @steps[max(0, heard - 1)..].map(((_, place)) => place)
+  closing = unheard.find_where(place => @is_closing(place)) else return
+  if unheard[closing..].any(place => place.slip is not none) { @finish() }
 }
 
 pub fn PlainPlayer.has_heard_the_end(self) -> Bool {

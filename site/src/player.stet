@@ -100,9 +100,7 @@ fn finish() {
 }
 
 // Until the last step has been heard, the listener can still keep the machines going.
-fn finish_if_over() {
-  if @booked.is_over(studio.piece, @is_held, time_in_the_ear()) { finish() }
-}
+fn is_over() -> Bool { @booked.is_over(studio.piece, @is_held, time_in_the_ear()) }
 
 fn time_in_the_ear() -> F64 { Speakers.now() - Speakers.latency() }
 
@@ -124,27 +122,24 @@ task keep_booking {
   restart on studio.piece, @is_held
 
   take_back()
-  if @booked.has_overrun(studio.piece, time_in_the_ear()) {
-    finish()
-    return
-  }
-
-  loop {
+  while not (is_over() or @booked.has_overrun(studio.piece, time_in_the_ear())) {
     book_ahead()
-    finish_if_over()
     await sleep(200ms)
   }
+
+  finish()
 }
 
 // The picture follows the sound's clock, so the two can't come apart.
 task follow_sound {
   run while @is_playing
 
-  loop {
+  while not is_over() {
     _ = await Window.next_frame()
     catch_up()
-    finish_if_over()
   }
+
+  finish()
 }
 
 fn catch_up() {

@@ -187,15 +187,10 @@ pub fn Schedule.restart_for_hold(self, shown: Phase, piece: Piece) -> Phase? {
       and start.stage == :locked(piece.loops_at(named))
   }
 
-  if not @has_left(shown) { return none }
-  shown.lock_after(piece.loops_at(shown.lock_lead()))
-}
-
-// Whether the booked beats have got past the lock that `phase` is at or is nearing. The lead alone
-// wouldn't tell, since a slip may go from unison to unison.
-fn Schedule.has_left(self, phase: Phase) -> Bool {
+  // The lead alone wouldn't tell, since a slip may go from unison to unison.
   latest = @beats.last()?.phase else @opening
-  latest.fitted(phase.size).lock_after(0) != phase.lock_after(0)
+  if latest.fitted(shown.size).lock_after(0) == shown.lock_after(0) { return none }
+  shown.lock_after(piece.loops_at(shown.lock_lead()))
 }
 
 // Whether the piece has ended, and its last step is over by `time`.
@@ -209,11 +204,15 @@ pub fn Schedule.is_over(self, piece: Piece, is_held: Bool, time: F64) -> Bool {
   last.end() <= time and piece.step_after(last.phase, is_held) is none
 }
 
-// Whether the closing lock is heard at `time`, but the machines have slipped out of it, since the
-// ending was chosen too late. Take back what can still be canceled first.
+// Whether the machines have slipped out of the closing lock since `time`, as they do if the ending
+// is chosen too late. Take back what can still be canceled first.
 pub fn Schedule.has_overrun(self, piece: Piece, time: F64) -> Bool {
-  heard = @beat_at(time)?.phase else return false
-  piece.is_closing(heard) and @has_left(heard.fitted(piece.pattern.size))
+  for i in 1..@beats.size {
+    (before, after) = (@beats[i - 1].phase, @beats[i].phase)
+    if piece.is_closing(before) and not after.is_locked() and @beats[i].start > time { return true }
+  }
+
+  false
 }
 
 pub fn Schedule.beat_at(self, time: F64) -> Beat? { @beats.last_where(beat => beat.start <= time) }

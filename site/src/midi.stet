@@ -4,6 +4,8 @@ import ./phase { Phase }
 import ./piece { Piece, Tempo }
 import ./score { Voice }
 
+part proofs/midi
+
 // The file's time is counted in pulses. At the slowest tempo, one is about a millisecond.
 const pulses_per_step = 480
 const steps_per_quarter = 4

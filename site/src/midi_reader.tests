@@ -81,8 +81,15 @@ fn read_track(edit file: Cursor, edit song: Song) -> ReadTrack {
       (channel, key, velocity) = (status % 16, file.number(1), file.number(1))
       expect key < 128 and velocity < 128
       match (status / 16, sounding.take()) {
-        (9, none) if velocity > 0 => sounding = ReadNote { channel, key, velocity, start: pulse, end: pulse }
-        (8, some(note)) if (note.channel, note.key) == (channel, key) => track.notes.push(ReadNote { ..note, end: pulse })
+        (9, none) if velocity > 0 => sounding = ReadNote {
+          channel,
+          key,
+          velocity,
+          start: pulse,
+          end: pulse,
+        }
+        (8, some(note)) if (note.channel, note.key) == (channel, key) =>
+          track.notes.push(ReadNote { ..note, end: pulse })
         else => panic("notes overlap, or one ends that never began")
       }
     }

@@ -30,14 +30,23 @@ pub type Loops = Int where 0 <= it <= max_loops
 
 pub type Stage = locked(loops_done: Loops) | slipping(done: Size, length: SlipSteps, goal: Lead)
 
+// A new lap begins when a slip leads to unison, and a jump goes back to the first. Later laps only
+// have to be told from the first and from their neighbors, so there's no count to overflow.
+pub type Lap = first | even | odd
+
+pub fn Lap.next(self) -> Lap {
+  claim result != :first and result != self
+
+  if self == :even { :odd } else { :even }
+}
+
 // One step of the steady generator. During a slip, `lead` is the alignment that's being left.
 pub type Phase {
   pub readonly size: LoopSize,
   pub readonly step: Size,
   pub readonly lead: Lead,
   pub readonly stage: Stage,
-  // How many slips have led to unison since the last jump.
-  pub readonly laps: Size = 0,
+  pub readonly lap: Lap = :first,
 }
   claim @step < @size and @lead < @size
   claim if @stage is :slipping(done, length, goal) {
@@ -48,7 +57,7 @@ pub type Phase {
 
 pub fn Phase.locked_at(size: LoopSize, lead: Lead) -> Phase {
   claim result.size == size and result.lead == lead % size and starts_a_lock(result)
-  claim result.laps == 0
+  claim result.lap == :first
 
   Phase { size, step: 0, lead: lead % size, stage: :locked(0) }
 }
@@ -58,7 +67,7 @@ pub spec fn starts_a_lock(phase: Phase) -> Bool { phase.step == 0 and phase.stag
 pub fn Phase.is_locked(self) -> Bool { @stage is :locked(_) }
 
 // Whether this is a lock in unison that a slip led to, and not the opening.
-pub fn Phase.has_come_round(self) -> Bool { @is_locked() and @lead == 0 and @laps > 0 }
+pub fn Phase.has_come_round(self) -> Bool { @is_locked() and @lead == 0 and @lap != :first }
 
 // A slip may go any distance, but never past unison.
 pub fn Phase.can_head_for(self, goal: Lead) -> Bool { goal == 0 or @lead < goal < @size }
@@ -69,10 +78,10 @@ pub fn Phase.lock_lead(self) -> Lead {
 }
 
 // The top of the pattern at this lock, or at the one that's coming, once it has had `loops_done`
-// loops. Two steps have the same answer only if they belong to the same visit to that alignment.
+// loops. It differs between one visit to an alignment and the next.
 pub fn Phase.lock_after(self, loops_done: Loops) -> Phase {
-  laps = if @stage is :slipping(_, _, 0) { @laps + 1 } else { @laps }
-  Phase { size: @size, step: 0, lead: @lock_lead(), stage: :locked(loops_done), laps }
+  lap = if @stage is :slipping(_, _, 0) { @lap.next() } else { @lap }
+  Phase { size: @size, step: 0, lead: @lock_lead(), stage: :locked(loops_done), lap }
 }
 
 // How many steps this slip gains in all. One from unison to unison gains a whole loop.
@@ -87,7 +96,7 @@ pub fn Phase.gain(self) -> Int {
 // If the pattern has changed length, the generators start this alignment again, or the opening if
 // it has gone.
 pub fn Phase.fitted(self, size: LoopSize) -> Phase {
-  claim result.size == size and if @lead < size { result.lead == @lead and result.laps == @laps }
+  claim result.size == size and if @lead < size { result.lead == @lead and result.lap == @lap }
   claim if size == @size { result == self } else { starts_a_lock(result) }
 
   // It never puts the listener at an alignment that the machines didn't slip to.
@@ -96,7 +105,7 @@ pub fn Phase.fitted(self, size: LoopSize) -> Phase {
   if size == @size {
     self
   } else if @lead < size {
-    Phase { ..Phase.locked_at(size, @lead), laps: @laps }
+    Phase { ..Phase.locked_at(size, @lead), lap: @lap }
   } else {
     Phase.locked_at(size, 0)
   }
@@ -116,8 +125,8 @@ pub fn Phase.next(self, lock_loops: Loops?, drift: Drift, goal: Lead) -> Phase {
 
   // A slip ends at its goal, and nothing else changes the alignment.
   claim result.lead == if result.is_locked() { @lock_lead() } else { @lead }
-  claim result.laps
-    == if @stage is :slipping(_, _, 0) and result.is_locked() { @laps + 1 } else { @laps }
+  claim result.lap
+    == if @stage is :slipping(_, _, 0) and result.is_locked() { @lap.next() } else { @lap }
 
   // A lock ends just when it finishes a loop and has had all of its loops. Until then it counts
   // them. So one that's held never ends, and one that has outstayed a new limit finishes its loop.
@@ -229,6 +238,13 @@ pub fn Phase.drifting_pace(self) -> Int {
 // The drifting generator reaches `step` of the pattern, `tick` ticks after the beat.
 pub data Hit { step: Size, tick: Int }
 
+// How many extra steps the drifting generator has begun in this slip, by the start of this step or
+// of one that's `later`. It's the slip's gain, shared out evenly and rounded up.
+pub spec fn Phase.gained(self, later: Int) -> Int {
+  :slipping(done, length, _) = @stage else return 0
+  ((done + later) * @gain() + length - 1) / length
+}
+
 // What the drifting generator reaches during this step. It reaches two for each step that it gains.
 pub fn Phase.drifting_hits(self) -> List<Hit> {
   claim 1 <= result.size <= 2
@@ -236,6 +252,12 @@ pub fn Phase.drifting_hits(self) -> List<Hit> {
 
   // At a lock it's exactly on the beat, and a whole number of steps ahead.
   claim if @is_locked() { result == [Hit { step: (@step + @lead) % @size, tick: 0 }] }
+
+  // In a slip it's as far ahead as it has gained.
+  claim result.size == 1 + @gained(1) - @gained(0)
+  claim result[0].step == (@step + @lead + @gained(0)) % @size
+  claim result[0].tick
+    == if @stage is :slipping(done, length, _) { @gained(0) * length - done * @gain() } else { 0 }
 
   :slipping(done, length, _) = @stage else return [Hit { step: (@step + @lead) % @size, tick: 0 }]
   ticks_gained = done * @gain()
@@ -270,6 +292,23 @@ pub proof fn drifts_without_a_jump(phase: Phase, lock_loops: Loops?, drift: Drif
   // Ticks change their length only at a moment when both generators are on the beat.
   claim (following.ticks_per_step() == phase.ticks_per_step() and following.drifting_pace() == pace)
     or coming.tick == 0
+
+  keeps_what_it_gains(phase, lock_loops, drift, goal)
+}
+
+// Each step begins as far ahead as the one before it ended. So a slip gains just its distance.
+pub proof fn keeps_what_it_gains(phase: Phase, lock_loops: Loops?, drift: Drift, goal: Lead) {
+  require phase.can_head_for(goal)
+
+  spec following = phase.next(lock_loops, drift, goal)
+  claim if following.is_locked() or phase.is_locked() {
+    following.gained(0) == 0 and phase.gained(1) == phase.gain()
+  } else {
+    following.gained(0) == phase.gained(1) and following.gain() == phase.gain()
+  }
+
+  claim (following.step + following.lead + following.gained(0)) % phase.size
+    == (phase.step + phase.lead + phase.gained(1) + 1) % phase.size
 }
 
 // How many steps ahead the drifting generator is, `part` of the way through this step. It's only

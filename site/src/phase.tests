@@ -15,7 +15,7 @@ test "a lock lasts for its loops, and a slip is rounded up to whole ones" {
 }
 
 test "after as many slips as there are steps, they're back in unison" {
-  expect after(5 * 35) == Phase { ..Phase.locked_at(5, 0), laps: 1 }
+  expect after(5 * 35) == Phase { ..Phase.locked_at(5, 0), lap: :even }
 }
 
 test "a lock with no limit never slips" {

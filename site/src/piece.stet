@@ -174,7 +174,7 @@ pub fn Piece.step_after(self, phase: Phase, is_held: Bool) -> Phase? {
     phase.step == @pattern.size - 1
       and phase.is_locked()
       and phase.lead == 0
-      and phase.laps > 0
+      and phase.lap != :first
       and not is_held
       and @settings.ending == :end_at_unison
   }
@@ -193,12 +193,29 @@ pub fn Piece.step_seconds(self) -> F64 { 60.0 / F64(@settings.tempo) }
 // How long it takes to visit every alignment that isn't skipped, come back to unison, and play any
 // closing lock.
 pub fn Piece.total_steps(self) -> Int {
+  claim result
+    == @steps_before(@pattern.size)
+      + if @settings.ending == :end_at_unison { @loops_at(0) * @pattern.size } else { 0 }
+
   size = @pattern.size
-  var steps = if @settings.ending == :end_at_unison { @loops_at(0) * size } else { 0 }
+  var steps = 0
   for lead in 0..size {
+    invariant steps == @steps_before(lead)
+
     if @stops[lead].is_skipped { continue }
     steps += @loops_at(lead) * size + @settings.drift.slip_steps(size)
   }
 
-  steps
+  if @settings.ending == :end_at_unison { steps + @loops_at(0) * size } else { steps }
+}
+
+// How many steps of the first lap come before the lock at `lead`.
+pub spec fn Piece.steps_before(self, lead: Int) -> Int {
+  require lead <= @pattern.size
+  claim 0 <= result <= max(0, lead) * 415
+
+  if lead <= 0 { return 0 }
+  spec size = @pattern.size
+  spec visit = @loops_at(lead - 1) * size + @settings.drift.slip_steps(size)
+  @steps_before(lead - 1) + if @stops[lead - 1].is_skipped { 0 } else { visit }
 }

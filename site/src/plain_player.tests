@@ -126,7 +126,10 @@ pub fn PlainPlayer.finish(edit self) {
 }
 
 fn PlainPlayer.is_closing(self, place: Place) -> Bool {
-  @piece.settings.ending == :end_at_unison and place.slip is none and place.lead == 0 and place.laps > 0
+  @piece.settings.ending == :end_at_unison
+    and place.slip is none
+    and place.lead == 0
+    and place.laps > 0
 }
 
 fn PlainPlayer.has_left(self, place: Place) -> Bool {

@@ -74,7 +74,7 @@ spec fn chosen_step(before: Phase, piece: Piece, is_held: Bool) -> Phase? {
   spec after =
     before.next(if stop.lingers { stop.own_loops else linger_loops } else { 2 }, drift, goal)
   spec leaves_unison = before.lead == 0 and after.stage is :slipping(0, _, _)
-  if ending == :end_at_unison and leaves_unison and before.laps > 0 { none } else { after }
+  if ending == :end_at_unison and leaves_unison and before.lap != :first { none } else { after }
 }
 
 spec fn keeps_time(before: Beat, after: Beat, now: F64) -> Bool {
@@ -174,15 +174,15 @@ pub fn Schedule.restart_for_hold(self, shown: Phase, piece: Piece) -> Phase? {
 
   // Either way, the listener gets the lock that's shown, or the one that a slip is shown nearing.
   spec named = if shown.stage is :slipping(_, _, goal) { goal } else { shown.lead }
-  spec laps = if shown.stage is :slipping(_, _, 0) { shown.laps + 1 } else { shown.laps }
+  spec lap = if shown.stage is :slipping(_, _, 0) { shown.lap.next() } else { shown.lap }
   spec bound_for = @coming(piece, true)?.lock_after(0)
-  claim (result is none) == (bound_for?.lead == named and bound_for?.laps == laps)
+  claim (result is none) == (bound_for?.lead == named and bound_for?.lap == lap)
 
   // It starts again from the top, with its loops behind it.
   claim if result is some(start) {
     start.size == shown.size
       and start.lead == named
-      and start.laps == laps
+      and start.lap == lap
       and start.step == 0
       and start.stage == :locked(piece.loops_at(named))
   }

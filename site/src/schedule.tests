@@ -96,8 +96,8 @@ test "whatever is changed in mid-play, no step is lost and the bell only doubles
       expect after.lead == if after.is_locked() { before.lock_lead() } else { before.lead }
     } else {
       expect after.step == 0 and after.stage == :locked(0)
-      expect (after.lead, after.laps)
-        == if before.lead < after.size { (before.lead, before.laps) } else { (0, 0) }
+      expect (after.lead, after.lap)
+        == if before.lead < after.size { (before.lead, before.lap) } else { (0, :first) }
     }
   }
 

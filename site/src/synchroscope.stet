@@ -12,7 +12,11 @@ const mark_radius = 80.0
 pub view Synchroscope() {
   live size = studio.piece.pattern.size
 
-  <svg viewBox="-122 -126 244 262" role="img" aria-label="Dial: {wording.headline(studio.piece, player.place)}">
+  <svg
+    viewBox="-122 -126 244 262"
+    role="img"
+    aria-label="Dial: {wording.headline(studio.piece, player.place)}"
+  >
     <path class="metal" d="M -12 100 V 116 H 12 V 100 Z"/>
     <rect class="metal" x="-82" y="116" width="164" height="20" rx="2"/>
     <text class="plate" y="130">"Steps ahead"</text>

@@ -1,8 +1,8 @@
 // What the generators play over a whole run of steps, through any number of locks and slips.
 part of score
 
-import ../pattern { Pattern }
-import ../phase { can_follow }
+import ../pattern { Lead, Pattern }
+import ../phase { Drift, Loops, can_follow, keeps_what_it_gains }
 
 // The steady generator plays the pattern round and round, and never skips or repeats a note.
 pub proof fn the_steady_one_plays_the_pattern(piece: Piece, run: [Phase]) {
@@ -41,6 +41,14 @@ proof fn it_plays_what_it_reaches(piece: Piece, phase: Phase) {
 proof fn it_goes_on_from_where_it_was(before: Phase, after: Phase) {
   require can_follow(before, after)
   claim first_reached(after) == (last_reached(before) + 1) % before.size
+
+  prove every loops: Loops?, drift: Drift, goal: Lead {
+    if before.can_head_for(goal) and after == before.next(loops, drift, goal) {
+      first_reached(after) == (last_reached(before) + 1) % before.size
+    }
+  } by {
+    if before.can_head_for(goal) { keeps_what_it_gains(before, loops, drift, goal) }
+  }
 }
 
 // A run may begin anywhere, and Linger, Hold, Drift and Skip may differ on every step of it.
@@ -54,10 +62,12 @@ spec fn is_played(piece: Piece, phase: Phase) -> Bool {
   phase.size == piece.pattern.size and strikes(piece, phase) returns _
 }
 
-spec fn reaches_two(phase: Phase) -> Bool { phase.drifting_hits().size == 2 }
+spec fn reaches_two(phase: Phase) -> Bool { phase.gained(1) > phase.gained(0) }
 
 // The first and last steps of the pattern that the drifting generator reaches during a phase.
-spec fn first_reached(phase: Phase) -> Int { phase.drifting_hits()[0].step }
+spec fn first_reached(phase: Phase) -> Int {
+  (phase.step + phase.lead + phase.gained(0)) % phase.size
+}
 
 spec fn last_reached(phase: Phase) -> Int {
   if reaches_two(phase) { (first_reached(phase) + 1) % phase.size } else { first_reached(phase) }

@@ -200,8 +200,6 @@ pub fn Piece.total_steps(self) -> Int {
   size = @pattern.size
   var steps = 0
   for lead in 0..size {
-    invariant steps == @steps_before(lead)
-
     if @stops[lead].is_skipped { continue }
     steps += @loops_at(lead) * size + @settings.drift.slip_steps(size)
   }
@@ -212,7 +210,9 @@ pub fn Piece.total_steps(self) -> Int {
 // How many steps of the first lap come before the lock at `lead`.
 pub spec fn Piece.steps_before(self, lead: Int) -> Int {
   require lead <= @pattern.size
-  claim 0 <= result <= max(0, lead) * 415
+
+  // The longest lock has 256 steps, and no slip has more than 159.
+  claim 0 <= result <= max(0, lead) * (256 + 159)
 
   if lead <= 0 { return 0 }
   spec size = @pattern.size

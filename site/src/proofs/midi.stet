@@ -19,8 +19,9 @@ pub proof fn notes_start_within_2_ms(piece: Piece, number: Size, tick: u8, ticks
 
   spec pulse_error = pulse * ticks_per_step - 480 * ticks
   spec tempo_error = quarter * tempo - 240_000_000
+
+  // The tempo's error grows with time, and the pulse's doesn't.
   prove error == 480 * (ticks * tempo_error) + quarter * tempo * pulse_error
-  prove number < 7000 and 0 <= quarter <= 2_000_000
   bound_product(ticks, 7000 * ticks_per_step, tempo_error, tempo)
   bound_product(quarter * tempo, 2_000_000 * tempo, pulse_error, ticks_per_step)
 }

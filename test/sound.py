@@ -132,6 +132,13 @@ def check_canceling(port, lingering):
     check_same("A lock that's held too late", late, again)
 
 
+def check_ending(port):
+    """The closing lock is from 4.05 s to 5.05 s, and its last notes are two C5s at 4.925 s."""
+    left, _ = record(port, "end_1425_nnn-n-_dusk_brisk_480_3", last=4.92)
+    check("The last notes, just after the end", strength(between(left, 5.05, 5.1), HERTZ["C"]), lambda level: level > 0.005)
+    check("What's left 4 s after the end", peak(between(left, 9, 10)), lambda level: level < 0.001)
+
+
 def main():
     if not CHROMIUM:
         pathlib.Path(os.environ["SKIP_FILE"]).write_text("There's no Chromium.")
@@ -154,6 +161,7 @@ def main():
     check("The bell's lift", lift, lambda by: by["A"] > 1.4 and 0.9 < by["D"] < 1.1)
 
     check_canceling(port, (left, right))
+    check_ending(port)
 
     # The loudest that a piece can be is all three instruments on one note, over and over.
     for piece in ["4444_nDnn_dusk_gentle_480_16", "1111_nDnn_dusk_gentle_120_16"]:

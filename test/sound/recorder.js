@@ -1,10 +1,12 @@
 // This is loaded ahead of the page. It swaps the speakers for an offline context, plays the lock
 // at 1 ahead, and posts back what the page's own synth rendered. The address may name a control to
-// press on the way, as in ?press=.hold&at=2.5, at any time but a whole second.
+// press on the way, as in ?press=.hold&at=2.5, at any time but a whole second. For a piece that
+// ends, ?last=4.9 says that no note comes after that time, and then Pause isn't pressed.
 const query = new URLSearchParams(location.search);
 const rate = 24000;
 const playSeconds = 6;
 const totalSeconds = 10;
+const lastNote = Number(query.get("last") ?? Infinity);
 
 const sleep = (ms) => new Promise((done) => setTimeout(done, ms));
 const context = new OfflineAudioContext(2, totalSeconds * rate, rate);
@@ -22,7 +24,7 @@ OscillatorNode.prototype.start = function (time = 0) {
 
 // Rendering waits for the page, so a slow machine gets the same sound as a fast one.
 async function waitForNotes() {
-  while (bookedUntil < context.currentTime + 1) await sleep(20);
+  while (bookedUntil < Math.min(context.currentTime + 1, lastNote)) await sleep(20);
 }
 
 async function record() {
@@ -37,7 +39,9 @@ async function record() {
   for (let second = 1; second <= playSeconds; second++) {
     context.suspend(second).then(async () => {
       await waitForNotes();
-      if (second === playSeconds) document.querySelector(".play").click();
+      const button = document.querySelector(".play");
+      if (second === playSeconds && !query.has("last")) button.click();
+      while (second === playSeconds && button.textContent.trim() !== "Play") await sleep(20);
       await sleep(20);
       resume();
     });

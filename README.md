@@ -1,6 +1,6 @@
 # Two Generators Drifting
 
-Two humming machines play the same short pattern. One runs slightly fast until it has gained a step, locks in, and later slips again. At each alignment the page picks out the high, low and doubled notes that the ear may hear as new tunes, and a soft bell brings forward the one that you choose. All the sound is synthesized in the page.
+Two humming machines play the same short pattern. One runs slightly fast until it has gained a step, locks in, and later slips again. At each alignment the page picks out the high, low and doubled notes that the ear may hear as new tunes, and a soft bell brings forward the one that you choose. A piece can skip alignments, come to an end, and be saved as MIDI. All the sound is synthesized in the page.
 
 It's written in Stet, whose pages are experimental. It has only been tried in Chromium.
 
@@ -14,8 +14,8 @@ It's written in Stet, whose pages are experimental. It has only been tried in Ch
 - Play begins with the step that was in the ear at Pause, even if a few notes are then heard twice. That's four steps at top tempo, on headphones that lag by 0.3 s.
 - Every alignment is listed below. Tick **Linger** to stay there for longer than two loops, and press **High**, **Low** or **Doubled** to give that tune to the bell. A tune, Linger or Skip beside the grid goes to the alignment that's named above it at the press.
 - A lingered alignment can have its own number of loops, from 3 to 16, chosen from the list beside its tick. Until then it follows **Linger for**, and the list's first choice puts it back. Unticking Linger gives two loops, and remembers the number.
-- Tick **Skip** at any alignment but unison, and slips pass over it. A slip heads for the next alignment that isn't skipped, and gains all those steps in the usual time. Skip only counts as a slip begins: one that's under way keeps its goal, and a lock at a skipped alignment plays as usual. An added step's alignment isn't skipped.
-- **Ending** is **Go round** or **End at unison**. With the second, a unison that a slip led to is the closing lock. It has unison's loops and tune, and ends where it would have slipped. The last notes then ring out, and the page waits at the opening.
+- Tick **Skip** at any alignment but unison, and slips pass over it. A slip heads for the next alignment that isn't skipped, and gains all those steps in the usual time. Skip only counts as a slip begins: one that's under way keeps its goal, and a lock at a skipped alignment plays as usual. An added step's alignment isn't skipped. A skipped one is struck out on its card and on the dial.
+- **Ending** is **Go round** or **End at unison**. With the second, a unison that a slip led to is the closing lock. It has unison's loops and tune, and ends where it would have slipped. The last notes then ring out, and the page waits at the opening. An empty grid or a surprise keeps the Ending, as it does the other settings, and the presets go round.
 - Restart, or a jump to unison, is the opening. So is the unison that a change of length falls back to when its alignment has gone. A pause, a late Hold or a change of length in the closing lock leaves it the closing lock.
 - Until the closing lock's last step has been heard, Hold, Go round or more loops keep the machines going. If they had already stopped, there's a short gap. End at unison counts for as long as that lock is in the ear. If the slip out of it has begun by then, the machines stop at once.
 - **Save MIDI** downloads the time that's shown above the cards, from the opening: one lap, or through to the end. Its tracks are Steady, Drifting and Bell, on channels 1 to 3, after one for the tempo. A step is a sixteenth note, a loop is a bar, and D4 is note 62. A note lasts until its instrument's next step, even if that's a rest. The generators' velocity is 100, and the bell's swells from 30 to 100. The file depends on the piece alone.
@@ -28,12 +28,15 @@ It's written in Stet, whose pages are experimental. It has only been tried in Ch
 ## The rules that it keeps
 
 **At each lock, the machines are a whole number of steps apart, with no accumulated drift.** Time is counted in whole ticks (phase.stet, score.stet, proofs/score.stet).
-- Proved: at a lock, both generators strike exactly on the beat, and the drifting one is a whole number of steps ahead. A slip gains exactly one step, at an even pace right up to the lock. Through any number of locks and slips of one pattern, each generator strikes its notes in order, and never skips or repeats one.
+- Proved: at a lock, both generators strike exactly on the beat, and the drifting one is a whole number of steps ahead. A slip gains exactly the steps to its goal, at one even pace right up to the lock. Through any number of locks and slips of one pattern, however far they go, each generator strikes its notes in order, and never skips or repeats one.
 - Proved: each booked beat is the step after the one before it, however often beats are taken back, except that a change in the pattern's length restarts the alignment, or unison if that alignment has gone. Each strike becomes one note, and strikes on the same tick get the same time. A beat lasts for one step at the chosen tempo, and starts as the one before it ends, unless the page has stalled (schedule.stet).
 - Only tested: that a note's time within its beat and its frequency are right, and that the place is kept after a stall, a pause or an Undo. A jump to an alignment, or a late Hold, restarts both machines at that lock.
 
-**The listener chooses where to linger** (phase.stet, piece.stet, schedule.stet).
-- Proved: a lock lasts for two loops, or for the chosen number where Linger is ticked. A held lock never slips, and one that has outstayed its limit slips at the end of its loop. A slip takes its Drift's steps, rounded up to whole loops, whatever is done to Linger, Hold or Drift on the way. These all count from one step to the next, so a jump, a late Hold or a change of length can still cut a lock or a slip short.
+**The listener chooses where to go, how long to stay, and whether to end** (phase.stet, piece.stet, schedule.stet).
+- Proved: a lock lasts for two loops, or where Linger is ticked, for its own number or else that of Linger for. A held lock never slips, and one that has outstayed its limit slips at the end of its loop. A slip takes its Drift's steps, rounded up to whole loops, and keeps its goal, whatever is done to Linger, Hold, Drift or Skip on the way. These all count from one step to the next, so a jump, a late Hold or a change of length can still cut a lock or a slip short.
+- Proved: a slip sets out for the next alignment that isn't skipped, and unison never is.
+- Proved: the booking of beats stops just where a slip would leave the closing lock. It never stops in mid-loop, at the opening, on Hold or with Go round. A late Hold or a change of length in the closing lock leaves it the closing lock.
+- Only tested: that the page stops once the last step has been heard and waits at the opening, that it stops for an ending that's chosen late, and that a pause keeps the closing lock.
 - Proved: given the step that's shown, Hold asks for a restart exactly when the booked beats have left the lock that it names. The restart is at the top of that lock, with its loops counted. The beats that are booked while Hold is on never get past one lock.
 - Only tested: that the button and H pass on the step that's shown and make that restart, and that the label agrees.
 - Only tested: that a change is heard from the steady generator's next step that's at least 50 ms away, even if that was already booked.
@@ -49,20 +52,26 @@ It's written in Stet, whose pages are experimental. It has only been tried in Ch
 - Proved: the list of groups has every alignment exactly once, and two alignments are in the same group exactly when that's so.
 - Only tested: that the page draws that list.
 
+**The MIDI file holds exactly the notes that the page plays when left alone, and lasts as long as the page says** (performance.stet, midi.stet, and their lemmas in proofs/).
+- Proved: the file is made from the steps that the player would book, from the opening to the end of the lap or of the piece. There are just as many as the time above the cards is worked out from.
+- Proved: each strike in a step becomes one note, for the same instrument and at the same pitch, and strikes on the same tick start together. Rounding a note's start and the tempo never moves it by 2 ms.
+- Only tested: that those notes and that tempo are written to the file as they are, the notes' lengths and velocities, the tracks and the bars, and that the time is shown to the nearest second.
+
 **The listener's work is kept** (piece.stet, history.stet).
-- Proved: placing a note, or adding or removing a step, leaves the rest of the piece alone. The history's Undo and Redo each move by one piece, and lose none. Recording a change forgets only what had been undone, and the oldest of 1,000 steps.
+- Proved: placing a note, choosing an alignment's Linger, loops, tune or Skip, or adding or removing a step, leaves the rest of the piece alone. The history's Undo and Redo each move by one piece, and lose none. Recording a change forgets only what had been undone, and the oldest of 1,000 steps.
 - Only tested: that the page records each piece before it replaces it, and saves both for every tab.
 - Not covered: a browser that's killed can lose its last minute of saves, and if two tabs save within a few milliseconds, one change may be lost.
 
 ### Where the proofs stop
 
-They cover calls that return, and end at lists of beats, notes and groups. The controls, the keys, the player's timing, the synth, the drawings, saving and links are only tested.
+They cover calls that return, and end at lists of beats, notes and groups. The controls, the keys, the player's timing, the synth, the drawings, saving, links and the MIDI file's bytes are only tested.
 
-- meddling.tests presses the page's controls in mid-play, in drawn orders, at drawn times and with a drawn lag of up to 2 s: edits, settings, presets, Hold, Pause, jumps, Undo and Redo. It compares every note's pitch and time, and the hum's speed, with plain_player.tests, a model that has no ticks and books nothing ahead. Its speakers are fake, but cancel by the same rule as the synth. It has no stalls, which are drawn in schedule.tests, without the player, and tried once in player.tests.
+- meddling.tests presses the page's controls in mid-play, in drawn orders, at drawn times and with a drawn lag of up to 2 s: edits, skips, own loops, settings, the ending, presets, Hold, Pause, jumps, Undo and Redo. It compares every note's pitch and time, and the hum's speed, with plain_player.tests, a model that has no ticks and books nothing ahead. Its speakers are fake, but cancel by the same rule as the synth. It has no stalls, which are drawn in schedule.tests, without the player, and tried once in player.tests.
 - studio.tests edits, undoes, reloads and opens links in two tabs, in drawn orders, and then undoes it all from a third.
+- midi.tests reads files back with a reader of its own, and compares them with the plain player, for drawn pieces and for the longest. saving_midi.tests compares a download with what the page books. No music program has yet opened one.
 - keys.tests presses P, H and R on every control that the Tab key reaches, and checks that each does its job and leaves the piece alone.
 - Other page tests read back the drawings and the booked notes, and compare them with answers that were worked out separately.
-- test/sound.py records the real synth in Chromium, and measures its pitches, the bell, the silence after Pause, and that two very loud pieces don't clip. After one edit, one Hold and one jump in mid-play, the sound has to match a recording in which what they canceled was never booked, and a late Hold has to sound like a jump to its lock. The sound has been measured, but nobody has yet judged it by ear.
+- test/sound.py records the real synth in Chromium, and measures its pitches, the bell, the silence after Pause, the ring and the silence after an ending, and that two very loud pieces don't clip. After one edit, one Hold and one jump in mid-play, the sound has to match a recording in which what they canceled was never booked, and a late Hold has to sound like a jump to its lock. The sound has been measured, but nobody has yet judged it by ear.
 
 ## The code
 
@@ -70,9 +79,9 @@ It's all in site/src.
 
 | Part | Files |
 |-|-|
-| Rules, with no vars or views | pattern, tunes, groups, phase, scales, piece, score, schedule, notation, history, presets, invention, and the lemmas in proofs/score |
+| Rules, with no vars or views | pattern, tunes, groups, phase, scales, piece, score, schedule, performance, midi, notation, history, presets, invention, and the lemmas in proofs/ |
 | State | studio (the piece), player (playing it), sharing, keys |
 | Sound | speakers (a port, which tests fake), browser_speakers, synth |
 | Views and their helpers | app, and the rest |
 
-The page uses Stet's look, icons, dialog, menus, toasts, tooltips, shortcuts and list_keys. It leaves extra/undo, whose steps can't be saved, extra/data_table, since the alignments are pictures with nothing to sort or filter, and tabs, since an alignment's three tunes are meant to be seen together and none need be chosen.
+The page uses Stet's look, icons, dialog, menus, toasts, tooltips, shortcuts and list_keys. It leaves extra/undo, whose steps can't be saved, extra/data_table, since the alignments are pictures with nothing to sort or filter, and tabs, since an alignment's three tunes are meant to be seen together and none need be chosen. Its lists are plain selects, since their options need no markup.

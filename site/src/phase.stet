@@ -204,7 +204,7 @@ pub proof fn a_lock_lasts_its_loops(
 }
 
 // A slip lasts for exactly its length, and then the lock at its goal begins.
-pub proof fn a_slip_reaches_its_goal(
+pub proof fn a_slip_reaches_the_next_lock(
   start: Phase,
   length: SlipSteps,
   goal: Lead,
@@ -224,7 +224,7 @@ pub proof fn a_slip_reaches_its_goal(
   }
 
   if steps > 0 {
-    a_slip_reaches_its_goal(start, length, goal, lock_loops, drift, later_goal, steps - 1)
+    a_slip_reaches_the_next_lock(start, length, goal, lock_loops, drift, later_goal, steps - 1)
   }
 }
 

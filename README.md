@@ -21,6 +21,9 @@ It's written in Stet, whose pages are experimental. It has only been tried in Ch
 - **Save MIDI** downloads the time that's shown above the cards, from the opening: one lap, or through to the end. Its tracks are Steady, Drifting and Bell, on channels 1 to 3, after one for the tempo. A step is a sixteenth note, a loop is a bar, and D4 is note 62. A note lasts until its instrument's next step, even if that's a rest. The generators' velocity is 100, and the bell's swells from 30 to 100. The file depends on the piece alone.
 - To go straight to an alignment, press its round button, or its number on the dial.
 - **Hold** keeps the lock that its label names, whenever you press it. If the slip out of that lock can still be called off, no note moves. If it's too late, both machines start the lock again from the top of the pattern. It has had its loops, so once you let go it slips at the end of the loop that it's on, unless you've since asked to linger there for longer. Once the label reads **Hold next lock**, the slip that's shown goes on to the next lock.
+- **Mute**, by each generator, silences its notes and fades out its hum, from the steady generator's next step that's at least 50 ms away. It keeps its place, and comes back just where it would have been. A note that's placed while the page is paused still sounds.
+- Mute is like the volume, and isn't part of the piece. It isn't saved, shared, linked, undone or written to MIDI, and it lasts until it's pressed again or the page is reloaded.
+- The bell only doubles notes that are sounding. So it leaves out a note of its tune that only a muted generator has, and rests if both are muted. A doubled note still rings while either is heard. The grid's trace, and the line that says what the bell plays, leave out the same notes. The cards and the three tunes' buttons go on showing the whole piece.
 - **P** plays or pauses, **H** holds or lets go, and **R** restarts from unison. They never change your piece. They work while a list, such as Scale or Drift, is closed and has the focus, and the arrow keys still choose from it. While a list is open the keys are the browser's, and a letter picks an option.
 - The browser saves one piece, and a change in one tab shows in the others. **Copy link** puts a whole piece in an address, which is the way to keep another. Opening someone's link doesn't replace your saved piece until you change theirs.
 - **Undo** goes back 1,000 steps, from any tab and on a later visit. So it brings back a piece that a link or **New piece** has replaced. A change forgets whatever had been undone.

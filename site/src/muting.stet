@@ -1,0 +1,34 @@
+// What's left of the score when a generator is muted. Muting only takes notes away, after the score
+// has placed them, so the machines keep their places and a MIDI file knows nothing of it.
+import ./pattern { Lead, Pitch }
+import ./phase { Phase }
+import ./piece { Piece }
+import ./score { Strike, Voice }
+
+pub type Machine = Voice where it != :bell
+
+pub data Muted { steady: Bool = false, drifting: Bool = false }
+
+pub fn Muted.has(self, machine: Machine) -> Bool {
+  if machine == :steady { @steady } else { @drifting }
+}
+
+// The strikes of one step that are heard.
+pub fn audible(piece: Piece, phase: Phase, muted: Muted) -> List<Strike> {
+  require phase.size == piece.pattern.size
+
+  score.strikes(piece, phase).filter(strike => match strike.voice {
+    :bell => bell_tune(piece, phase.lead, muted)[phase.step] is not none
+    else => not muted.has(strike.voice)
+  })
+}
+
+// An alignment's chosen tune, with a rest for each note that only a muted generator has.
+pub fn bell_tune(piece: Piece, lead: Lead, muted: Muted) -> List<Pitch?> {
+  (pattern, tune) = (piece.pattern, piece.featured(lead))
+  List.filled_by(pattern.size, step => {
+    is_sounding = (not muted.steady and pattern[step] == tune[step])
+      or (not muted.drifting and pattern[(step + lead) % pattern.size] == tune[step])
+    if is_sounding { tune[step] } else { none }
+  })
+}

@@ -1,5 +1,6 @@
 // The real speakers.
 import browser
+import ./muting { Machine }
 import ./schedule { Note }
 import ./speakers { Speakers }
 import ./synth { Synth }
@@ -42,7 +43,10 @@ pub BrowserSpeakers is Speakers {
     if edit browser_speakers.rig is some(it) { it.cancel_from(time) }
   }
 
-  fn set_humming(self, is_humming: Bool) { browser_speakers.rig?.set_humming(is_humming) }
+  fn set_humming(self, machine: Machine, is_humming: Bool, time: F64) {
+    browser_speakers.rig?.set_humming(machine, is_humming, time)
+  }
+
   fn set_hum_speed(self, speed: F64, time: F64) { browser_speakers.rig?.set_hum_speed(speed, time) }
   fn set_volume(self, volume: F64) { browser_speakers.rig?.set_volume(volume) }
 }

@@ -101,9 +101,10 @@ test "the small piece plays to its end, waits at the opening, and plays again" {
     wait(35500ms)
     expect bar(tab) == "Pause, Closing lock in unison, Loop 1 of 2"
     wait(2500ms)
-    expect bar(tab) == "Pause, Closing lock in unison, Loop 2 of 2" and Speakers.is_humming
+    expect bar(tab) == "Pause, Closing lock in unison, Loop 2 of 2"
+      and Speakers.humming() == [:steady, :drifting]
     wait(500ms)
-    expect bar(tab) == waiting and not Speakers.is_humming
+    expect bar(tab) == waiting and Speakers.humming() == []
     wait(6500ms)
     expect_small_piece(start)
   }
@@ -114,7 +115,7 @@ test "it ends in a hidden tab too" {
   tab.click("Play")
   tab.hide()
   listen(41s, slice: 1s)
-  expect not Speakers.is_humming
+  expect Speakers.humming() == []
   expect_small_piece(0.05)
 }
 
@@ -153,7 +154,8 @@ test "Hold keeps the closing lock while its last step is in the ear"
   listen(100ms)
   tab.click("Hold this lock")
   wait(20500ms)
-  expect bar(tab) == "Pause, Closing lock in unison, Held until you let go" and Speakers.is_humming
+  expect bar(tab) == "Pause, Closing lock in unison, Held until you let go"
+    and Speakers.humming() == [:steady, :drifting]
 
   // It started again 38.15 s after Play, and is let go in its eleventh loop since.
   tab.click("Hold this lock")

@@ -1,10 +1,13 @@
 // Speakers that make no sound, and run on the test's clock.
 import test_tabs { wait }
+import ./muting { Machine, machines }
 import ./pattern { pitch_count }
 import ./scales { Scale }
 import ./schedule { Note }
 import ./score { Voice }
 import ./speakers { Speakers, is_canceled }
+
+pub data HumChange { machine: Machine, is_humming: Bool, start: F64 }
 
 pub data FakeSpeakers {
   can_open: Bool = true,
@@ -14,7 +17,7 @@ pub data FakeSpeakers {
   lag: F64 = 0.0,
   opened: Moment? = none,
   notes: List<Note> = [],
-  is_humming: Bool = false,
+  hums: List<HumChange> = [],
   hum_speed: F64 = 1.0,
   // Each speed that's booked for the hum, after its time.
   hum_speeds: List<(F64, F64)> = [],
@@ -38,10 +41,18 @@ pub FakeSpeakers is Speakers {
 
   fn cancel_from(edit self, time: F64) {
     @notes.retain(note => not is_canceled(note.start, time))
+    @hums.retain(hum => not is_canceled(hum.start, time))
     @hum_speeds.retain(((start, _)) => not is_canceled(start, time))
   }
 
-  fn set_humming(edit self, is_humming: Bool) { @is_humming = is_humming }
+  fn set_humming(edit self, machine: Machine, is_humming: Bool, time: F64) {
+    @hums.retain(hum => hum.machine != machine or not is_canceled(hum.start, time))
+
+    // Only a change can be heard.
+    if is_humming != @hums_at(machine, time) {
+      @hums.push(HumChange { machine, is_humming, start: time })
+    }
+  }
 
   fn set_hum_speed(edit self, speed: F64, time: F64) {
     @hum_speed = speed
@@ -49,6 +60,15 @@ pub FakeSpeakers is Speakers {
   }
 
   fn set_volume(edit self, volume: F64) { @volume = volume }
+}
+
+fn FakeSpeakers.hums_at(self, machine: Machine, time: F64) -> Bool {
+  @hums.last_where(hum => hum.machine == machine and hum.start <= time)?.is_humming else false
+}
+
+// The machines that are humming now.
+pub fn FakeSpeakers.humming(self) -> List<Machine> {
+  machines.filter(machine => @hums_at(machine, @now()))
 }
 
 // What one voice plays exactly on the beat, for the twelve steps of the first preset that begin at

@@ -7,6 +7,8 @@ import ./score { Strike, Voice }
 
 pub type Machine = Voice where it != :bell
 
+pub const machines: List<Machine> = [:steady, :drifting]
+
 pub data Muted { steady: Bool = false, drifting: Bool = false }
 
 pub fn Muted.has(self, machine: Machine) -> Bool {

@@ -1,4 +1,5 @@
 // Plays the piece, and knows where it has got to.
+import ./muting { machines }
 import ./pattern { Lead, Pitch }
 import ./phase { Phase }
 import ./schedule { Note, Schedule, notice }
@@ -80,7 +81,7 @@ fn play() {
   if @has_no_sound { return }
 
   Speakers.cancel_from(Speakers.now() + notice)
-  Speakers.set_humming(true)
+  for machine in machines { Speakers.set_humming(machine, true, Speakers.now()) }
   @booked = Schedule(@place)
   book_ahead()
 }
@@ -90,7 +91,7 @@ fn pause() {
   catch_up()
   @is_playing = false
   Speakers.cancel_from(Speakers.now() + notice)
-  Speakers.set_humming(false)
+  for machine in machines { Speakers.set_humming(machine, false, Speakers.now()) }
 }
 
 // The notes that have begun ring out.

@@ -58,10 +58,10 @@ test "Pause silences what was booked, and Play goes on from the same step" {
   tab = open_tab("/")
   tab.click("Play")
   listen(1100ms)
-  expect Speakers.is_humming
+  expect Speakers.humming() == [:steady, :drifting]
   tab.click("Pause")
   listen(8900ms)
-  expect not Speakers.is_humming
+  expect Speakers.humming() == []
   expect played(Speakers.notes, :steady, 0.05) == "1461.8......"
   tab.click("Play")
   listen(2s)

@@ -1,4 +1,5 @@
 // What the player needs from the browser's sound. It's a port, so that tests can listen in.
+import ./muting { Machine }
 import ./schedule { Note }
 
 pub port Speakers {
@@ -14,10 +15,11 @@ pub port Speakers {
 
   book(note: Note)
 
-  // Cancels the notes that start at `time` or later.
+  // Cancels the notes, and the changes to the hums, that start at `time` or later.
   cancel_from(time: F64)
 
-  set_humming(is_humming: Bool)
+  // From `time` on, this hum fades in or out, in place of whatever was booked for it.
+  set_humming(machine: Machine, is_humming: Bool, time: F64)
 
   // From `time` on, the drifting generator hums at this multiple of the steady one's pitch.
   set_hum_speed(speed: F64, time: F64)

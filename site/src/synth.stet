@@ -1,6 +1,7 @@
 // The instruments, built from the browser's oscillators.
 import browser
 import random
+import ./muting { Machine }
 import ./schedule { Note }
 import ./score { Voice }
 import ./speakers { is_canceled }
@@ -37,13 +38,14 @@ const hum_loudness = 0.028
 
 data Instrument { wave: PeriodicWave, output: AudioNode }
 data Booking { start: F64, end: F64, envelope: GainNode }
+data Hum { tone: OscillatorNode, level: GainNode }
 
 pub type Synth {
   pub readonly context: AudioContext,
   master: GainNode,
   instruments: List<Instrument>,
-  hum: GainNode,
-  drifting_hum: OscillatorNode,
+  steady_hum: Hum,
+  drifting_hum: Hum,
   bookings: List<Booking> = [],
 }
 
@@ -53,17 +55,15 @@ pub fn Synth.new() -> Synth {
   master.connect(context.destination)
   master.connect(hall(context)).connect(GainNode(context, gain: 0.35)).connect(context.destination)
 
-  hum = GainNode(context, gain: 0)
-  hum.connect(master)
-  _ = start_hum(context, :steady, hum)
-  drifting_hum = start_hum(context, :drifting, hum)
+  steady_hum = start_hum(context, :steady, master)
+  drifting_hum = start_hum(context, :drifting, master)
 
   instruments = Voice.all.map(voice => Instrument {
     wave: wave_of(context, timbre(voice).harmonics),
     output: placed(context, voice, master),
   })
 
-  Synth { context, master, instruments, hum, drifting_hum }
+  Synth { context, master, instruments, steady_hum, drifting_hum }
 }
 
 pub fn Synth.book(edit self, note: Note) {
@@ -89,7 +89,8 @@ pub fn Synth.book(edit self, note: Note) {
 
 pub fn Synth.cancel_from(edit self, time: F64) {
   @unplug(booking => is_canceled(booking.start, time))
-  @drifting_hum.frequency.cancel_scheduled_values(time)
+  @drifting_hum.tone.frequency.cancel_scheduled_values(time)
+  for hum in [@steady_hum, @drifting_hum] { hum.level.gain.cancel_scheduled_values(time) }
 }
 
 fn Synth.unplug(edit self, is_unwanted: fn(Booking) -> Bool) {
@@ -100,29 +101,30 @@ fn Synth.unplug(edit self, is_unwanted: fn(Booking) -> Bool) {
   @bookings.retain(booking => not is_unwanted(booking))
 }
 
-pub fn Synth.set_humming(self, is_humming: Bool) {
-  @hum.gain.set_target_at_time(
-    if is_humming { hum_loudness } else { 0.0 },
-    @context.current_time,
-    0.2,
-  )
+pub fn Synth.set_humming(self, machine: Machine, is_humming: Bool, time: F64) {
+  hum = if machine == :steady { @steady_hum } else { @drifting_hum }
+
+  // A step that was too near for Pause to cancel would otherwise bring the hum back.
+  hum.level.gain.cancel_scheduled_values(time)
+  hum.level.gain.set_target_at_time(if is_humming { hum_loudness } else { 0.0 }, time, 0.2)
 }
 
 // The two hums beat against each other during a slip, as those of real machines do.
 pub fn Synth.set_hum_speed(self, speed: F64, time: F64) {
-  @drifting_hum.frequency.set_value_at_time(hum_hertz * speed, time)
+  @drifting_hum.tone.frequency.set_value_at_time(hum_hertz * speed, time)
 }
 
 pub fn Synth.set_volume(self, volume: F64) {
   @master.gain.set_target_at_time(volume * volume, @context.current_time, 0.01)
 }
 
-fn start_hum(context: AudioContext, voice: Voice, output: AudioNode) -> OscillatorNode {
+fn start_hum(context: AudioContext, voice: Voice, output: AudioNode) -> Hum {
   tone =
     OscillatorNode(context, frequency: hum_hertz, periodic_wave: wave_of(context, hum_harmonics))
-  tone.connect(placed(context, voice, output))
+  level = GainNode(context, gain: 0)
+  tone.connect(level).connect(placed(context, voice, output))
   tone.start()
-  tone
+  Hum { tone, level }
 }
 
 fn placed(context: AudioContext, voice: Voice, output: AudioNode) -> AudioNode {

@@ -1,9 +1,7 @@
 // Plays pieces that end. The first note comes 0.05 s after Play, and the times here count from it.
 import test_tabs { BrowserTab, css, open_tab }
-import ./listening { FakeSpeakers, listen }
-import ./pattern { pitch_count }
+import ./listening { FakeSpeakers, heard, listen, spread }
 import ./reading { readout }
-import ./scales { Scale }
 import ./score { Voice }
 import ./speakers { Speakers }
 
@@ -23,31 +21,11 @@ fn bar(tab: BrowserTab) -> Text { tab.texts(css(".play, .readout > *")).join(", 
 fn time(tab: BrowserTab) -> Text { tab.texts(css(".lap"))[0] }
 fn wait(span: Duration) { listen(span, slice: 250ms) }
 
-// What one voice plays from `start` on, as in "A4 at 0.500", with times that count from `start`.
-fn heard(voice: Voice, start: F64 = 0.05) -> List<Text> {
-  names = Map.of(
-    List.filled_by(pitch_count, pitch => pitch),
-    pitch => (Scale.dusk.hertz(pitch).to_fixed(0), Scale.dusk.note_name(pitch)),
-  )
-
-  Speakers.notes
-    .filter(note => note.voice == voice and note.start > start - 0.001)
-    .map(note => "{names[note.hertz.to_fixed(0)]} at {(note.start - start).abs().to_fixed(3)}")
-}
-
-// `count` notes that go round `names`, spread evenly from `start` up to `end`.
-fn spread(names: Str, count: Int, start: Int, end: Int) -> List<Text> {
-  notes = names.words().list()
-  List.filled_by(count, nth => {
-    "{notes[nth % 4]} at {(F64(start) + F64((end - start) * nth) / F64(count)).to_fixed(3)}"
-  })
-}
-
 fn expect_small_piece(start: F64) {
   (unison, ahead) = ("D4 A4 F4 C5", "A4 F4 C5 D4")
-  expect heard(:steady, start: start) == spread(unison, 76, 0, 38)
-  expect heard(:bell, start: start) == spread("A4 A4 C5 C5", 12, 16, 22)
-  expect heard(:drifting, start: start)
+  expect heard(Speakers.notes, :steady, start: start) == spread(unison, 76, 0, 38)
+  expect heard(Speakers.notes, :bell, start: start) == spread("A4 A4 C5 C5", 12, 16, 22)
+  expect heard(Speakers.notes, :drifting, start: start)
     == spread(unison, 8, 0, 4)
       + spread(unison, 25, 4, 16)
       + spread(ahead, 12, 16, 22)
@@ -127,7 +105,8 @@ test "with every alignment skipped, its one slip gains a whole loop" {
   wait(6s)
   expect readout(tab) == "Slipping toward unison: Running 16.7% fast"
   wait(15s)
-  expect bar(tab) == waiting and Voice.all.map(voice => heard(voice).size) == [40, 44, 0]
+  expect bar(tab) == waiting
+    and Voice.all.map(voice => heard(Speakers.notes, voice).size) == [40, 44, 0]
 }
 
 test "a slip that's under way keeps its goal, and the next one follows the new ticks" {
@@ -162,7 +141,7 @@ test "Hold keeps the closing lock while its last step is in the ear"
   wait(5s)
   expect bar(tab) == waiting and slips() == ["4.00", "22.00"]
   for voice in [Voice.steady, :drifting] {
-    expect heard(voice, start: 38.15) == spread("D4 A4 F4 C5", 44, 0, 22)
+    expect heard(Speakers.notes, voice, start: 38.15) == spread("D4 A4 F4 C5", 44, 0, 22)
   }
 }
 
@@ -178,7 +157,7 @@ test "a jump to a skipped alignment locks there, and Go round calls off the end"
     expect slips() == ["4.00", "20.00"] and tab.is_visible("Slipping toward 1 ahead")
   } else {
     expect slips() == ["4.00"] and bar(tab) == waiting
-    expect heard(:drifting)[8..]
+    expect heard(Speakers.notes, :drifting)[8..]
       == spread("F4 C5 D4 A4", 26, 4, 16) + spread("D4 A4 F4 C5", 8, 16, 20)
   }
 }
@@ -221,7 +200,7 @@ test "End at unison can be chosen for as long as that lock is in the ear"
   expect tab.is_visible("Locked in unison")
   tab.type("Ending", "End at unison")
   wait(2s)
-  expect bar(tab) == waiting and heard(:steady).size == steps
+  expect bar(tab) == waiting and heard(Speakers.notes, :steady).size == steps
 }
 
 test "so can Go round" with Speakers = FakeSpeakers { lag: 0.25 } {

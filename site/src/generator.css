@@ -1,5 +1,8 @@
 /* A generator takes its color from the text color round it. */
-svg { display: block; width: 100% }
+svg { display: block; width: 100%; transition: filter 0.3s }
+
+/* Opacity would let the cables show through. */
+.dimmed { filter: brightness(0.55) saturate(0.5) }
 
 .metal { fill: #22303a; stroke: var(--steel); stroke-width: 1.2 }
 .fins { fill: none; stroke: #364753; stroke-width: 9; stroke-dasharray: 1 1 }

@@ -22,7 +22,7 @@ fn glow(step: Size, position: F64, size: Size) -> F64 {
 }
 
 // `position` is how many steps the rotor has turned.
-pub view Generator(name: Str, pattern: Pattern, position: F64, is_running: Bool) {
+pub view Generator(name: Str, pattern: Pattern, position: F64, is_running: Bool, is_dimmed: Bool) {
   live pegs = pegs_of(pattern)
   live outline = @pegs.map(peg => "{peg.place.x},{peg.place.y}").join(" ")
 
@@ -31,6 +31,7 @@ pub view Generator(name: Str, pattern: Pattern, position: F64, is_running: Bool)
     role="img"
     aria-label="{name} generator"
     class.running={is_running}
+    class.dimmed={is_dimmed}
   >
     <Housing name={name}/>
     <g class="rotor" transform={turned(-position, pattern.size)}>

@@ -88,6 +88,26 @@ pub fn played(notes: [Note], voice: Voice, start: F64) -> Text {
   text
 }
 
+// What one voice plays from `start` on, as in "A4 at 0.500", with times that count from `start`.
+pub fn heard(notes: [Note], voice: Voice, start: F64 = 0.05) -> List<Text> {
+  names = Map.of(
+    List.filled_by(pitch_count, pitch => pitch),
+    pitch => (Scale.dusk.hertz(pitch).to_fixed(0), Scale.dusk.note_name(pitch)),
+  )
+
+  notes
+    .filter(note => note.voice == voice and note.start > start - 0.001)
+    .map(note => "{names[note.hertz.to_fixed(0)]} at {(note.start - start).abs().to_fixed(3)}")
+}
+
+// `count` notes that go round `names`, spread evenly from `start` up to `end`.
+pub fn spread(names: Str, count: Int, start: Int, end: Int) -> List<Text> {
+  notes = names.words().list()
+  List.filled_by(count, nth => {
+    "{notes[nth % 4]} at {(F64(start) + F64((end - start) * nth) / F64(count)).to_fixed(3)}"
+  })
+}
+
 // The fake's clock may stand still until a wait ends, so this waits a little at a time.
 pub fn listen(time: Duration, slice: Duration = 25ms) {
   for _ in 0..time.ms() / slice.ms() { wait(slice) }

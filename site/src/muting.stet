@@ -15,6 +15,10 @@ pub fn Muted.has(self, machine: Machine) -> Bool {
   if machine == :steady { @steady } else { @drifting }
 }
 
+pub fn Muted.toggle(edit self, machine: Machine) {
+  if machine == :steady { @steady = not @steady } else { @drifting = not @drifting }
+}
+
 // The strikes of one step that are heard.
 pub fn audible(piece: Piece, phase: Phase, muted: Muted) -> List<Strike> {
   require phase.size == piece.pattern.size

@@ -1,5 +1,5 @@
 // Plays the piece, and knows where it has got to.
-import ./muting { machines }
+import ./muting { Machine, Muted, machines }
 import ./pattern { Lead, Pitch }
 import ./phase { Phase }
 import ./schedule { Note, Schedule, notice }
@@ -13,6 +13,9 @@ pub var is_held = false
 
 pub var has_no_sound = false
 pub var volume_percent = 80
+
+// Like the volume, this is no part of the piece.
+pub var muted = Muted {}
 
 // The step that's being heard, and how far through it we are.
 var heard = Phase.locked_at(studio.piece.pattern.size, 0)
@@ -46,6 +49,8 @@ pub fn set_volume(percent: Int) {
   Speakers.set_volume(F64(percent) / 100.0)
 }
 
+pub fn toggle_mute(machine: Machine) { @muted.toggle(machine) }
+
 // Moves to the start of a lock, and goes on playing if it was.
 pub fn go_to(lead: Lead) { jump_to(Phase.locked_at(studio.piece.pattern.size, lead)) }
 
@@ -76,12 +81,13 @@ fn open_speakers() -> Bool {
 }
 
 fn play() {
+  was_playing = @is_playing
   @is_playing = open_speakers()
   @has_no_sound = not @is_playing
   if @has_no_sound { return }
 
   Speakers.cancel_from(Speakers.now() + notice)
-  for machine in machines { Speakers.set_humming(machine, true, Speakers.now()) }
+  if not was_playing { hum_from(Speakers.now()) }
   @booked = Schedule(@place)
   book_ahead()
 }
@@ -109,8 +115,13 @@ fn book_ahead() {
   beats = @booked.extend(studio.piece, @is_held, Speakers.now())
   for beat in beats {
     Speakers.set_hum_speed(beat.phase.speed(), beat.start)
-    for note in beat.notes(studio.piece, @is_held) { Speakers.book(note) }
+    hum_from(beat.start)
+    for note in beat.notes(studio.piece, @is_held, @muted) { Speakers.book(note) }
   }
+}
+
+fn hum_from(time: F64) {
+  for machine in machines { Speakers.set_humming(machine, not @muted.has(machine), time) }
 }
 
 fn take_back() {
@@ -120,7 +131,7 @@ fn take_back() {
 // This goes by a timer and not by frames, which a hidden tab doesn't get.
 task keep_booking {
   run while @is_playing
-  restart on studio.piece, @is_held
+  restart on studio.piece, @is_held, @muted
 
   take_back()
   while not (is_over() or @booked.has_overrun(studio.piece, time_in_the_ear())) {

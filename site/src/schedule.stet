@@ -1,5 +1,6 @@
 // Turns steps into times, in seconds on the speakers' clock. All three instruments take their
 // times from the same beat, so a rounding error or a stall moves them together.
+import ./muting { Muted }
 import ./phase { Phase, can_follow }
 import ./piece { Piece, Settings }
 import ./score { Voice }
@@ -22,9 +23,9 @@ pub fn Beat.part_at(self, time: F64) -> F64 { ((time - @start) / @seconds).clamp
 
 pub data Note { voice: Voice, hertz: F64, start: F64, seconds: F64, level: F64 = 1.0 }
 
-pub fn Beat.notes(self, piece: Piece, is_held: Bool) -> List<Note> {
-  // Each strike in the score becomes one note, for the same instrument and at the same pitch.
-  spec due = score.strikes(piece, @phase)
+pub fn Beat.notes(self, piece: Piece, is_held: Bool, muted: Muted) -> List<Note> {
+  // Each strike that's audible becomes one note, for the same instrument and at the same pitch.
+  spec due = muting.audible(piece, @phase, muted)
   claim result.size == due.size
   claim every i, note in result {
     note.voice == due[i].voice and identical(note.hertz, piece.settings.scale.hertz(due[i].pitch))
@@ -37,11 +38,11 @@ pub fn Beat.notes(self, piece: Piece, is_held: Bool) -> List<Note> {
     }
   }
 
-  // A generator is never muted, which would leave the bell on a note that isn't sounding.
+  // No generator's note is turned down, which could leave the bell on one that isn't sounding.
   claim every note in result { note.voice == :bell or note.level == 1.0 }
 
   tick_seconds = @seconds / F64(@phase.ticks_per_step())
-  score.strikes(piece, @phase).map(strike => Note {
+  muting.audible(piece, @phase, muted).map(strike => Note {
     voice: strike.voice,
     hertz: piece.settings.scale.hertz(strike.pitch),
     start: @start + F64(strike.tick) * tick_seconds,

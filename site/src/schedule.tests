@@ -1,3 +1,4 @@
+import ./muting { Machine }
 import ./pattern { Pitch, written }
 import ./piece { Settings }
 import ./speakers { is_canceled }
@@ -49,12 +50,13 @@ type Meddling =
   | shorten
   | set(Settings)
   | hold
+  | mute(Machine)
   | wait(u8)
 
 test "whatever is changed in mid-play, no step is lost and the bell only doubles a generator" (
   changes: List<Meddling>,
 ) {
-  var piece = slow_piece(), is_held = false, now = 0.0
+  var piece = slow_piece(), is_held = false, muted = Muted {}, now = 0.0
   var schedule = Schedule(Phase.locked_at(4, 0)), booked = List<Note>(), beats = List<Beat>()
   for change in changes {
     match change {
@@ -65,6 +67,7 @@ test "whatever is changed in mid-play, no step is lost and the bell only doubles
       :shorten => piece.remove_step()
       :set(settings) => piece.settings = settings
       :hold => is_held = not is_held
+      :mute(machine) => muted.toggle(machine)
       :wait(hundredths) => now += F64(hundredths) / 100.0
     }
 
@@ -82,7 +85,7 @@ test "whatever is changed in mid-play, no step is lost and the bell only doubles
             else 0)
       }
 
-      booked.append(beat.notes(piece, is_held))
+      booked.append(beat.notes(piece, is_held, muted))
       beats.push(beat)
     }
   }

@@ -21,6 +21,12 @@ test "the keys do what the guide says" {
   expect tab.is_visible("13 steps")
 }
 
+test "the guide says what Mute is for" {
+  tab = open_tab("/")
+  tab.click("How it works")
+  expect tab.has_text(css("dialog"), "mute one and then the other")
+}
+
 test "holding P down starts the machines just once" {
   tab = open_tab("/")
   tab.key_down("p")

@@ -1,12 +1,17 @@
 // The panel where the pattern is written. The drifting generator's copy slides across it.
 import icons { Icon }
+import ./muting
 import ./note_grid { NoteGrid }
 import ./player
 import ./roll { Playhead, Roll }
 import ./studio
 
 pub view Editor() {
-  live tune = if player.place.is_locked() { studio.piece.featured(player.place.lead) } else { [] }
+  live tune = if player.place.is_locked() {
+    muting.bell_tune(studio.piece, player.place.lead, player.muted)
+  } else {
+    []
+  }
 
   <section class="panel editor" aria-labelledby="editor-title">
     <header class="spread">

@@ -38,6 +38,10 @@ pub view Guide() {
           "Being three steps ahead sounds like being three steps behind, with the machines "
           "swapped. That's why most alignments come in pairs, which the dial joins with a line."
         </p>
+        <p>
+          "To hear that both play the same pattern, mute one and then the other. A muted machine "
+          "keeps its place, and the bell leaves out the notes that only it was playing."
+        </p>
         <shortcuts.Sheet commands={keys.commands}/>
       </div>
     </dialog.Dialog>

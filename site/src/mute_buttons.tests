@@ -2,7 +2,7 @@
 import test_tabs { BrowserTab, css, open_tab }
 import ./listening { FakeSpeakers, heard, listen, spread }
 import ./midi_reader { read_song }
-import ./reading { readout }
+import ./reading { drawn, readout }
 import ./score { Voice }
 import ./speakers { Speakers }
 
@@ -133,6 +133,37 @@ test "with both muted, the rotors turn in silence until the piece ends" {
   wait(500ms)
   expect tab.texts(css(".play")) == ["Play"] and muted(tab) == ["Steady", "Drifting"]
   expect Speakers.notes.is_empty() and hums() == []
+}
+
+// At 1 ahead the high tune is A4 A4 C5 C5, and the machines take turns to play it.
+test "the bell, its trace and its line leave out the notes that only a muted generator has" {
+  set_time_limit(120s)
+  cases: List<(List<Text>, Text, List<Text>, Text)> = [
+    ([], "4455", spread("A4 A4 C5 C5", 4, 0, 2), "The bell plays A4 A4 C5 C5."),
+    (
+      ["Steady"],
+      "4.5.",
+      ["A4 at 0.000", "C5 at 1.000"],
+      "The bell plays A4 C5, and leaves out the muted notes.",
+    ),
+    (
+      ["Drifting"],
+      ".4.5",
+      ["A4 at 0.500", "C5 at 1.500"],
+      "The bell plays A4 C5, and leaves out the muted notes.",
+    ),
+    (["Steady", "Drifting"], "....", [], "That tune's notes are all muted, so the bell rests."),
+  ]
+
+  (names, trace, rung, line) = cases[each(0..4)]
+  tab = open_tab("/#1425_nHnn_dusk_brisk_120_3")
+  tab.set_frame_rate(4)
+  for name in names { tab.click("Mute {name}") }
+  tab.click("Listen at 1 ahead")
+  wait(2s)
+  expect heard(Speakers.notes.filter(note => note.start < 2.0), :bell) == rung
+  expect drawn(tab, ".editor .bead", 4) == trace and tab.texts(css(".bell-line")) == [line]
+  expect drawn(tab, "#alignment-1 .roll .bead", 4) == "4455"
 }
 
 test "a mute is no part of the piece, and lasts until a reload" {

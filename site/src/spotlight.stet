@@ -20,7 +20,7 @@ pub view Spotlight() {
     </header>
     <Stay lead={@lead}/>
     <TuneChoices lead={@lead} is_large={true}/>
-    <p class="hint bell-line">{wording.bell_line(studio.piece, @lead)}</p>
+    <p class="hint bell-line">{wording.bell_line(studio.piece, @lead, player.muted)}</p>
     <button class="link" on.click={Window.scroll_to("atlas-title")}>
       "See every alignment" <Icon name={icons.arrow_down}/>
     </button>

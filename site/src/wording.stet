@@ -1,5 +1,6 @@
 // How the page puts things into words.
 import ./groups { Group }
+import ./muting { Muted }
 import ./pattern { Lead, Pattern, Pitch }
 import ./phase { Phase }
 import ./piece { Piece }
@@ -42,15 +43,18 @@ pub fn progress(piece: Piece, phase: Phase, is_held: Bool) -> Text {
   if is_held { "Held until you let go" } else { "Loop {min(loops_done + 1, loops)} of {loops}" }
 }
 
-pub fn bell_line(piece: Piece, lead: Lead) -> Text {
+pub fn bell_line(piece: Piece, lead: Lead, muted: Muted) -> Text {
   if piece.pattern.all(note => note is none) {
     return "Place a few notes, and their tunes will show here."
   }
 
   if piece.stops[lead].tune is none { return "Pick a tune, and a soft bell will bring it forward." }
-  notes = piece.featured(lead).filter(note => note is not none)
-  if notes.is_empty() { return "That tune has no notes now, so the bell rests." }
-  "The bell plays {spell(notes, piece.settings.scale)}."
+  whole = piece.featured(lead).filter(note => note is not none)
+  if whole.is_empty() { return "That tune has no notes now, so the bell rests." }
+  notes = muting.bell_tune(piece, lead, muted).filter(note => note is not none)
+  if notes.is_empty() { return "That tune's notes are all muted, so the bell rests." }
+  spelled = spell(notes, piece.settings.scale)
+  if notes == whole { "The bell plays {spelled}." } else { "The bell plays {spelled}, and leaves out the muted notes." }
 }
 
 pub fn plan_at(piece: Piece, lead: Lead) -> Text {

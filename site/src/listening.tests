@@ -1,6 +1,6 @@
 // Speakers that make no sound, and run on the test's clock.
 import test_tabs { wait }
-import ./muting { Machine, machines }
+import ./muting { Machine }
 import ./pattern { pitch_count }
 import ./scales { Scale }
 import ./schedule { Note }
@@ -66,9 +66,9 @@ fn FakeSpeakers.hums_at(self, machine: Machine, time: F64) -> Bool {
   @hums.last_where(hum => hum.machine == machine and hum.start <= time)?.is_humming else false
 }
 
-// The machines that are humming now.
-pub fn FakeSpeakers.humming(self) -> List<Machine> {
-  machines.filter(machine => @hums_at(machine, @now()))
+// The machines that are humming at `time`, or else now.
+pub fn FakeSpeakers.humming(self, time: F64? = none) -> List<Voice> {
+  Voice.all.filter(voice => voice != :bell and @hums_at(voice, time else @now()))
 }
 
 // What one voice plays exactly on the beat, for the twelve steps of the first preset that begin at

@@ -2,6 +2,7 @@
 // the plain player would have played.
 import test_tabs { BrowserTab, css, open_tab, wait }
 import ./listening { FakeSpeakers }
+import ./muting { Machine }
 import ./notation
 import ./pattern { Lead, Pitch }
 import ./phase { Drift }
@@ -19,7 +20,15 @@ with test_tabs, Speakers = FakeSpeakers {}
 // The slider's notches are ten steps a minute apart.
 type TempoNotch = Int where 12 <= it <= 48
 
-type Move = play_or_pause | hold | restart | listen_at(Lead) | undo | redo | change(Change)
+type Move =
+  | play_or_pause
+  | hold
+  | restart
+  | listen_at(Lead)
+  | mute(Machine)
+  | undo
+  | redo
+  | change(Change)
 
 type Change =
   | note(step: Lead, pitch: Pitch)
@@ -105,6 +114,10 @@ fn Session.make(edit self, move: Move) {
       @model.jump(lead)
       @model.play()
     }
+    :mute(machine) => {
+      @tab.click(css(".{machine.name} .mute"))
+      @model.toggle_mute(machine)
+    }
     :undo => if @earlier.pop() is some(piece) {
       @tab.click("Undo")
       @undone.push(replace(edit @model.piece, piece))
@@ -119,6 +132,7 @@ fn Session.make(edit self, move: Move) {
   }
 
   @model.reconsider()
+  if not @model.is_playing { expect Speakers.humming() == [] }
 }
 
 fn Session.change(edit self, change: Change) {
@@ -220,6 +234,12 @@ fn Session.compare(edit self) {
   }
 
   expect Speakers.hum_speeds == @model.hum_speeds
+  for hum in @model.hums {
+    (first, last) = (hum.start + 0.000001, hum.end - 0.000001)
+    if first > last { continue }
+    expect Speakers.humming(time: first) == hum.voices
+      and Speakers.humming(time: last) == hum.voices
+  }
 }
 
 // In milliseconds.
@@ -254,6 +274,8 @@ const tour: List<Move> = [
   :change(:scale(:rain)), :change(:linger(0)),
   :play_or_pause, :restart, :play_or_pause, :change(:preset(:seven_pylons)), :undo, :restart,
   :change(:skip(0)), :change(:skip(1)), :undo, :redo,
+  :mute(:steady), :listen_at(1), :mute(:drifting), :hold, :mute(:steady), :play_or_pause,
+  :mute(:drifting), :play_or_pause, :hold,
 ]
 
 test "it does so for every kind of move, whether they come at once or far apart" {
@@ -268,6 +290,20 @@ test "it does so for every kind of move, whether they come at once or far apart"
   session.listen(4500)
   session.compare()
   expect Voice.all.all(voice => Speakers.notes.any(note => note.voice == voice))
+}
+
+// The presses fall all over two locks and the slip between them, and some are too late for a step.
+test "muting over and over leaves every other note where it was" {
+  set_time_limit(240s)
+  Speakers.lag = each(0.0, 1.8)
+  var session = start_playing(Speakers.lag)
+  for press in 0..36 {
+    session.listen(170)
+    session.make(:mute(if press % 3 == 0 { :steady } else { :drifting }))
+  }
+
+  session.listen(1000)
+  session.compare()
 }
 
 // These come on both sides of the ends of the first two locks, as they're booked and as they're
@@ -310,13 +346,14 @@ test "a press near the end does what the plain player does" {
   Speakers.lag = lag
   moves: List<(Text, Move)> = [
     (short_piece, :hold),
+    (short_piece, :mute(:steady)),
     (short_piece, :change(:ending(:go_round))),
     (short_piece, :change(:lengthen)),
     (short_piece, :change(:linger(0))),
     (short_piece.replace("end_", ""), :change(:ending(:end_at_unison))),
   ]
 
-  (line, move) = moves[each(0..5)]
+  (line, move) = moves[each(0..6)]
   var session = start_playing(lag, line: line)
   session.listen(time)
   session.make(move)

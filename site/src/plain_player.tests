@@ -1,6 +1,6 @@
 // A slow, plain model of what the listener hears. It books nothing ahead, but decides each step
 // just before it's due. It has no ticks, and works out the tunes for itself, so it must never call
-// phase, tunes, score or schedule.
+// phase, tunes, score, muting or schedule.
 import ./pattern { Pitch }
 import ./piece { Piece }
 import ./score { Voice }
@@ -9,6 +9,9 @@ import ./score { Voice }
 const reaction = 0.05
 
 pub data Sound { voice: Voice, hertz: F64, start: F64 }
+
+// Which generators hum between two times.
+pub data Humming { voices: List<Voice>, start: F64, end: F64 }
 
 // `count` is how many steps of this lock or slip have gone before. `slip` is none at a lock,
 // and `gain` is 0. `laps` is how often a slip has led to unison.
@@ -37,6 +40,8 @@ pub type PlainPlayer {
   pub readonly is_playing: Bool = false,
   pub readonly sounds: List<Sound> = [],
   pub readonly hum_speeds: List<(F64, F64)> = [],
+  pub readonly hums: List<Humming> = [],
+  muted: Set<Voice> = Set(),
   now: F64 = 0.0,
   next_due: F64 = 0.0,
   // Where Play would start, where it last did, and the steps since then with their times.
@@ -52,6 +57,7 @@ pub fn PlainPlayer.new(piece: Piece, lag: F64) -> PlainPlayer {
 
 pub fn PlainPlayer.play(edit self) {
   @fall_silent()
+  if not @is_playing { @hum(@now, @now + reaction) }
   @is_playing = true
   @opening = @bookmark.resized(@piece.pattern.size)
   @steps.clear()
@@ -61,6 +67,7 @@ pub fn PlainPlayer.play(edit self) {
 // Play will go on from the step that was in the ear.
 pub fn PlainPlayer.pause(edit self) {
   @fall_silent()
+  @end_hums(@now)
   @is_playing = false
   for (start, place) in @steps {
     if start <= @now - @lag { @bookmark = place }
@@ -94,6 +101,10 @@ pub fn PlainPlayer.hold(edit self, named: Int, is_shown_locked: Bool) {
 }
 
 pub fn PlainPlayer.let_go(edit self) { @is_held = false }
+
+pub fn PlainPlayer.toggle_mute(edit self, voice: Voice) {
+  if @muted.has(voice) { _ = @muted.swap_remove(voice) } else { _ = @muted.add(voice) }
+}
 
 pub fn PlainPlayer.audition(edit self, pitch: Pitch?) {
   if not @is_playing { @sound(:steady, pitch, @now + reaction) }
@@ -141,6 +152,17 @@ fn PlainPlayer.fall_silent(edit self) {
   end = @now + reaction
   @sounds.retain(sound => sound.start < end)
   @hum_speeds.retain(((start, _)) => start < end)
+  @end_hums(end)
+}
+
+fn PlainPlayer.hum(edit self, start: F64, end: F64) {
+  voices = [Voice.steady, Voice.drifting].filter(voice => not @muted.has(voice))
+  @hums.push(Humming { voices, start, end })
+}
+
+fn PlainPlayer.end_hums(edit self, end: F64) {
+  @hums.retain(hum => hum.start < end)
+  for edit hum in @hums { hum.end = min(hum.end, end) }
 }
 
 fn PlainPlayer.loops_at(self, lead: Int) -> Int {
@@ -175,11 +197,15 @@ fn PlainPlayer.play_step(edit self, place: Place) {
   pattern = copy @piece.pattern
   @steps.push((start, place))
   @next_due += seconds
-  @sound(:steady, pattern[count % size], start)
+  @hum(start, @next_due)
+  steady = @unless_muted(:steady, pattern[count % size])
+  @sound(:steady, steady, start)
 
   length = slip else {
-    @sound(:drifting, pattern[(count + lead) % size], start)
-    @sound(:bell, bell(@piece, lead, count % size), start)
+    drifting = @unless_muted(:drifting, pattern[(count + lead) % size])
+    @sound(:drifting, drifting, start)
+    rung = bell(@piece, lead, count % size)
+    if rung == steady or rung == drifting { @sound(:bell, rung, start) }
     @hum_speeds.push((start, 1.0))
     return
   }
@@ -189,8 +215,12 @@ fn PlainPlayer.play_step(edit self, place: Place) {
   for nth in 0..length + gain {
     if nth * length / (length + gain) != count { continue }
     late = F64(nth * length) / F64(length + gain) - F64(count)
-    @sound(:drifting, pattern[(lead + nth) % size], start + late * seconds)
+    @sound(:drifting, @unless_muted(:drifting, pattern[(lead + nth) % size]), start + late * seconds)
   }
+}
+
+fn PlainPlayer.unless_muted(self, voice: Voice, note: Pitch?) -> Pitch? {
+  if @muted.has(voice) { none } else { note }
 }
 
 fn PlainPlayer.sound(edit self, voice: Voice, note: Pitch?, start: F64) {

@@ -56,7 +56,8 @@ class Site(http.server.SimpleHTTPRequestHandler):
 def record(port, piece, **meddling):
     """The left and right channels of six seconds at full volume, and then four after Pause.
 
-    With `press` and `at`, the control that has that selector is pressed at that time.
+    With `press` and `at`, the control that has that selector is pressed at that time. `mute` names
+    a generator that's muted from the start.
     """
     with tempfile.TemporaryDirectory(ignore_cleanup_errors=True) as profile:
         flags = ["--headless", "--disable-background-networking", f"--user-data-dir={profile}"]
@@ -139,6 +140,39 @@ def check_ending(port):
     check("What's left 4 s after the end", peak(between(left, 9, 10)), lambda level: level < 0.001)
 
 
+def check_muting(port, both):
+    """`both` is the lingering piece with neither muted."""
+
+    def check_same(what, one, other, start, end):
+        parts = ([between(channel, start, end) for channel in sound] for sound in [one, other])
+        check(f"{what} differs by", difference(*parts), lambda gap: gap < 0.001)
+
+    steady, drifting = (record(port, LINGERING, mute=name) for name in ["Drifting", "Steady"])
+    check("Steady alone, even on the right", melody(steady[1]), lambda notes: notes == "DAFC")
+    check("Drifting alone, even on the left", melody(drifting[0]), lambda notes: notes == "AFCD")
+    for name, (near, far) in [("Steady", steady), ("Drifting", drifting[::-1])]:
+        side = strength(between(near, 0.05, 0.3), 73.42) / strength(between(far, 0.05, 0.3), 73.42)
+        check(f"{name}'s hum on its own side, against the other", side, lambda ratio: ratio > 1.5)
+
+    # A hum or a note that got past a mute would be counted twice.
+    added = [[a + b for a, b in zip(*channels)] for channels in zip(steady, drifting)]
+    check_same("The sum of the two alone", added, both, 0, 10)
+
+    # A press at 1.2 s is heard from 1.55 s, and the notes, the hum and their echo then die away.
+    press = {"press": ".drifting .mute", "at": 1.2}
+    muted, unmuted = record(port, LINGERING, **press), record(port, LINGERING, mute="Drifting", **press)
+    check_same("What comes before a mute", muted, both, 0, 1.55)
+    check_same("What comes after a mute", muted, steady, 4, 10)
+    check_same("What comes before an unmute", unmuted, steady, 0, 1.55)
+    check_same("What comes after an unmute", unmuted, both, 4, 10)
+    ring = [a - b for a, b in zip(step(muted[1], 3), step(steady[1], 3))]
+    check("The muted generator's last note, ringing on", strength(ring, HERTZ["C"]), lambda level: level > 0.005)
+
+    # At this tempo a step comes 25 ms after Pause, which is too near to cancel.
+    left, _ = record(port, "1425_nNnn_dusk_gentle_241_16")
+    check("The hum 3 s after a Pause just before a step", peak(between(left, 9, 10)), lambda level: level < 0.001)
+
+
 def main():
     if not CHROMIUM:
         pathlib.Path(os.environ["SKIP_FILE"]).write_text("There's no Chromium.")
@@ -162,6 +196,7 @@ def main():
 
     check_canceling(port, (left, right))
     check_ending(port)
+    check_muting(port, (left, right))
 
     # The loudest that a piece can be is all three instruments on one note, over and over.
     for piece in ["4444_nDnn_dusk_gentle_480_16", "1111_nDnn_dusk_gentle_120_16"]:

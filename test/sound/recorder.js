@@ -2,6 +2,7 @@
 // at 1 ahead, and posts back what the page's own synth rendered. The address may name a control to
 // press on the way, as in ?press=.hold&at=2.5, at any time but a whole second. For a piece that
 // ends, ?last=4.9 says that no note comes after that time, and then Pause isn't pressed.
+// ?mute=Steady mutes that generator before the first note.
 const query = new URLSearchParams(location.search);
 const rate = 24000;
 const playSeconds = 6;
@@ -33,6 +34,7 @@ async function record() {
   const volume = document.querySelector("[aria-label=Volume]");
   volume.value = 100;
   volume.dispatchEvent(new Event("input", { bubbles: true }));
+  if (query.has("mute")) document.querySelector(`[aria-label='Mute ${query.get("mute")}']`).click();
   document.querySelector("[aria-label='Listen at 1 ahead']").click();
   await waitForNotes();
 

@@ -3,7 +3,7 @@
 import ./pattern { Lead, Pitch }
 import ./phase { Phase }
 import ./piece { Piece }
-import ./score { Strike, Voice }
+import ./score { Strike, Voice, part_of }
 
 pub type Machine = Voice where it != :bell
 
@@ -16,12 +16,33 @@ pub fn Muted.has(self, machine: Machine) -> Bool {
 }
 
 pub fn Muted.toggle(edit self, machine: Machine) {
+  claim @steady == (old @steady != (machine == :steady))
+  claim @drifting == (old @drifting != (machine == :drifting))
+
   if machine == :steady { @steady = not @steady } else { @drifting = not @drifting }
 }
 
 // The strikes of one step that are heard.
 pub fn audible(piece: Piece, phase: Phase, muted: Muted) -> List<Strike> {
   require phase.size == piece.pattern.size
+
+  // A generator plays nothing while it's muted, and otherwise all that it would have, on time.
+  spec all = score.strikes(piece, phase)
+  claim part_of(result, :steady) == if muted.steady { [] } else { part_of(all, :steady) }
+  claim part_of(result, :drifting) == if muted.drifting { [] } else { part_of(all, :drifting) }
+
+  // The bell plays those of its notes that a generator is heard to strike with it, and no others.
+  claim every strike: Strike {
+    if strike.voice == :bell {
+      result.has(strike)
+        == (all.has(strike)
+          and (result.has(Strike { ..strike, voice: :steady })
+            or result.has(Strike { ..strike, voice: :drifting })))
+    }
+  }
+
+  claim part_of(result, :bell).size <= 1
+  claim if not muted.steady and not muted.drifting { result == all }
 
   score.strikes(piece, phase).filter(strike => match strike.voice {
     :bell => bell_tune(piece, phase.lead, muted)[phase.step] is not none

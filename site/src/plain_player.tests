@@ -215,7 +215,11 @@ fn PlainPlayer.play_step(edit self, place: Place) {
   for nth in 0..length + gain {
     if nth * length / (length + gain) != count { continue }
     late = F64(nth * length) / F64(length + gain) - F64(count)
-    @sound(:drifting, @unless_muted(:drifting, pattern[(lead + nth) % size]), start + late * seconds)
+    @sound(
+      :drifting,
+      @unless_muted(:drifting, pattern[(lead + nth) % size]),
+      start + late * seconds,
+    )
   }
 }
 

@@ -3,7 +3,7 @@
 import ./muting { Muted }
 import ./phase { Phase, can_follow }
 import ./piece { Piece, Settings }
-import ./score { Voice }
+import ./score { Strike, Voice }
 
 // Notes are booked this far ahead, since a tab in the background may only wake once a second.
 const lookahead = 1.5
@@ -38,17 +38,33 @@ pub fn Beat.notes(self, piece: Piece, is_held: Bool, muted: Muted) -> List<Note>
     }
   }
 
+  // Whatever is muted, the bell never rings a note by itself.
+  claim every note in result {
+    any other in result {
+      other.voice != :bell
+        and identical(other.hertz, note.hertz)
+        and identical(other.start, note.start)
+    }
+  }
+
   // No generator's note is turned down, which could leave the bell on one that isn't sounding.
   claim every note in result { note.voice == :bell or note.level == 1.0 }
 
+  // A mute decides which strikes become notes, and has no say in when they start or how they sound.
+  claim every i, note in result { identical(note, @note_for(due[i], piece, is_held)) }
+
+  muting.audible(piece, @phase, muted).map(strike => @note_for(strike, piece, is_held))
+}
+
+fn Beat.note_for(self, strike: Strike, piece: Piece, is_held: Bool) -> Note {
   tick_seconds = @seconds / F64(@phase.ticks_per_step())
-  muting.audible(piece, @phase, muted).map(strike => Note {
+  Note {
     voice: strike.voice,
     hertz: piece.settings.scale.hertz(strike.pitch),
     start: @start + F64(strike.tick) * tick_seconds,
     seconds: @seconds,
     level: if strike.voice == :bell { score.swell(piece, @phase, is_held) } else { 1.0 },
-  })
+  }
 }
 
 // The beats that have been booked, in order.

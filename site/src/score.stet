@@ -51,7 +51,7 @@ pub fn strikes(piece: Piece, phase: Phase) -> List<Strike> {
   found
 }
 
-spec fn part_of(all: [Strike], voice: Voice) -> [Strike] {
+pub spec fn part_of(all: [Strike], voice: Voice) -> [Strike] {
   all.filter(strike => strike.voice == voice)
 }
 

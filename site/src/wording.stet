@@ -54,7 +54,11 @@ pub fn bell_line(piece: Piece, lead: Lead, muted: Muted) -> Text {
   notes = muting.bell_tune(piece, lead, muted).filter(note => note is not none)
   if notes.is_empty() { return "That tune's notes are all muted, so the bell rests." }
   spelled = spell(notes, piece.settings.scale)
-  if notes == whole { "The bell plays {spelled}." } else { "The bell plays {spelled}, and leaves out the muted notes." }
+  if notes == whole {
+    "The bell plays {spelled}."
+  } else {
+    "The bell plays {spelled}, and leaves out the muted notes."
+  }
 }
 
 pub fn plan_at(piece: Piece, lead: Lead) -> Text {

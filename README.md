@@ -1,6 +1,6 @@
 # Two Generators Drifting
 
-Two humming machines play the same short pattern. One runs slightly fast until it has gained a step, locks in, and later slips again. At each alignment the page picks out the high, low and doubled notes that the ear may hear as new tunes, and a soft bell brings forward the one that you choose. A piece can skip alignments, come to an end, and be saved as MIDI. All the sound is synthesized in the page.
+Two humming machines play the same short pattern. One runs slightly fast until it has gained a step, locks in, and later slips again. At each alignment the page picks out the high, low and doubled notes that the ear may hear as new tunes, and a soft bell brings forward the one that you choose. A piece can skip alignments, come to an end, and be saved as MIDI. Either machine can be muted, to hear the other alone. All the sound is synthesized in the page.
 
 It's written in Stet, whose pages are experimental. It has only been tried in Chromium.
 
@@ -31,8 +31,8 @@ It's written in Stet, whose pages are experimental. It has only been tried in Ch
 ## The rules that it keeps
 
 **At each lock, the machines are a whole number of steps apart, with no accumulated drift.** Time is counted in whole ticks (phase.stet, score.stet, proofs/score.stet).
-- Proved: at a lock, both generators strike exactly on the beat, and the drifting one is a whole number of steps ahead. A slip gains exactly the steps to its goal, at one even pace right up to the lock. Through any number of locks and slips of one pattern, however far they go, each generator strikes its notes in order, and never skips or repeats one.
-- Proved: each booked beat is the step after the one before it, however often beats are taken back, except that a change in the pattern's length restarts the alignment, or unison if that alignment has gone. Each strike becomes one note, and strikes on the same tick get the same time. A beat lasts for one step at the chosen tempo, and starts as the one before it ends, unless the page has stalled (schedule.stet).
+- Proved: at a lock, both generators strike exactly on the beat, and the drifting one is a whole number of steps ahead. A slip gains exactly the steps to its goal, at one even pace right up to the lock. Through any number of locks and slips of one pattern, however far they go, the score gives each generator its notes in order, and never skips or repeats one.
+- Proved: each booked beat is the step after the one before it, however often beats are taken back, except that a change in the pattern's length restarts the alignment, or unison if that alignment has gone. Each strike that a mute leaves in becomes one note, and strikes on the same tick get the same time. A beat lasts for one step at the chosen tempo, and starts as the one before it ends, unless the page has stalled (schedule.stet).
 - Only tested: that a note's time within its beat and its frequency are right, and that the place is kept after a stall, a pause or an Undo. A jump to an alignment, or a late Hold, restarts both machines at that lock.
 
 **The listener chooses where to go, how long to stay, and whether to end** (phase.stet, piece.stet, schedule.stet).
@@ -44,18 +44,23 @@ It's written in Stet, whose pages are experimental. It has only been tried in Ch
 - Only tested: that the button and H pass on the step that's shown and make that restart, and that the label agrees.
 - Only tested: that a change is heard from the steady generator's next step that's at least 50 ms away, even if that was already booked.
 
-**A highlighted tune uses only notes that are really sounding then** (tunes.stet, score.stet).
+**A highlighted tune uses only notes that are really sounding then** (tunes.stet, score.stet, muting.stet).
 - Proved: the high tune is exactly each step's top note where that's high, the low tune its bottom note where that's low, and the doubled tune the notes that both play. A note is high if it's at least halfway up the pattern's own range. So a pattern with two or more pitches always has both a high and a low tune.
-- Proved: in the score, the bell only strikes a pitch that a generator strikes at the same instant. At a lock it plays each note of the chosen tune once, and in a slip it rests. A generator's note is always booked at full level.
+- Proved: in the score, the bell only strikes a pitch that a generator strikes at the same instant. At a lock it plays each note of the chosen tune once, and in a slip it rests.
+- Proved: under a mute, the bell keeps exactly those of its notes that an unmuted generator strikes with it. A generator's note, if it's booked, is at full level.
 - Checked by the compiler: notes reach the speakers only from the player's `book_ahead`, and from the preview of a note that's being placed, which is proved never to use the bell.
-- Only tested: that `book_ahead` passes on just the score's notes, that the rule still holds when booked notes are canceled and replaced, and how loud the bell is.
+- Only tested: that `book_ahead` passes on just those notes, that the rule still holds when booked notes are canceled and replaced, that the grid's trace and the bell's line agree with it, and how loud the bell is.
 - What counts is that they're struck together. The bell may ring longer than the note that it doubles, and takes 5.6 steps to fall silent, against 3.5.
+
+**Muting never moves a generator's notes, and with neither muted nothing is left out** (muting.stet, schedule.stet).
+- Proved: in any one step, a muted generator has no notes, and one that isn't muted has all of its own, at the times and pitches that they'd have had anyway. With neither muted, the step has the whole score, bell and all. Muting or unmuting one machine leaves the other's mute alone.
+- Only tested: that a press leaves the steps themselves where they were, and is heard from the right one, that the hums fade and begun notes ring out, and that a mute stays out of the piece, its link, Undo, other tabs and the MIDI file.
 
 **Alignments that produce the same combined pattern are grouped together** (groups.stet). The brief doesn't define "the same". Here it means the same notes in the same order, whichever machine plays them, and wherever the loop starts. So 3 ahead is grouped with 9 ahead, out of 12.
 - Proved: the list of groups has every alignment exactly once, and two alignments are in the same group exactly when that's so.
 - Only tested: that the page draws that list.
 
-**The MIDI file holds exactly the notes that the page plays when left alone, and lasts as long as the page says** (performance.stet, midi.stet, and their lemmas in proofs/).
+**The MIDI file holds exactly the notes that the page plays when left alone and unmuted, and lasts as long as the page says** (performance.stet, midi.stet, and their lemmas in proofs/).
 - Proved: the file is made from the steps that the player would book, from the opening to the end of the lap or of the piece. There are just as many as the time above the cards is worked out from.
 - Proved: each strike in a step becomes one note, for the same instrument and at the same pitch, and strikes on the same tick start together. Rounding a note's start and the tempo never moves it by 2 ms.
 - Only tested: that those notes and that tempo are written to the file as they are, the notes' lengths and velocities, the tracks and the bars, and that the time is shown to the nearest second.
@@ -69,12 +74,12 @@ It's written in Stet, whose pages are experimental. It has only been tried in Ch
 
 They cover calls that return, and end at lists of beats, notes and groups. The controls, the keys, the player's timing, the synth, the drawings, saving, links and the MIDI file's bytes are only tested.
 
-- meddling.tests presses the page's controls in mid-play, in drawn orders, at drawn times and with a drawn lag of up to 2 s: edits, skips, own loops, settings, the ending, presets, Hold, Pause, jumps, Undo and Redo. It compares every note's pitch and time, and the hum's speed, with plain_player.tests, a model that has no ticks and books nothing ahead. Its speakers are fake, but cancel by the same rule as the synth. It has no stalls, which are drawn in schedule.tests, without the player, and tried once in player.tests.
+- meddling.tests presses the page's controls in mid-play, in drawn orders, at drawn times and with a drawn lag of up to 2 s: edits, skips, own loops, settings, the ending, presets, Hold, Mute, Pause, jumps, Undo and Redo. It compares every note's pitch and time, which machines hum, and the hum's speed, with plain_player.tests, a model that has no ticks and books nothing ahead. Its speakers are fake, but cancel by the same rule as the synth. It has no stalls, which are drawn in schedule.tests, without the player, and tried once in player.tests.
 - studio.tests edits, undoes, reloads and opens links in two tabs, in drawn orders, and then undoes it all from a third.
 - midi.tests reads files back with a reader of its own, and compares them with the plain player, for drawn pieces and for the longest. saving_midi.tests compares a download with what the page books. No music program has yet opened one.
 - keys.tests presses P, H and R on every control that the Tab key reaches, and checks that each does its job and leaves the piece alone.
 - Other page tests read back the drawings and the booked notes, and compare them with answers that were worked out separately.
-- test/sound.py records the real synth in Chromium, and measures its pitches, the bell, the silence after Pause, the ring and the silence after an ending, and that two very loud pieces don't clip. After one edit, one Hold and one jump in mid-play, the sound has to match a recording in which what they canceled was never booked, and a late Hold has to sound like a jump to its lock. The sound has been measured, but nobody has yet judged it by ear.
+- test/sound.py records the real synth in Chromium, and measures its pitches, the bell, the silence after Pause, the ring and the silence after an ending, and that two very loud pieces don't clip. After one edit, one Hold and one jump in mid-play, the sound has to match a recording in which what they canceled was never booked, and a late Hold has to sound like a jump to its lock. Each generator is recorded alone, and the two have to add up to the sound of both. A mute or an unmute in mid-play has to match those recordings before and after it. The sound has been measured, but nobody has yet judged it by ear.
 
 ## The code
 
@@ -82,7 +87,7 @@ It's all in site/src.
 
 | Part | Files |
 |-|-|
-| Rules, with no vars or views | pattern, tunes, groups, phase, scales, piece, score, schedule, performance, midi, notation, history, presets, invention, and the lemmas in proofs/ |
+| Rules, with no vars or views | pattern, tunes, groups, phase, scales, piece, score, muting, schedule, performance, midi, notation, history, presets, invention, and the lemmas in proofs/ |
 | State | studio (the piece), player (playing it), sharing, keys |
 | Sound | speakers (a port, which tests fake), browser_speakers, synth |
 | Views and their helpers | app, and the rest |

@@ -30,51 +30,60 @@ It's written in Stet, whose pages are experimental. It has only been tried in Ch
 
 ## The rules that it keeps
 
-**At each lock, the machines are a whole number of steps apart, with no accumulated drift.** Time is counted in whole ticks (phase.stet, score.stet, proofs/score.stet).
-- Proved: at a lock, both generators strike exactly on the beat, and the drifting one is a whole number of steps ahead. A slip gains exactly the steps to its goal, at one even pace right up to the lock. Through any number of locks and slips of one pattern, however far they go, the score gives each generator its notes in order, and never skips or repeats one.
-- Proved: each booked beat is the step after the one before it, however often beats are taken back, except that a change in the pattern's length restarts the alignment, or unison if that alignment has gone. Each strike that a mute leaves in becomes one note, and strikes on the same tick get the same time. A beat lasts for one step at the chosen tempo, and starts as the one before it ends, unless the page has stalled (schedule.stet).
-- Only tested: that a note's time within its beat and its frequency are right, and that the place is kept after a stall, a pause or an Undo. A jump to an alignment, or a late Hold, restarts both machines at that lock.
+The page works out each step's notes, and *books* them with the speakers a little ahead of time. After a change, it takes back the steps that haven't begun, and books them again. The proofs are about what's worked out. That the controls ask for it, and that the speakers and the screen follow it, is only tested. REVIEWS.md lists the bugs that are known there.
+
+**At each lock, the machines are a whole number of steps apart, with no accumulated drift** (phase.stet, score.stet, schedule.stet, proofs/score.stet).
+- Proved: at a lock, both generators strike exactly on the beat, and the drifting one is a whole number of steps ahead. A slip gains exactly the steps to its goal, at one even pace right up to the lock.
+- Proved: through any number of locks and slips of one pattern, each generator has its notes in order, and never skips or repeats one.
+- Proved: no step is lost or repeated, however often steps are taken back. The exception is a change of length in mid-play, which restarts the alignment, or unison if that alignment has gone.
+- Proved: a step lasts as long as the tempo says, and starts as the one before it ends, unless it's already overdue, as after a stall. Each note that isn't muted is made once, and notes that are struck together get the very same time.
+- Only tested: a note's frequency, and its time in seconds within its step, since the proofs count in exact fractions of a step. So is keeping the place after a stall, a pause or an Undo, and restarting both machines after a jump or a late Hold.
+- A change of length while the page is paused isn't proved, and two in a row can put it in the wrong place.
 
 **The listener chooses where to go, how long to stay, and whether to end** (phase.stet, piece.stet, schedule.stet).
-- Proved: a lock lasts for two loops, or where Linger is ticked, for its own number or else that of Linger for. A held lock never slips, and one that has outstayed its limit slips at the end of its loop. A slip takes its Drift's steps, rounded up to whole loops, and keeps its goal, whatever is done to Linger, Hold, Drift or Skip on the way. These all count from one step to the next, so a jump, a late Hold or a change of length can still cut a lock or a slip short.
-- Proved: a slip sets out for the next alignment that isn't skipped, and unison never is.
-- Proved: the booking of beats stops just where a slip would leave the closing lock. It never stops in mid-loop, at the opening, on Hold or with Go round. A late Hold or a change of length in the closing lock leaves it the closing lock.
+- Proved: a lock lasts for two loops, or where Linger is ticked, for its own number or else that of Linger for. A held lock never slips, and one that has outstayed its limit slips at the end of its loop.
+- Proved: a slip sets out for the next alignment that isn't skipped, and unison can't be skipped. It takes its Drift's steps, rounded up to whole loops, and keeps its goal, whatever is done to Linger, Hold, Drift or Skip on the way.
+- A jump, a late Hold or a change of length can still cut a lock or a slip short.
+- Proved: with End at unison, the steps stop just where a slip would leave the closing lock. They never stop in mid-loop, at the opening, on Hold or with Go round. A late Hold or a change of length in the closing lock leaves it the closing lock.
 - Only tested: that the page stops once the last step has been heard and waits at the opening, that it stops for an ending that's chosen late, and that a pause keeps the closing lock.
-- Proved: given the step that's shown, Hold asks for a restart exactly when the booked beats have left the lock that it names. The restart is at the top of that lock, with its loops counted. The beats that are booked while Hold is on never get past one lock.
-- Only tested: that the button and H pass on the step that's shown and make that restart, and that the label agrees.
+- Proved: Hold calls for a restart exactly when it's too late, which is when the booked steps have left the lock that it's asked to keep. The restart is at the top of that lock, with its loops counted. While Hold is on, the steps never get past one lock.
+- Only tested: that the button and H ask for the lock that the label names, and make that restart.
 - Only tested: that a change is heard from the steady generator's next step that's at least 50 ms away, even if that was already booked.
 
 **A highlighted tune uses only notes that are really sounding then** (tunes.stet, score.stet, muting.stet).
-- Proved: the high tune is exactly each step's top note where that's high, the low tune its bottom note where that's low, and the doubled tune the notes that both play. A note is high if it's at least halfway up the pattern's own range. So a pattern with two or more pitches always has both a high and a low tune.
-- Proved: in the score, the bell only strikes a pitch that a generator strikes at the same instant. At a lock it plays each note of the chosen tune once, and in a slip it rests.
-- Proved: under a mute, the bell keeps exactly those of its notes that an unmuted generator strikes with it. A generator's note, if it's booked, is at full level.
-- Checked by the compiler: notes reach the speakers only from the player's `book_ahead`, and from the preview of a note that's being placed, which is proved never to use the bell.
-- Only tested: that `book_ahead` passes on just those notes, that the rule still holds when booked notes are canceled and replaced, that the grid's trace and the bell's line agree with it, and how loud the bell is.
+- Proved: the high tune is exactly each step's top note where that's high, the low tune its bottom note where that's low, and the doubled tune the notes that both play.
+- Proved: a note is high if it's at least halfway from the pattern's lowest note to its highest, counted in rows of the grid. So a pattern with two or more pitches always has both a high and a low tune.
+- Proved: the bell only strikes a pitch that an unmuted generator strikes at the same instant. At a lock it plays each such note of the chosen tune once, and in a slip it rests. No generator's note is made quieter than the others.
+- Checked by the compiler: only two things send notes to the speakers. One is the player, and the other is the preview of a note that's being placed, which is proved never to use the bell.
+- Only tested: that the player sends just the notes that were worked out, even when it takes some back and replaces them, that the grid's trace and "The bell plays…" agree with them, and how loud the bell is.
 - What counts is that they're struck together. The bell may ring longer than the note that it doubles, and takes 5.6 steps to fall silent, against 3.5.
 
 **Muting never moves a generator's notes, and with neither muted nothing is left out** (muting.stet, schedule.stet).
-- Proved: in any one step, a muted generator has no notes, and one that isn't muted has all of its own, at the times and pitches that they'd have had anyway. With neither muted, the step has the whole score, bell and all. Muting or unmuting one machine leaves the other's mute alone.
-- Only tested: that a press leaves the steps themselves where they were, and is heard from the right one, that the hums fade and begun notes ring out, and that a mute stays out of the piece, its link, Undo, other tabs and the MIDI file.
+- Proved: in any one step, a muted generator has no notes, and one that isn't muted has all of its own, at the times and pitches that they'd have had anyway. With neither muted, the step has every note, bell and all. Muting or unmuting one machine leaves the other's mute alone.
+- Only tested: that the steps themselves stay on time under a mute. In a background tab with both muted, they're known to fall behind.
+- Only tested: that a press is heard from the right step, that the hums fade and begun notes ring out, and that a mute stays out of the piece, its link, Undo, other tabs and the MIDI file.
 
-**Alignments that produce the same combined pattern are grouped together** (groups.stet). The brief doesn't define "the same". Here it means the same notes in the same order, whichever machine plays them, and wherever the loop starts. So 3 ahead is grouped with 9 ahead, out of 12.
-- Proved: the list of groups has every alignment exactly once, and two alignments are in the same group exactly when that's so.
-- Only tested: that the page draws that list.
+**Alignments that produce the same combined pattern are grouped together** (groups.stet). The brief doesn't define "the same". Here it means the same notes in the same order, whichever machine plays them, and wherever the loop starts. So 3 ahead is grouped with 9 ahead, out of 12. A note that both play isn't the same as that note from just one.
+- Proved: the list of groups has every alignment exactly once, and two alignments share a group exactly when their combined patterns are the same.
+- Only tested: that the page draws that list, and the captions on it.
 
 **The MIDI file holds exactly the notes that the page plays when left alone and unmuted, and lasts as long as the page says** (performance.stet, midi.stet, and their lemmas in proofs/).
-- Proved: the file is made from the steps that the player would book, from the opening to the end of the lap or of the piece. There are just as many as the time above the cards is worked out from.
-- Proved: each strike in a step becomes one note, for the same instrument and at the same pitch, and strikes on the same tick start together. Rounding a note's start and the tempo never moves it by 2 ms.
-- Only tested: that those notes and that tempo are written to the file as they are, the notes' lengths and velocities, the tracks and the bars, and that the time is shown to the nearest second.
+- Proved: the list of steps for the file is the one that the page would play, from the opening to the end of the lap or of the piece. The time above the cards counts the same number of steps.
+- Proved: in any one step, each note becomes one MIDI note, for the same instrument and the same note of the scale. Notes that are struck together start together. Rounding a note's start and the tempo moves it by less than 2 ms.
+- Only tested: putting the file together from those parts, so that it has every step's notes and the right tempo. So are the notes' numbers, lengths and velocities, the tracks and the bars, and showing the time to the nearest second.
 
 **The listener's work is kept** (piece.stet, history.stet).
-- Proved: placing a note, choosing an alignment's Linger, loops, tune or Skip, or adding or removing a step, leaves the rest of the piece alone. The history's Undo and Redo each move by one piece, and lose none. Recording a change forgets only what had been undone, and the oldest of 1,000 steps.
-- Only tested: that the page records each piece before it replaces it, and saves both for every tab.
+- Proved: placing a note, choosing an alignment's Linger, loops, tune or Skip, or adding or removing a step, leaves the rest of the piece alone.
+- Proved: Undo and Redo each move by one piece along the list of earlier and undone ones, and lose none. Adding to that list forgets only what had been undone, and the oldest of 1,000 steps.
+- Only tested: that a piece reads back as it was written. Every change, even one note, is saved as a line of text and read back before it's shown, so both of those rules rest on this, as links do.
+- Only tested: that the page adds each piece to the list before it replaces it, and saves both for every tab.
 - Not covered: a browser that's killed can lose its last minute of saves, and if two tabs save within a few milliseconds, one change may be lost.
 
 ### Where the proofs stop
 
-They cover calls that return, and end at lists of beats, notes and groups. The controls, the keys, the player's timing, the synth, the drawings, saving, links and the MIDI file's bytes are only tested.
+They say nothing about a call that panics or never ends. The controls, the keys, the player's timing, the synth, the drawings, saving, links and the MIDI file's bytes are only tested.
 
-- meddling.tests presses the page's controls in mid-play, in drawn orders, at drawn times and with a drawn lag of up to 2 s: edits, skips, own loops, settings, the ending, presets, Hold, Mute, Pause, jumps, Undo and Redo. It compares every note's pitch and time, which machines hum, and the hum's speed, with plain_player.tests, a model that has no ticks and books nothing ahead. Its speakers are fake, but cancel by the same rule as the synth. It has no stalls, which are drawn in schedule.tests, without the player, and tried once in player.tests.
+- meddling.tests presses the page's controls in mid-play, in drawn orders, at drawn times and with a drawn lag of up to 2 s: edits, skips, own loops, settings, the ending, presets, Hold, Mute, Pause, jumps, Undo and Redo. It compares every note's pitch and time, which machines hum, and the hum's speed, with plain_player.tests, a simple model that books nothing ahead. Its speakers are fake, but cancel by the same rule as the synth. It has no stalls, which are drawn in schedule.tests, without the player, and tried once in player.tests.
 - studio.tests edits, undoes, reloads and opens links in two tabs, in drawn orders, and then undoes it all from a third.
 - midi.tests reads files back with a reader of its own, and compares them with the plain player, for drawn pieces and for the longest. saving_midi.tests compares a download with what the page books. No music program has yet opened one.
 - keys.tests presses P, H and R on every control that the Tab key reaches, and checks that each does its job and leaves the piece alone.

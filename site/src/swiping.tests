@@ -1,0 +1,69 @@
+// Swipes, taps and drags on a phone.
+import test_tabs { BrowserTab, css, open_blank_tab, open_tab }
+import ./listening { FakeSpeakers }
+import ./reading { drawn }
+import ./speakers { Speakers }
+
+with test_tabs, Speakers = FakeSpeakers {}
+
+const plain_link = "/#1425_nnnn_dusk_brisk_120_3"
+
+fn open_phone() -> BrowserTab {
+  tab = open_blank_tab()
+  tab.add_touch_screen()
+  tab.resize(390, 800)
+  tab.visit("/")
+  tab
+}
+
+// Puts a finger down `part` of the way along a control, and takes it to each of `path` in turn.
+// Those count in pixels from where it began. Returns how far the page has scrolled.
+fn slide(tab: BrowserTab, control: Str, part: F64, path: [(F64, F64)]) -> F64 {
+  box = tab.bounding_box(control)
+  (x, y) = (box.width * part, box.height / 2.0)
+  tab.finger_down(control, x, y)
+  top = tab.bounding_box(css("h1")).y
+  for (right, down) in path { tab.finger_move(control, x + right, y + down) }
+  top - tab.bounding_box(css("h1")).y
+}
+
+fn swipe_up(tab: BrowserTab, control: Str, part: F64) {
+  expect slide(tab, control, part, [(0.0, -170.0)]) > 100.0
+  tab.finger_up()
+}
+
+test "a swipe from Tempo leaves someone's link alone, and a drag along it makes the piece mine" {
+  set_time_limit(120s)
+  tab = open_phone()
+  tab.click("G5 on step 1")
+  tab.visit(plain_link)
+  swipe_up(tab, "Tempo", 0.85)
+  expect tab.value("Tempo") == "120" and tab.address() == plain_link
+  other = open_tab("/")
+  expect drawn(other, ".editor .roll .steady", 12) == "8461.8416.74"
+
+  // The piece follows the finger, without waiting for it to lift.
+  _ = slide(tab, "Tempo", 0.3, [(260.0, 0.0)])
+  expect tab.is_visible("480 steps a minute")
+  tab.finger_up()
+  expect tab.value("Tempo") == "480"
+  expect tab.stored(:local, "piece") == `"1425_nnnn_dusk_brisk_480_3"`
+  tab.click("Undo")
+  expect tab.value("Tempo") == "120"
+}
+
+test "swipes from Linger for and the volume leave them and Redo alone, and a tap still sets one" {
+  set_time_limit(120s)
+  tab = open_phone()
+  for label in ["G5 on step 1", "Undo"] { tab.click(label) }
+  swipe_up(tab, "Linger for", 0.85)
+  tab.hover(css("h1"))
+  swipe_up(tab, "Volume", 0.2)
+  expect (tab.value("Linger for"), tab.value("Volume")) == ("4", "80") and tab.is_disabled("Undo")
+  tab.click("Redo")
+  expect drawn(tab, ".editor .roll .steady", 12) == "8461.8416.74"
+
+  _ = slide(tab, "Linger for", 0.99, [])
+  tab.finger_up()
+  expect tab.value("Linger for") == "16" and tab.is_visible("16 loops")
+}

@@ -67,3 +67,61 @@ test "swipes from Linger for and the volume leave them and Redo alone, and a tap
   tab.finger_up()
   expect tab.value("Linger for") == "16" and tab.is_visible("16 loops")
 }
+
+// All that the listener could lose, and what every control reads.
+fn everything(tab: BrowserTab) -> List<Text> {
+  saved = ["piece", "history"].map(key => tab.stored(:local, key) else "nothing")
+  saved + [tab.screen(), "{Speakers.volume}", "{Speakers.notes.size}"]
+}
+
+// A thumb wobbles, seldom goes straight, and may turn once the page is moving.
+const swipes: List<(F64, List<(F64, F64)>)> = [
+  (0.1, [(0.0, -60.0)]),
+  (0.5, [(-9.0, 0.0), (-9.0, -60.0)]),
+  (0.9, [(-50.0, -60.0)]),
+  (0.2, [(0.0, -40.0), (150.0, -40.0)]),
+]
+
+test "wherever a swipe that scrolls the page begins, it leaves everything as it was" {
+  set_time_limit(240s)
+  (part, path) = swipes[each(0..swipes.size)]
+
+  // A piece is saved, Undo and Redo both have steps, and a link is open that shows every control.
+  tab = open_phone()
+  for label in ["G5 on step 1", "G5 on step 2", "Undo"] { tab.click(label) }
+  tab.visit("/#1425_nHnn_dusk_brisk_300_9")
+  before = everything(tab)
+  controls = [
+    "[aria-label='Tempo']", "[aria-label='Linger for']", "[aria-label='Volume']", ".play", ".hold",
+    ".steady .mute", "#cell-1-3", ".ending select", ".spotlight .high", ".spotlight .linger",
+    "#alignment-1 .listen", "#alignment-1 .skip", "#alignment-1 select",
+  ]
+
+  expect tab.count(css("[type='range']")) == 3
+  for control in controls {
+    tab.hover(css("h1"))
+    expect slide(tab, css(control), part, path) > 10.0
+    tab.finger_up()
+    expect everything(tab) == before
+  }
+}
+
+test "after a swipe, the keys, the mouse and a short drag still set a slider" {
+  set_time_limit(120s)
+  tab = open_phone()
+  swipe_up(tab, "Tempo", 0.85)
+  tab.press_in("Tempo", "right")
+  expect tab.is_visible("310 steps a minute")
+
+  swipe_up(tab, "Tempo", 0.85)
+  tab.point_at("Tempo", 2.0, 5.0)
+  tab.pointer_down()
+  expect tab.is_visible("120 steps a minute")
+  tab.pointer_up()
+
+  _ = slide(tab, "Tempo", 0.5, [(18.0, 0.0)])
+  tab.finger_up()
+  expect tab.is_visible("320 steps a minute")
+  tab.click("Undo")
+  expect tab.is_visible("120 steps a minute")
+}

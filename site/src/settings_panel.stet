@@ -2,6 +2,7 @@
 import ./phase { Drift, max_loops }
 import ./piece { Ending, LingerLoops, Settings, Tempo, max_tempo, min_tempo, passing_loops }
 import ./scales { Scale }
+import ./slider { Slider }
 import ./studio
 
 pub view SettingsPanel() {
@@ -32,7 +33,7 @@ pub view SettingsPanel() {
         for ending in Ending.all { <option value={ending.name}>{ending.title}</option> }
       </select>
     </label>
-    <Slider
+    <LabeledSlider
       label="Tempo"
       unit="steps a minute"
       low={min_tempo}
@@ -41,7 +42,7 @@ pub view SettingsPanel() {
       amount={@now.tempo}
       on.slide={studio.adjust(:tempo, Settings { ..@now, tempo: value })}
     />
-    <Slider
+    <LabeledSlider
       label="Linger for"
       unit="loops"
       low={passing_loops + 1}
@@ -52,7 +53,7 @@ pub view SettingsPanel() {
   </div>
 }
 
-view Slider(
+view LabeledSlider(
   label: Str,
   unit: Str,
   low: Int,
@@ -61,16 +62,15 @@ view Slider(
   notch: Int = 1,
   on.slide: Int,
 ) {
-  <label>
+  <label class="slider">
     <span class="row">{label} <span class="hint">"{amount} {unit}"</span></span>
-    <input
-      type="range"
-      aria-label={label}
-      min={low}
-      max={high}
-      step={notch}
-      value={amount}
-      on.input={on.slide(value)}
+    <Slider
+      label={label}
+      low={low}
+      high={high}
+      notch={notch}
+      amount={amount}
+      on.slide={on.slide(value)}
     />
   </label>
 }

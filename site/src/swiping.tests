@@ -17,7 +17,7 @@ fn open_phone() -> BrowserTab {
 }
 
 // Puts a finger down `part` of the way along a control, and takes it to each of `path` in turn.
-// Those count in pixels from where it began. Returns how far the page has scrolled.
+// Those count in pixels from that point of the control. Returns how far the page has scrolled.
 fn slide(tab: BrowserTab, control: Str, part: F64, path: [(F64, F64)]) -> F64 {
   box = tab.bounding_box(control)
   (x, y) = (box.width * part, box.height / 2.0)
@@ -79,7 +79,7 @@ const swipes: List<(F64, List<(F64, F64)>)> = [
   (0.1, [(0.0, -60.0)]),
   (0.5, [(-9.0, 0.0), (-9.0, -60.0)]),
   (0.9, [(-50.0, -60.0)]),
-  (0.2, [(0.0, -40.0), (150.0, -40.0)]),
+  (0.8, [(0.0, -40.0), (-45.0, 0.0)]),
 ]
 
 test "wherever a swipe that scrolls the page begins, it leaves everything as it was" {
@@ -121,7 +121,7 @@ test "after a swipe, the keys, the mouse and a short drag still set a slider" {
 
   _ = slide(tab, "Tempo", 0.5, [(18.0, 0.0)])
   tab.finger_up()
-  expect tab.is_visible("320 steps a minute")
+  expect tab.value("Tempo") == "320"
   tab.click("Undo")
   expect tab.is_visible("120 steps a minute")
 }

@@ -20,7 +20,7 @@
 .hold[aria-pressed="true"] { color: var(--night); background: var(--drifting) }
 
 .volume { display: flex; gap: 0.4rem; align-items: center; min-width: 0; margin: 0; color: var(--faint-ink) }
-.volume input { width: 6.5rem; min-width: 0 }
+.volume :global(input) { width: 6.5rem; min-width: 0 }
 
 @media (max-width: 26rem) {
   .transport { column-gap: 0.6rem }

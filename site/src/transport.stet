@@ -1,6 +1,7 @@
 // The bar that starts and stops the machines, and says what they're doing.
 import icons { Icon }
 import ./player
+import ./slider { Slider }
 import ./studio
 import ./wording
 
@@ -27,13 +28,12 @@ pub view Transport() {
       </button>
       <label class="volume">
         <Icon name={icons.volume_2}/>
-        <input
-          type="range"
-          aria-label="Volume"
-          min="0"
-          max="100"
-          value={player.volume_percent}
-          on.input={player.set_volume(value)}
+        <Slider
+          label="Volume"
+          low={0}
+          high={100}
+          amount={player.volume_percent}
+          on.slide={player.set_volume(value)}
         />
       </label>
     </div>

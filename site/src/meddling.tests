@@ -20,9 +20,13 @@ with test_tabs, Speakers = FakeSpeakers {}
 // The slider's notches are ten steps a minute apart.
 type TempoNotch = Int where 12 <= it <= 48
 
+// In milliseconds.
+type PressTime = Int where 0 <= it <= 6000
+
 type Move =
   | play_or_pause
   | hold
+  | slow_hold(down_for: PressTime)
   | restart
   | listen_at(Lead)
   | mute(Machine)
@@ -99,11 +103,8 @@ fn Session.make(edit self, move: Move) {
       @tab.click("Play")
       @model.play()
     }
-    :hold => {
-      is_locked = @tab.texts(css(".hold")) == ["Hold this lock"]
-      if @model.is_held { @model.let_go() } else { @model.hold(named_lock(@tab), is_locked) }
-      @tab.click(css(".hold"))
-    }
+    :hold => @use_hold(none)
+    :slow_hold(down_for) => @use_hold(down_for)
     :restart => {
       @tab.click("Restart")
       @model.jump(0)
@@ -133,6 +134,21 @@ fn Session.make(edit self, move: Move) {
 
   @model.reconsider()
   if not @model.is_playing { expect Speakers.humming() == [] }
+}
+
+// Clicks Hold, or keeps Space down on it for a while.
+fn Session.use_hold(edit self, down_for: PressTime?) {
+  @model.press_hold(named_lock(@tab), @tab.texts(css(".hold")) == ["Hold this lock"])
+  if down_for is some(ms) {
+    @tab.focus(css(".hold"))
+    @tab.key_down("space")
+    @listen(ms)
+    @tab.key_up("space")
+  } else {
+    @tab.click(css(".hold"))
+  }
+
+  if @model.is_held { @model.let_go() } else { @model.lift_hold() }
 }
 
 fn Session.change(edit self, change: Change) {
@@ -320,6 +336,23 @@ test "Hold keeps the lock that its label names, whenever it's pressed" {
 
   // Letting go shows that the lock's loops were counted.
   session.make(:hold)
+  session.listen(1500)
+  session.compare()
+}
+
+// A press that begins at a lock or in a slip lifts in that one, in the next, or after the end.
+test "Hold keeps the lock that its label named as it went down, however long it stays down" {
+  set_time_limit(240s)
+  line = each(quick_piece, short_piece)
+  var session = start_playing(Speakers.lag, line: line)
+  (time, down_for) =
+    each((300, 400), (900, 300), (900, 6000), (2500, 2000), (2500, 4000), (4990, 900))
+  session.listen(time)
+  named = named_lock(session.tab)
+  session.make(:slow_hold(down_for))
+  session.listen(3500)
+  expect session.tab.is_visible("Held until you let go") and named_lock(session.tab) == named
+  session.make(:slow_hold(200))
   session.listen(1500)
   session.compare()
 }

@@ -48,6 +48,8 @@ pub type PlainPlayer {
   bookmark: Place,
   opening: Place,
   steps: List<(F64, Place)> = [],
+  // What the page showed as Hold went down, if it was playing.
+  pressed_at: Place? = none,
 }
 
 pub fn PlainPlayer.new(piece: Piece, lag: F64) -> PlainPlayer {
@@ -79,10 +81,9 @@ pub fn PlainPlayer.jump(edit self, lead: Int) {
   if @is_playing { @play() }
 }
 
-// `named` is the lock that the page names at the press. If the machines have left it, they start it
-// again, with all of its loops behind them.
-pub fn PlainPlayer.hold(edit self, named: Int, is_shown_locked: Bool) {
-  @is_held = true
+// `named` is the lock that the page names as Hold goes down.
+pub fn PlainPlayer.press_hold(edit self, named: Int, is_shown_locked: Bool) {
+  @pressed_at = none
   if not @is_playing { return }
 
   // The page may be a frame behind the ear.
@@ -95,8 +96,16 @@ pub fn PlainPlayer.hold(edit self, named: Int, is_shown_locked: Bool) {
   }
 
   expect shown.lock().lead == named
-  if not @has_left(shown) { return }
-  @bookmark = Place { ..shown.lock(), count: @loops_at(named) * size }
+  @pressed_at = shown
+}
+
+// If the machines have left that lock by the time that Hold lifts, or have come to the end, they
+// start it again, with all of its loops behind them.
+pub fn PlainPlayer.lift_hold(edit self) {
+  @is_held = true
+  shown = @pressed_at.take() else return
+  if @is_playing and not @has_left(shown) { return }
+  @bookmark = Place { ..shown.lock(), count: @loops_at(shown.lock().lead) * shown.size }
   @play()
 }
 

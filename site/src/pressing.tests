@@ -2,8 +2,12 @@
 // the speakers' clock, which is 4.8 s after the first note.
 import test_tabs { BrowserTab, css, open_tab }
 import ./listening { FakeSpeakers, listen, played }
+import ./notation
+import ./pattern { Lead }
+import ./piece { Piece }
 import ./reading { readout }
 import ./speakers { Speakers }
+import ./tunes { Tune }
 
 with test_tabs, Speakers = FakeSpeakers {}
 
@@ -91,4 +95,95 @@ test "High and Linger go to the alignment that was named as they went down, in o
   tab.click("Undo")
   expect tab.stored(:local, "piece") == `"1461.8416.74_nLHnnDHnnLnn_dusk_gentle_300_4"`
   expect tab.is_disabled("Undo")
+}
+
+// A lock takes 1 s, or 1.5 s where it lingers, and a slip takes 3 s. From one alignment to the
+// next, Skip, the list of loops and the doubled tune each come and go.
+const quick_piece = "18.5_lHnL_dusk_brisk_480_3"
+
+fn listen_at(lead: Lead, line: Str = quick_piece) -> BrowserTab {
+  tab = open_tab("/#{line}")
+  tab.set_frame_rate(2)
+  tab.click(css("#alignment-{lead} .listen"))
+  tab
+}
+
+fn saved(tab: BrowserTab) -> Piece? {
+  notation.read((try tab.stored(:local, "piece")).replace(`"`, ""))
+}
+
+type Choice = tune(Tune) | linger | skip
+
+test "every choice beside the grid goes to the alignment that was named as it went down" {
+  set_time_limit(240s)
+  (means, lead, down_for) =
+    each((Means.mouse, 0, 2s), (Means.space, 0, 2s), (Means.mouse, 3, 2s), (Means.space, 3, 6s))
+  choices: List<Choice> = [:tune(:high), :tune(:low), :tune(:doubled), :linger, :skip]
+  choice = choices[each(0..5)]
+  if choice == :skip and lead == 0 { return }
+
+  var due = notation.read(quick_piece) else panic("that isn't a piece")
+  match choice {
+    :tune(tune) => due.toggle_tune(lead, tune)
+    :linger => due.toggle_linger(lead)
+    :skip => due.toggle_skip(lead)
+  }
+
+  control = match choice {
+    :tune(tune) => ".spotlight .{tune.name}"
+    :linger => ".spotlight .linger input"
+    :skip => ".spotlight .skip input"
+  }
+
+  tab = listen_at(lead)
+  is_disabled = tab.is_disabled(css(control))
+  if is_disabled and means == :space { return }
+  heading = tab.texts(css("#spotlight-title"))
+  means.press(tab, control)
+  listen(down_for, slice: 500ms)
+  expect tab.texts(css("#spotlight-title")) != heading and saved(tab) is none
+  means.lift(tab)
+  expect saved(tab) == if is_disabled { none } else { some(due) }
+}
+
+test "Enter acts once, as it goes down, and its repeats don't reach the next alignment" {
+  tab = listen_at(0)
+  tab.focus(css(".spotlight .high"))
+  tab.key_down("enter")
+  listen(2s, slice: 500ms)
+  tab.key_repeat("enter")
+  tab.key_up("enter")
+  expect tab.stored(:local, "piece") == `"18.5_hHnL_dusk_brisk_480_3"`
+}
+
+test "a press does nothing if its alignment has gone by the time that it lifts" {
+  set_time_limit(120s)
+  means = each(Means.mouse, Means.finger)
+  tab = listen_at(0)
+  tab.click("Add a step")
+  tab.click("Listen at 4 ahead")
+  means.press(tab, ".spotlight .high")
+  tab.press("ctrl+z")
+  means.lift(tab)
+  listen(500ms, slice: 250ms)
+  expect saved(tab) == notation.read(quick_piece) and tab.is_enabled("Redo")
+  expect tab.name_of(css(".spotlight .high")) == "High tune at Unison"
+}
+
+test "Hold goes back to its lock even if the page was paused meanwhile, and leaves it paused" {
+  tab = listen_at(2)
+  Means.space.press(tab, ".hold")
+  listen(2s, slice: 500ms)
+  tab.press("p")
+  Means.space.lift(tab)
+  expect readout(tab) == "Locked 2 steps apart: Held until you let go" and tab.is_visible("Play")
+}
+
+test "a press on Pause doesn't start the piece again, if it ends before the press lifts" {
+  tab = listen_at(3, line: "end_{quick_piece}")
+  Means.space.press(tab, ".play")
+  listen(7s, slice: 500ms)
+  expect tab.is_visible("Play")
+  Means.space.lift(tab)
+  expect tab.is_visible("Play")
 }

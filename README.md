@@ -13,7 +13,8 @@ It's written in Stet, whose pages are experimental. It has only been tried in Ch
 - A swipe that scrolls the page changes nothing, even if it begins on a slider. A finger sets a slider when it lifts, or as it goes, once it has gone 20 px along it.
 - A change of length starts the alignment again. In mid-slip, it goes back to the lock just left.
 - Play begins with the step that was in the ear at Pause, even if a few notes are then heard twice. That's four steps at top tempo, on headphones that lag by 0.3 s.
-- Every alignment is listed below. Tick **Linger** to stay there for longer than two loops, and press **High**, **Low** or **Doubled** to give that tune to the bell. A tune, Linger or Skip beside the grid goes to the alignment that's named above it at the press.
+- Every alignment is listed below. Tick **Linger** to stay there for longer than two loops, and press **High**, **Low** or **Doubled** to give that tune to the bell.
+- A press on Hold, on Play or Pause, or on a tune, Linger or Skip beside the grid means what the page said as the mouse button, finger or Space went down, however long it stays down. A pressed choice goes on showing that alignment. It takes effect when you let go, and does nothing if you slide off or scroll, or if that alignment has been removed. Enter acts once, as it goes down. The list of loops beside the grid closes when the page moves on.
 - A lingered alignment can have its own number of loops, from 3 to 16, chosen from the list beside its tick. Until then it follows **Linger for**, and the list's first choice puts it back. Unticking Linger gives two loops, and remembers the number.
 - Tick **Skip** at any alignment but unison, and slips pass over it. A slip heads for the next alignment that isn't skipped, and gains all those steps in the usual time. Skip only counts as a slip begins: one that's under way keeps its goal, and a lock at a skipped alignment plays as usual. An added step's alignment isn't skipped. A skipped one is struck out on its card and on the dial.
 - **Ending** is **Go round** or **End at unison**. With the second, a unison that a slip led to is the closing lock. It has unison's loops and tune, and ends where it would have slipped. The last notes then ring out, and the page waits at the opening. An empty grid or a surprise keeps the Ending, as it does the other settings, and the presets go round.
@@ -21,7 +22,7 @@ It's written in Stet, whose pages are experimental. It has only been tried in Ch
 - Until the closing lock's last step has been heard, Hold, Go round or more loops keep the machines going. If they had already stopped, there's a short gap. End at unison counts for as long as that lock is in the ear. If the slip out of it has begun by then, the machines stop at once.
 - **Save MIDI** downloads the time that's shown above the cards, from the opening: one lap, or through to the end. Its tracks are Steady, Drifting and Bell, on channels 1 to 3, after one for the tempo. A step is a sixteenth note, a loop is a bar, and D4 is note 62. A note lasts until its instrument's next step, even if that's a rest. The generators' velocity is 100, and the bell's swells from 30 to 100. The file depends on the piece alone.
 - To go straight to an alignment, press its round button, or its number on the dial.
-- **Hold** keeps the lock that its label names, whenever you press it. If the slip out of that lock can still be called off, no note moves. If it's too late, both machines start the lock again from the top of the pattern. It has had its loops, so once you let go it slips at the end of the loop that it's on, unless you've since asked to linger there for longer. Once the label reads **Hold next lock**, the slip that's shown goes on to the next lock.
+- **Hold** keeps the lock that its label names, whenever you press it. If the slip out of that lock can still be called off as you let go, no note moves. If it's too late, both machines start the lock again from the top of the pattern, even if the piece has ended during the press. It has had its loops, so once Hold is off it slips at the end of the loop that it's on, unless you've since asked to linger there for longer. Once the label reads **Hold next lock**, the slip that's shown goes on to the next lock.
 - **Mute**, by each generator, silences its notes and fades out its hum, from the steady generator's next step that's at least 50 ms away. It keeps its place, and comes back just where it would have been. A note that's placed while the page is paused still sounds.
 - Mute is like the volume, and isn't part of the piece. It isn't saved, shared, linked, undone or written to MIDI, and it lasts until it's pressed again or the page is reloaded.
 - The bell only doubles notes that are sounding. So it leaves out a note of its tune that only a muted generator has, and rests if both are muted. A doubled note still rings while either is heard. The grid's trace, and the line that says what the bell plays, leave out the same notes. The cards and the three tunes' buttons go on showing the whole piece.

@@ -25,8 +25,8 @@ pub fn press(event: KeyEvent) {
 
     // A key that's held down shouldn't make the music stutter.
     :play | :hold | :restart if event.repeat => {}
-    :play => player.toggle_play()
-    :hold => player.toggle_hold()
+    :play => player.toggle_play(player.status)
+    :hold => player.toggle_hold(player.status)
     :restart => player.go_to(0)
   }
 }

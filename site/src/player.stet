@@ -26,20 +26,36 @@ pub live gap = @place.gap(@part)
 
 var booked = Schedule(@heard)
 
-pub fn toggle_play() {
+// Whether it's waiting at the opening because the piece came to its end.
+var has_ended = false
+
+// What the bar says. A press goes by the one that was `seen` as it began.
+pub data Status { place: Phase, is_playing: Bool, is_held: Bool }
+
+pub live status = Status { place: @place, is_playing: @is_playing, is_held: @is_held }
+
+pub fn toggle_play(seen: Status) {
+  if seen.is_playing != @is_playing { return }
   if @is_playing { pause() } else { play() }
 }
 
-// Hold keeps the lock that's shown, though the speakers are ahead of the page and may have left it.
-pub fn toggle_hold() {
-  @is_held = not @is_held
-  if not (@is_held and @is_playing) { return }
+// Hold keeps the lock that was shown, though the speakers are ahead of the page, and both may have
+// left it since.
+pub fn toggle_hold(seen: Status) {
+  @is_held = not seen.is_held
+  if not @is_held { return }
+  shown = seen.place.fitted(studio.piece.pattern.size)
+
+  if seen.is_playing and @has_ended {
+    jump_to(shown.lock_after(studio.piece.loops_at(shown.lock_lead())))
+    return play()
+  }
 
   // This can't wait for `keep_booking`, since by then the slip may be too near to cancel.
-  take_back()
-  if @booked.restart_for_hold(@place, studio.piece) is some(start) {
+  if @is_playing { take_back() } else { @booked = Schedule(@place) }
+  if @booked.restart_for_hold(shown, studio.piece) is some(start) {
     jump_to(start)
-  } else {
+  } else if @is_playing {
     book_ahead()
   }
 }
@@ -57,6 +73,7 @@ pub fn go_to(lead: Lead) { jump_to(Phase.locked_at(studio.piece.pattern.size, le
 fn jump_to(start: Phase) {
   @heard = start
   @part = 0.0
+  @has_ended = false
   if @is_playing { play() }
 }
 
@@ -86,6 +103,7 @@ fn play() {
   @has_no_sound = not @is_playing
   if @has_no_sound { return }
 
+  @has_ended = false
   Speakers.cancel_from(Speakers.now() + notice)
   if not was_playing { hum_from(Speakers.now()) }
   @booked = Schedule(@place)
@@ -104,6 +122,7 @@ fn pause() {
 fn finish() {
   pause()
   go_to(0)
+  @has_ended = true
 }
 
 // Until the last step has been heard, the listener can still keep the machines going.

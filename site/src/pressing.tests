@@ -1,6 +1,6 @@
 // Presses that stay down while the page moves on. In Night shift the first slip begins at 4.85 s on
 // the speakers' clock, which is 4.8 s after the first note.
-import test_tabs { BrowserTab, css, open_tab }
+import test_tabs { BrowserTab, css, open_tab, wait }
 import ./listening { FakeSpeakers, listen, played }
 import ./notation
 import ./pattern { Lead }
@@ -43,12 +43,12 @@ fn press_late(means: Means, control: Str) -> BrowserTab {
   tab = open_tab("/")
   tab.set_frame_rate(1)
   tab.click("Play")
-  listen(3750ms, slice: 250ms)
+  listen(4500ms, slice: 750ms)
+  wait(290ms)
   tab.set_frame_rate(20)
-  listen(1040ms, slice: 80ms)
   expect readout(tab) == "Locked in unison: Loop 2 of 2"
   means.press(tab, control)
-  listen(160ms, slice: 20ms)
+  listen(160ms, slice: 80ms)
   expect tab.is_visible("Slipping toward 1 ahead") and tab.is_visible("Coming at 1 ahead")
   tab.set_frame_rate(1)
   tab
@@ -60,7 +60,10 @@ test "a press that begins on Hold this lock keeps unison, though the slip shows 
   tab = press_late(means, ".hold")
   expect tab.attribute(css(".hold"), "aria-pressed") == "false"
   means.lift(tab)
-  listen(25500ms, slice: 500ms)
+  tab.hide()
+  listen(24s, slice: 750ms)
+  tab.show()
+  listen(1500ms, slice: 750ms)
   expect readout(tab) == "Locked in unison: Held until you let go"
   expect played(Speakers.notes, :drifting, 5.0) == "1461.8416.74"
 }
@@ -117,7 +120,7 @@ type Choice = tune(Tune) | linger | skip
 test "every choice beside the grid goes to the alignment that was named as it went down" {
   set_time_limit(240s)
   (means, lead, down_for) =
-    each((Means.mouse, 0, 2s), (Means.space, 0, 2s), (Means.mouse, 3, 2s), (Means.space, 3, 6s))
+    each((Means.mouse, 0, 2s), (Means.space, 0, 2s), (Means.mouse, 3, 3s), (Means.space, 3, 6s))
   choices: List<Choice> = [:tune(:high), :tune(:low), :tune(:doubled), :linger, :skip]
   choice = choices[each(0..5)]
   if choice == :skip and lead == 0 { return }
@@ -164,6 +167,7 @@ test "a press does nothing if its alignment has gone by the time that it lifts" 
   tab.click("Listen at 4 ahead")
   means.press(tab, ".spotlight .high")
   tab.press("ctrl+z")
+  listen(each(0s, 500ms), slice: 500ms)
   means.lift(tab)
   listen(500ms, slice: 250ms)
   expect saved(tab) == notation.read(quick_piece) and tab.is_enabled("Redo")
@@ -186,4 +190,18 @@ test "a press on Pause doesn't start the piece again, if it ends before the pres
   expect tab.is_visible("Play")
   Means.space.lift(tab)
   expect tab.is_visible("Play")
+}
+
+test "a finger that stays down for long presses a control just once" {
+  set_time_limit(120s)
+  tab = listen_at(0)
+  for control in [".spotlight .linger", ".hold"] {
+    Means.finger.press(tab, control)
+    listen(2s, slice: 500ms)
+    Means.finger.lift(tab)
+  }
+
+  listen(1s, slice: 500ms)
+  expect tab.stored(:local, "piece") == `"18.5_LHnL_dusk_brisk_480_3"`
+  expect readout(tab) == "Locked 1 step apart: Held until you let go"
 }

@@ -128,3 +128,49 @@ test "a saved piece opens, and a change can be undone, whatever steps were saved
   tab.click("Undo")
   expect notes(tab, 4) == "14.8"
 }
+
+const their_link = "/#8888_nnnn_rain_brisk_200_3"
+
+fn expect_theirs(tab: BrowserTab) {
+  expect notes(tab, 4) == "8888" and tab.value("Tempo") == "200" and tab.address() == their_link
+}
+
+fn expect_mine(tab: BrowserTab, pattern: Str) {
+  expect notes(tab, 12) == pattern and tab.address() == "/"
+}
+
+test "comparing someone's piece with mine by Undo and Redo doesn't save theirs, until I change it" {
+  set_time_limit(120s)
+  tab = open_tab("/")
+  tab.click("G5 on step 1")
+  tab.visit(their_link)
+  tab.click("Undo")
+  expect_mine(tab, "8461.8416.74")
+  if each(false, true) { tab.reload() }
+  tab.click("Redo")
+  expect_theirs(tab)
+  expect_mine(open_tab("/"), "8461.8416.74")
+  tab.click(css("#cell-1-0"))
+  expect notes(open_tab("/"), 4) == "8188"
+}
+
+test "Undo and Redo pass through someone's piece, and the last of mine that was shown stays saved" {
+  set_time_limit(120s)
+  (tab, other) = (open_tab("/"), open_tab("/"))
+  for label in ["G5 on step 1", "G5 on step 2", "Undo"] { tab.click(label) }
+  tab.visit(their_link)
+  reloads = each(false, true)
+  (one, both) = ("8461.8416.74", "8861.8416.74")
+  for (label, is_theirs, saved) in [
+    ("Undo", false, one),
+    ("Redo", true, one),
+    ("Redo", false, both),
+    ("Undo", true, both),
+    ("Undo", false, one),
+  ] {
+    tab.click(label)
+    if reloads { tab.reload() }
+    if is_theirs { expect_theirs(tab) } else { expect_mine(tab, saved) }
+    expect_mine(other, saved)
+  }
+}

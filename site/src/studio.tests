@@ -86,64 +86,162 @@ fn expect_shown(tab: BrowserTab, due: Piece) {
   expect tab.texts(css(".mark.skipped")) == skipped.map(lead => "{lead}")
 }
 
-// The listener's pieces, oldest first, with the position of the one that's saved. `linked` has
-// the piece that each tab is visiting.
-type Work { pieces: List<Piece>, at: Int = 0, linked: List<Piece?> = [none, none] }
+// A piece that Undo or Redo can reach. It's theirs if it came from a link and wasn't changed.
+data Version { piece: Piece, is_theirs: Bool = false }
 
-fn Work.shown(self, side: Int) -> Piece { @linked[side] else @pieces[@at] }
+// The pieces, oldest first, with the position of the one that's saved. `linked` has the link's
+// piece that each tab shows, and `away` is how far Undo and Redo have taken it from the saved one.
+type Work {
+  pieces: List<Version> = [Version { piece: Preset.night_shift.piece() }],
+  at: Int = 0,
+  linked: List<Piece?> = [none, none],
+  away: List<Int> = [0, 0],
+}
+
+fn Work.saved(self) -> Piece { @pieces[@at].piece }
+fn Work.shown(self, side: Int) -> Piece { @linked[side] else @saved() }
+
+// A tab loses its place if another has put one of the listener's own pieces in the way.
+fn Work.place(self, side: Int) -> Int {
+  place = @at + @away[side]
+  for i in min(place, @at)..=max(place, @at) {
+    if i != @at and @pieces.get(i)?.is_theirs != true { return @at }
+  }
+
+  place
+}
+
+fn Work.has_new_link(self, side: Int) -> Bool {
+  visited = @linked[side] else return false
+  @pieces[@place(side)] != Version { piece: visited, is_theirs: true }
+}
+
+// Gives a link that has just been opened its place in the list, and returns where the tab is.
+fn Work.settle(edit self, side: Int) -> Int {
+  place = @place(side)
+  if not @has_new_link(side) { return place }
+  @pieces.insert(place + 1, Version { piece: @shown(side), is_theirs: true })
+  if @at > place { @at += 1 }
+  place + 1
+}
+
+fn Work.go_to(edit self, side: Int, place: Int) {
+  version = copy @pieces[place]
+  if not version.is_theirs { @at = place }
+  @linked[side] = if version.is_theirs { version.piece } else { none }
+  @away[side] = place - @at
+}
+
+// A link to the saved piece is just the saved piece.
+fn Work.open(edit self, side: Int, piece: Piece?) {
+  @linked[side] = if piece == @saved() { none } else { piece }
+  if @linked[side] is none { @away[side] = 0 }
+}
 
 fn Work.make(edit self, move: Move, tab: BrowserTab, side: Int) {
+  was_saved = @saved()
   match move {
     :change(how) => {
       after = edited(tab, @shown(side), how)
       if after == @shown(side) { return }
-      @pieces.truncate(@at + 1)
-      if @linked[side].take() is some(visited) { @pieces.push(visited) }
-      @pieces.push(after)
-      @at = @pieces.size - 1
+
+      // What had been undone is forgotten, but never the saved piece.
+      place = @settle(side)
+      @pieces.truncate(max(place, @at) + 1)
+      before = @pieces.remove(place)
+      @pieces.push(Version { ..before, is_theirs: before.is_theirs and how is :preset(_) })
+      @pieces.push(Version { piece: after })
+      @go_to(side, @pieces.size - 1)
     }
-    :undo => if @linked[side].take() is some(visited) {
+    :undo => if @has_new_link(side) or @place(side) > 0 {
       tab.click("Undo")
-      @pieces.insert(@at + 1, visited)
-    } else if @at > 0 {
-      tab.click("Undo")
-      @at -= 1
+      place = @settle(side)
+      @go_to(side, place - 1)
+    } else {
+      expect tab.is_disabled("Undo")
     }
-    :redo => if @linked[side] is none and @at + 1 < @pieces.size {
+    :redo => if not @has_new_link(side) and @place(side) + 1 < @pieces.size {
       tab.click("Redo")
-      @at += 1
+      @go_to(side, @place(side) + 1)
+    } else {
+      expect tab.is_disabled("Redo")
     }
-    :reload => tab.reload()
+    :reload => {
+      tab.reload()
+      @open(side, copy @linked[side])
+    }
     :copy_link => tab.click("Copy link")
-    :open_link(link) => {
+    :open_link(link) => if tab.address() != "/#{link}" {
       tab.visit("/#{link}")
-      @linked[side] = notation.read(link)
+      @open(side, notation.read(link))
     }
     :peek_at(link) => if tab.address() != "/#{link}" {
+      visited = copy @linked[side]
       tab.visit("/#{link}")
+      @open(side, notation.read(link))
       tab.back()
+      @open(side, visited)
     }
   }
 
-  // A link to the saved piece is just the saved piece.
-  @linked = @linked.map(visited => if visited == @pieces[@at] { none } else { visited })
+  if @saved() != was_saved { @open(1 - side, copy @linked[1 - side]) }
 }
 
-test "every tab has every change, and a later visit can undo them all" {
-  set_time_limit(240s)
-  seed = u32(each(0..8))
+fn saved_line(tab: BrowserTab) -> Text {
+  tab.stored(:local, "piece")?.replace(`"`, "") else notation.write(Preset.night_shift.piece())
+}
+
+fn try_session(moves: [(Int, Move)]) {
   tabs = [open_tab("/"), open_tab("/")]
-  var work = Work { pieces: [Preset.night_shift.piece()] }
-  for (side, move) in drawn_moves(seed) {
+  var work = Work {}, unchanged = Set.of(links)
+  for (side, move) in moves {
+    before = work.shown(side)
     work.make(move, tabs[side], side)
     for either, tab in tabs { expect_shown(tab, work.shown(either)) }
+    expect saved_line(tabs[side]) == notation.write(work.saved())
+    if work.linked[side] is some(piece) {
+      expect tabs[side].address() == "/#{notation.write(piece)}"
+    }
+
+    // Whatever the model says, a link's piece is never saved until the listener has changed it.
+    if move is :change(how) and how is not :preset(_) and work.shown(side) != before {
+      _ = unchanged.swap_remove(notation.write(before))
+    }
+
+    expect not unchanged.has(saved_line(tabs[side]))
   }
 
   for tab in tabs { tab.close() }
   later = open_tab("/")
+  var mine = work.saved()
   for at in reverse 0..=work.at {
-    expect_shown(later, work.pieces[at])
-    expect later.is_enabled("Undo") == (at > 0)
+    version = work.pieces[at]
+    if not version.is_theirs { mine = version.piece }
+    expect_shown(later, version.piece)
+    expect saved_line(later) == notation.write(mine) and later.is_enabled("Undo") == (at > 0)
     if at > 0 { later.click("Undo") }
   }
+}
+
+test "every tab has every change, and a later visit can undo them all" {
+  set_time_limit(240s)
+  try_session(drawn_moves(u32(each(0..8))))
+}
+
+// The moves above change a link's piece too soon to go back and forth over it much.
+fn drawn_comparisons(seed: u32) -> List<(Int, Move)> {
+  var dice = random.new(seed), moves: List<(Int, Move)> = [(0, :change(:preset(:seven_pylons)))]
+  for _ in 0..50 {
+    link = links[dice.below(2)]
+    seldom: List<Move> = [:change(:linger(0)), :change(:preset(:millrace)), :reload, :peek_at(link)]
+    choices: List<Move> = [:undo, :undo, :redo, :redo, :open_link(link), seldom[dice.below(4)]]
+    moves.push((dice.below(4) / 3, choices[dice.below(choices.size)]))
+  }
+
+  moves
+}
+
+test "however links are compared and replaced, in either tab, only the listener's own are saved" {
+  set_time_limit(240s)
+  try_session(drawn_comparisons(u32(each(0..8))))
 }

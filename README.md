@@ -28,7 +28,9 @@ It's written in Stet, whose pages are experimental. It has only been tried in Ch
 - The bell only doubles notes that are sounding. So it leaves out a note of its tune that only a muted generator has, and rests if both are muted. A doubled note still rings while either is heard. The grid's trace, and the line that says what the bell plays, leave out the same notes. The cards and the three tunes' buttons go on showing the whole piece.
 - **P** plays or pauses, **H** holds or lets go, and **R** restarts from unison. They never change your piece. They work while a list, such as Scale or Drift, is closed and has the focus, and the arrow keys still choose from it. While a list is open the keys are the browser's, and a letter picks an option.
 - The browser saves one piece, and a change in one tab shows in the others. **Copy link** puts a whole piece in an address, which is the way to keep another. Opening someone's link doesn't replace your saved piece until you change theirs.
-- **Undo** goes back 1,000 steps, from any tab and on a later visit. So it brings back a piece that a link or **New piece** has replaced. A change forgets whatever had been undone.
+- **Undo** goes back 1,000 steps, from any tab and on a later visit. So it brings back a piece that a link or **New piece** has replaced. A change forgets whatever had been undone, but never the saved piece.
+- Until you change a link's piece, no Undo or Redo saves it. When one brings it back, it's shown with its link in the address, and the last of your own pieces that was shown stays saved. Other tabs go on showing that one, and a reload keeps this tab's place. **New piece** replaces a link's piece without making it yours. Once you've changed it, it's yours, even if you undo that change.
+- Steps that were saved before the page marked links all count as your own.
 
 ## The rules that it keeps
 
@@ -76,9 +78,10 @@ The page works out each step's notes, and *books* them with the speakers a littl
 
 **The listener's work is kept** (piece.stet, history.stet).
 - Proved: placing a note, choosing an alignment's Linger, loops, tune or Skip, or adding or removing a step, leaves the rest of the piece alone.
-- Proved: Undo and Redo each move by one piece along the list of earlier and undone ones, and lose none. Adding to that list forgets only what had been undone, and the oldest of 1,000 steps.
+- Proved: Undo and Redo each move by one piece along the list of earlier and undone ones, and lose none. Nor does opening a link. A change forgets only what had been undone, and any steps before the last 1,000. It keeps the piece that was saved, unless that's 1,000 steps back.
+- Proved: a piece that's marked as a link's is never the one that the list says to save. Undo and Redo say to save each of your own as they reach it, and only an edit takes a mark off. The list splits into the parts that are stored, and comes back with the same pieces and marks.
 - Only tested: that a piece reads back as it was written. Every change, even one note, is saved as a line of text and read back before it's shown, so both of those rules rest on this, as links do.
-- Only tested: that the page adds each piece to the list before it replaces it, and saves both for every tab.
+- Only tested: that the page marks each link and tells an edit from a new piece, adds each piece to the list before it replaces it, saves what the list says for every tab, and puts a link in the address.
 - Not covered: a browser that's killed can lose its last minute of saves, and if two tabs save within a few milliseconds, one change may be lost.
 
 ### Where the proofs stop
@@ -86,7 +89,7 @@ The page works out each step's notes, and *books* them with the speakers a littl
 They say nothing about a call that panics or never ends. The controls, the keys, the player's timing, the synth, the drawings, saving, links and the MIDI file's bytes are only tested.
 
 - meddling.tests presses the page's controls in mid-play, in drawn orders, at drawn times and with a drawn lag of up to 2 s: edits, skips, own loops, settings, the ending, presets, Hold, Mute, Pause, jumps, Undo and Redo. It compares every note's pitch and time, which machines hum, and the hum's speed, with plain_player.tests, a simple model that books nothing ahead. Its speakers are fake, but cancel by the same rule as the synth. It has no stalls, which are drawn in schedule.tests, without the player, and tried once in player.tests.
-- studio.tests edits, undoes, reloads and opens links in two tabs, in drawn orders, and then undoes it all from a third.
+- studio.tests edits, undoes, reloads and opens links in two tabs, in drawn orders, and then undoes it all from a third. It checks what's saved after every move.
 - midi.tests reads files back with a reader of its own, and compares them with the plain player, for drawn pieces and for the longest. saving_midi.tests compares a download with what the page books. No music program has yet opened one.
 - keys.tests presses P, H and R on every control that the Tab key reaches, and checks that each does its job and leaves the piece alone.
 - Other page tests read back the drawings and the booked notes, and compare them with answers that were worked out separately.

@@ -174,3 +174,29 @@ test "Undo and Redo pass through someone's piece, and the last of mine that was 
     expect_mine(other, saved)
   }
 }
+
+test "changing a link's piece that Undo brought back doesn't lose the piece that was saved" {
+  set_time_limit(120s)
+  tab = open_tab(their_link)
+  for label in ["New piece", "Seven pylons", "Undo"] { tab.click(label) }
+  expect_theirs(tab)
+  tab.click(css("#cell-1-0"))
+
+  // Now that it has been changed, it's mine.
+  tab.click("Undo")
+  expect tab.address() == "/" and notes(open_tab("/"), 4) == "8888"
+  tab.click("Undo")
+  expect notes(tab, 7) == "13.5174"
+}
+
+test "steps that were saved before links were marked still come back, in both directions" {
+  tab = open_blank_tab()
+  lines = ["1111", "2222", "3333", "4444"].map(pattern => "\"{pattern}_nnnn_dusk_brisk_200_5\"")
+  tab.store(:local, "piece", lines[1])
+  tab.store(:local, "history", "\{\"earlier\":[{lines[0]}],\"undone\":[{lines[3]},{lines[2]}]}")
+  tab.visit("/")
+  for (label, at) in [("Undo", 0), ("Redo", 1), ("Redo", 2), ("Redo", 3)] {
+    tab.click(label)
+    expect tab.stored(:local, "piece") == lines[at] and notes(tab, 4) == "{at + 1}".repeat(4)
+  }
+}

@@ -1,7 +1,7 @@
 // The piece that the listener is working on, and its history.
 import router
 import storage
-import ./history { History }
+import ./history { History, Timeline }
 import ./invention
 import ./notation
 import ./pattern { Lead, Pitch }
@@ -19,8 +19,23 @@ pub live piece = @linked else @own
 
 // Every tab shares these steps. Opening a link is one more, until that piece is changed or left.
 live steps = storage.slot("history", History())
-pub live can_undo = @linked is not none or @steps.value.can_undo()
-pub live can_redo = @linked is none and @steps.value.can_redo()
+
+// How far Undo and Redo have taken this tab from the saved piece, among links. It outlasts a
+// reload, as the link in the address does.
+live detour = storage.slot("detour", 0, area: :tab)
+
+live timeline = @steps.value.timeline(notation.write(@own), @detour.value)
+live is_new_link = @linked is some(other) and not @timeline.is_at_link(notation.write(other))
+pub live can_undo = @is_new_link or @timeline.can_undo()
+pub live can_redo = not @is_new_link and @timeline.can_redo()
+
+task end_detour {
+  run while @linked is none and @detour.value != 0
+
+  // As the page loads, the link in its address has yet to be opened.
+  await next_draw()
+  @detour.set(0)
+}
 
 // The knob that made the latest change, if one did and it hasn't been pressed again since.
 var last_knob: Knob? = none
@@ -40,7 +55,7 @@ pub fn set_own_loops(lead: Lead, loops: LingerLoops?) {
 }
 
 pub fn set_ending(ending: Ending) { change(it => it.settings.ending = ending) }
-pub fn load(other: Piece) { change(it => it = other) }
+pub fn load(other: Piece) { change(it => it = other, is_edit: false) }
 
 pub fn blank() -> Piece {
   Piece(List.filled(@piece.pattern.size, none), settings: @piece.settings)
@@ -50,37 +65,57 @@ pub fn surprise() -> Piece {
   invention.invent(u32(Random.below(1 << 32)), @piece.settings)
 }
 
-fn change(make_change: fn(edit Piece), knob: Knob? = none) {
+fn change(make_change: fn(edit Piece), knob: Knob? = none, is_edit: Bool = true) {
   var changed = copy @piece
   make_change(edit changed)
   if changed == @piece { return }
 
-  // What's saved isn't what's shown if this is a link's piece, and then Undo has to reach both.
-  shown = notation.write(@piece)
-  replaced = newest_saved()
-  if replaced != shown { @steps.change(it => it.record(replaced)) }
+  (before, after) = (notation.write(@piece), notation.write(changed))
+  is_mine = is_edit or @linked is none
+  is_unsaved = newest_saved() != before
 
   // A slider sends many changes as it's dragged, and Undo takes them back together.
-  if knob is none or knob != @last_knob { @steps.change(it => it.record(shown)) }
-  keep(notation.write(changed))
+  if knob is not none and knob == @last_knob and not is_unsaved {
+    @saved.set(after)
+    show_own()
+  } else {
+    travel(it => {
+      // If what's shown isn't what's saved, Undo has to reach both.
+      if is_unsaved { it.open(before) }
+      it.record(after, is_mine)
+    })
+  }
+
   @last_knob = knob
 }
 
 pub fn step_back() {
-  if @linked is some(linked) {
-    unsaved = notation.write(linked)
-    @steps.change(it => it.offer_redo(unsaved))
-    show_own()
-  } else if @can_undo {
-    present = newest_saved()
-    keep(@steps.change(it => it.undo(present)))
-  }
+  if @can_undo { travel(it => it.undo()) }
 }
 
 pub fn step_forward() {
-  if not @can_redo { return }
-  present = newest_saved()
-  keep(@steps.change(it => it.redo(present)))
+  if @can_redo { travel(it => it.redo()) }
+}
+
+// Changes the newest timeline, and then saves and shows the pieces that it says to.
+fn travel(move: pure fn(edit Timeline)) {
+  (present, away) = (newest_saved(), @detour.value)
+  link = @linked.map(other => notation.write(other))
+  moved = @steps.change(it => {
+    var latest = it.timeline(present, away)
+    if link is some(line) { latest.open(line) }
+    move(edit latest)
+    it = latest.history()
+    latest
+  })
+
+  (kept, shown) = (moved.steps[moved.saved], moved.steps[moved.shown])
+  if kept.line != present { @saved.set(kept.line) }
+  @detour.set(moved.shown - moved.saved)
+  if not shown.is_link { return show_own() }
+  @linked = notation.read(shown.line)
+  @last_knob = none
+  router.replace("#{shown.line}")
 }
 
 // Shows a piece from a link. It doesn't replace the listener's saved one until they change it.
@@ -93,11 +128,6 @@ pub fn visit(other: Piece) {
 fn newest_saved() -> Text {
   @saved.read_again()
   notation.write(@own)
-}
-
-fn keep(line: Text) {
-  @saved.set(line)
-  show_own()
 }
 
 fn follow_other_tab() {

@@ -14,6 +14,8 @@ pub data FakeSpeakers {
   clock_stops_at: F64 = 1e9,
   // At this time the clock leaps a minute, as it does for a page that was frozen.
   stalls_at: F64 = 1e9,
+  // How long the clock has run while the page's timers didn't.
+  slept: F64 = 0.0,
   lag: F64 = 0.0,
   opened: Moment? = none,
   notes: List<Note> = [],
@@ -32,7 +34,7 @@ pub FakeSpeakers is Speakers {
 
   fn now(self) -> F64 {
     opened = @opened else panic("they aren't open")
-    seconds = min(F64((Clock.now() - opened).ms()) / 1000.0, @clock_stops_at)
+    seconds = min(F64((Clock.now() - opened).ms()) / 1000.0 + @slept, @clock_stops_at)
     if seconds < @stalls_at { seconds } else { seconds + 60.0 }
   }
 

@@ -25,6 +25,7 @@ It's written in Stet, whose pages are experimental. It has only been tried in Ch
 - **Hold** keeps the lock that its label names, whenever you press it. If the slip out of that lock can still be called off as you let go, no note moves. If it's too late, both machines start the lock again from the top of the pattern, even if the piece has ended during the press. It has had its loops, so once Hold is off it slips at the end of the loop that it's on, unless you've since asked to linger there for longer. Once the label reads **Hold next lock**, the slip that's shown goes on to the next lock.
 - **Mute**, by each generator, silences its notes and fades out its hum, from the steady generator's next step that's at least 50 ms away. It keeps its place, and comes back just where it would have been. A note that's placed while the page is paused still sounds.
 - Mute is like the volume, and isn't part of the piece. It isn't saved, shared, linked, undone or written to MIDI, and it lasts until it's pressed again or the page is reloaded.
+- A tab in the background keeps its place, even if it's silent and the browser lets it sleep or freezes it. The steps that it slept through are passed over, and never played late. After a stall in a tab that's in front, the music goes on from where it stopped. Neither rule depends on Mute or the volume.
 - The bell only doubles notes that are sounding. So it leaves out a note of its tune that only a muted generator has, and rests if both are muted. A doubled note still rings while either is heard. The grid's trace, and the line that says what the bell plays, leave out the same notes. The cards and the three tunes' buttons go on showing the whole piece.
 - **P** plays or pauses, **H** holds or lets go, and **R** restarts from unison. They never change your piece. They work while a list, such as Scale or Drift, is closed and has the focus, and the arrow keys still choose from it. While a list is open the keys are the browser's, and a letter picks an option.
 - The browser saves one piece, and a change in one tab shows in the others. **Copy link** puts a whole piece in an address, which is the way to keep another. Opening someone's link doesn't replace your saved piece until you change theirs.
@@ -40,6 +41,7 @@ The page works out each step's notes, and *books* them with the speakers a littl
 - Proved: at a lock, both generators strike exactly on the beat, and the drifting one is a whole number of steps ahead. A slip gains exactly the steps to its goal, at one even pace right up to the lock.
 - Proved: through any number of locks and slips of one pattern, each generator has its notes in order, and never skips or repeats one.
 - Proved: no step is lost or repeated, however often steps are taken back. The exception is a change of length in mid-play, which restarts the alignment, or unison if that alignment has gone.
+- Proved: passing over the steps that a hidden tab slept through leaves the machines at the very step and time that playing them would have. It goes up to the present, or to the end, and passes none that's 50 ms or more away. Those steps keep their places but aren't heard.
 - Proved: a step lasts as long as the tempo says, and starts as the one before it ends, unless it's already overdue, as after a stall. Each note that isn't muted is made once, and notes that are struck together get the very same time.
 - Only tested: a note's frequency, and its time in seconds within its step, since the proofs count in exact fractions of a step. So is keeping the place after a stall, a pause or an Undo, and restarting both machines after a jump or a late Hold.
 - A change of length while the page is paused isn't proved, and two in a row can put it in the wrong place.
@@ -64,7 +66,7 @@ The page works out each step's notes, and *books* them with the speakers a littl
 
 **Muting never moves a generator's notes, and with neither muted nothing is left out** (muting.stet, schedule.stet).
 - Proved: in any one step, a muted generator has no notes, and one that isn't muted has all of its own, at the times and pitches that they'd have had anyway. With neither muted, the step has every note, bell and all. Muting or unmuting one machine leaves the other's mute alone.
-- Only tested: that the steps themselves stay on time under a mute. In a background tab with both muted, they're known to fall behind.
+- Only tested: that the steps themselves stay on time under a mute or at any volume. That includes noticing that the tab was hidden, passing its steps by the piece that was playing then, and counting the time that it was frozen.
 - Only tested: that a press is heard from the right step, that the hums fade and begun notes ring out, and that a mute stays out of the piece, its link, Undo, other tabs and the MIDI file.
 
 **Alignments that produce the same combined pattern are grouped together** (groups.stet). The brief doesn't define "the same". Here it means the same notes in the same order, whichever machine plays them, and wherever the loop starts. So 3 ahead is grouped with 9 ahead, out of 12. A note that both play isn't the same as that note from just one.
@@ -90,6 +92,7 @@ They say nothing about a call that panics or never ends. The controls, the keys,
 
 - meddling.tests presses the page's controls in mid-play, in drawn orders, at drawn times and with a drawn lag of up to 2 s: edits, skips, own loops, settings, the ending, presets, Hold, Mute, Pause, jumps, Undo and Redo. It compares every note's pitch and time, which machines hum, and the hum's speed, with plain_player.tests, a simple model that books nothing ahead. Its speakers are fake, but cancel by the same rule as the synth. It has no stalls, which are drawn in schedule.tests, without the player, and tried once in player.tests.
 - studio.tests edits, undoes, reloads and opens links in two tabs, in drawn orders, and then undoes it all from a third. It checks what's saved after every move.
+- background.tests lets a hidden tab sleep for drawn times while another changes the piece, and compares it with the plain player. test/frozen.py freezes a real one. slow/background.py leaves real ones in the background for over three minutes, so the gate doesn't run it: `stet build && slow/background.py site/tmp/site`.
 - midi.tests reads files back with a reader of its own, and compares them with the plain player, for drawn pieces and for the longest. saving_midi.tests compares a download with what the page books. No music program has yet opened one.
 - keys.tests presses P, H and R on every control that the Tab key reaches, and checks that each does its job and leaves the piece alone.
 - Other page tests read back the drawings and the booked notes, and compare them with answers that were worked out separately.

@@ -2,6 +2,7 @@
 import ./muting { Machine, Muted, machines }
 import ./pattern { Lead, Pitch }
 import ./phase { Phase }
+import ./piece { Piece }
 import ./schedule { Note, Schedule, notice }
 import ./speakers { Speakers }
 import ./studio
@@ -25,6 +26,10 @@ pub var part = 0.0
 pub live gap = @place.gap(@part)
 
 var booked = Schedule(@heard)
+
+// The piece that was last booked, if the tab was hidden then. A browser may let a hidden tab sleep
+// for as long as it likes, if it's silent, and the music has to go on without it.
+var left_playing: Piece? = none
 
 // Whether it's waiting at the opening because the piece came to its end.
 var has_ended = false
@@ -131,7 +136,11 @@ fn is_over() -> Bool { @booked.is_over(studio.piece, @is_held, time_in_the_ear()
 fn time_in_the_ear() -> F64 { Speakers.now() - Speakers.latency() }
 
 fn book_ahead() {
-  beats = @booked.extend(studio.piece, @is_held, Speakers.now())
+  now = Speakers.now()
+  if @left_playing is some(piece) { _ = @booked.pass_missed(piece, @is_held, now) }
+  @left_playing = if Window.is_visible() { none } else { studio.piece }
+
+  beats = @booked.extend(studio.piece, @is_held, now)
   for beat in beats {
     Speakers.set_hum_speed(beat.phase.speed(), beat.start)
     hum_from(beat.start)
@@ -152,6 +161,12 @@ task keep_booking {
   run while @is_playing
   restart on studio.piece, @is_held, @muted
 
+  // A change from another tab has no say in what went before it.
+  if @left_playing is some(piece) {
+    _ = @booked.pass_missed(piece, @is_held, Speakers.now())
+    if @booked.is_over(piece, @is_held, time_in_the_ear()) { return finish() }
+  }
+
   take_back()
   while not (is_over() or @booked.has_overrun(studio.piece, time_in_the_ear())) {
     book_ahead()
@@ -159,6 +174,16 @@ task keep_booking {
   }
 
   finish()
+}
+
+// The next timer may be a minute away as the tab is hidden, or as it comes back.
+task watch_tab {
+  run while @is_playing
+
+  loop {
+    await Window.wait_for(["visibilitychange"])
+    keep_booking.restart()
+  }
 }
 
 // The picture follows the sound's clock, so the two can't come apart.

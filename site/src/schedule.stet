@@ -5,7 +5,8 @@ import ./phase { Phase, can_follow }
 import ./piece { Piece, Settings }
 import ./score { Strike, Voice }
 
-// Notes are booked this far ahead, since a tab in the background may only wake once a second.
+// Notes are booked this far ahead, since a tab that's heard in the background may only wake once a
+// second.
 const lookahead = 1.5
 
 // A note that's due sooner than this is too late to book or to cancel cleanly.
@@ -141,9 +142,13 @@ pub fn Schedule.extend(edit self, piece: Piece, is_held: Bool, now: F64) -> List
     added.push(beat)
   }
 
-  // One old beat always stays, so that there's a place to go on from if the rest are taken back.
-  @beats.remove_range(0, @beats.find_last_where(beat => beat.start < now - longest_latency) else 0)
+  @forget_old(now)
   added
+}
+
+// One old beat always stays, so that there's a place to go on from if the rest are taken back.
+fn Schedule.forget_old(edit self, now: F64) {
+  @beats.remove_range(0, @beats.find_last_where(beat => beat.start < now - longest_latency) else 0)
 }
 
 spec fn Schedule.coming(self, piece: Piece, is_held: Bool) -> Phase? {
@@ -163,6 +168,45 @@ fn Schedule.following(self, piece: Piece, is_held: Bool, now: F64) -> Beat? {
   // doesn't rush to catch up.
   start = if last.end() < now { now + notice } else { last.end() }
   Beat { phase: try piece.step_after(last.phase, is_held), start, seconds }
+}
+
+// Goes through the beats that fell due while the page was asleep, and returns how many there were.
+// They're never booked, but `extend` then finds no stall, so the next comes when it would have.
+pub fn Schedule.pass_missed(edit self, piece: Piece, is_held: Bool, now: F64) -> Int {
+  // It's that many steps on from where it was, by the listener's choices and with no gap.
+  claim identical(@beats.last(), played_on((old @beats).last(), result, piece, is_held))
+
+  // It doesn't stop short, except at the end, and passes nothing that's still in time to book.
+  claim if @beats.last() is some(last) {
+    not (last.end() < now + notice) or @coming(piece, is_held) is none
+  }
+
+  claim identical(self, old self) or (@beats.last() is some(last) and last.start < now + notice)
+
+  var passed = 0
+  while @beats.last() is some(last) and last.end() < now + notice {
+    invariant passed >= 0
+      and identical(@beats.last(), played_on((old @beats).last(), passed, piece, is_held))
+    invariant identical(self, old self)
+      or (@beats.last() is some(latest) and latest.start < now + notice)
+
+    beat = @following(piece, is_held, last.end()) else break
+    @beats.push(beat)
+    @forget_old(now)
+    passed += 1
+  }
+
+  passed
+}
+
+spec fn played_on(from: Beat?, steps: Int, piece: Piece, is_held: Bool) -> Beat? {
+  if steps <= 0 { return from }
+  spec before = try played_on(from, steps - 1, piece, is_held)
+  Beat {
+    phase: try chosen_step(before.phase, piece, is_held),
+    start: before.start + before.seconds,
+    seconds: 60.0 / F64(piece.settings.tempo),
+  }
 }
 
 // Takes back the beats that haven't begun, so that a change is heard at once. Returns when the

@@ -1,0 +1,48 @@
+// Measures the bar that has Play, Hold, Restart and the volume.
+import test_tabs { BrowserTab, css, open_blank_tab }
+import ./listening { FakeSpeakers, listen }
+import ./speakers { Speakers }
+
+with test_tabs, Speakers = FakeSpeakers {}
+
+fn open_phone(width: Int, address: Str) -> BrowserTab {
+  tab = open_blank_tab()
+  tab.add_touch_screen()
+  tab.resize(width, 700)
+  tab.visit(address)
+  tab.set_frame_rate(1)
+  tab
+}
+
+// Where each control is, from the top left of the page.
+fn places(tab: BrowserTab) -> List<Text> {
+  top = tab.bounding_box(css(".hall")).y
+  tab.bounding_boxes(css(".transport :is(button, input)")).map(box => {
+    [box.x, box.y - top, box.width, box.height].map(length => length.to_fixed(1)).join(" ")
+  })
+}
+
+fn tap_volume(tab: BrowserTab, part: F64) -> Int {
+  box = tab.bounding_box("Volume")
+  tab.finger_down("Volume", 1.0 + (box.width - 2.0) * part, box.height / 2.0)
+  tab.finger_up()
+  (Speakers.volume * 100.0).round().to_int() else panic("the volume isn't a number")
+}
+
+test "a narrow phone can set the volume, and the bar keeps still through a lock, a slip and a Hold" {
+  set_time_limit(120s)
+  tab = open_phone(each(320, 344, 360), "/#18.5_lHdl_dusk_brisk_480_3")
+  expect tab.bounding_box("Volume").width >= 60.0
+  paused = places(tab)
+  tab.tap("Play")
+  expect tap_volume(tab, 0.0) == 0
+    and 47 <= tap_volume(tab, 0.5) <= 53
+    and tap_volume(tab, 1.0) == 100
+  expect places(tab) == paused
+  listen(2500ms, slice: 500ms)
+  expect tab.is_visible("Slipping toward 1 ahead") and places(tab) == paused
+  tab.tap("Hold next lock")
+  listen(3s, slice: 500ms)
+  expect tab.is_visible("Held until you let go") and places(tab) == paused
+  expect not tab.overflows_horizontally(css("html, .transport"))
+}

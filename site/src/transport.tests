@@ -46,3 +46,31 @@ test "a narrow phone can set the volume, and the bar keeps still through a lock,
   expect tab.is_visible("Held until you let go") and places(tab) == paused
   expect not tab.overflows_horizontally(css("html, .transport"))
 }
+
+// The bar's layout at every width that's tried, which is closest together among phones.
+fn layouts(tab: BrowserTab) -> List<Text> {
+  (
+    List.filled_by(14, nth => 320 + 9 * nth) + List.filled_by(18, nth => 450 + 25 * nth) + [1280]
+  ).map(width => {
+    tab.resize(width, 900)
+    expect not tab.overflows_horizontally(css("html, .transport, .transport button, .readout > *"))
+    expect tab.bounding_box("Volume").width >= 60.0
+    expect tab.bounding_boxes(css(".transport button")).all(box => box.width >= 40.0)
+    "At {width} px: {places(tab).join(", ")}"
+  })
+}
+
+test "at every width, each of the bar's controls has room, and the longest words don't move it" {
+  set_time_limit(240s)
+  tab = open_phone(320, "/#136.71.63.87.1.6_nnnnnnnnnnnnnnnn_copper_gentle_480_4")
+  paused = layouts(tab)
+  tab.click("Listen at 14 ahead")
+  tab.hover(css("h1"))
+  listen(5500ms, slice: 500ms)
+  expect tab.is_visible("Slipping toward 15 ahead")
+  for i, layout in layouts(tab) { expect layout == paused[i] }
+  tab.press("h")
+  listen(6s, slice: 750ms)
+  expect tab.texts(css(".readout > *")) == ["Locked 15 steps apart", "Held until you let go"]
+  for i, layout in layouts(tab) { expect layout == paused[i] }
+}

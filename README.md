@@ -11,6 +11,7 @@ It's written in Stet, whose pages are experimental. It has only been tried in Ch
 
 - Press **Play**, and write on the grid, even while it plays. A pattern has 4 to 16 steps. **New piece** has an empty grid, a surprise and four presets.
 - A swipe that scrolls the page changes nothing, even if it begins on a slider. A finger sets a slider when it lifts, or as it goes, once it has gone 20 px along it.
+- From 320 px up, the volume slider is at least 60 px wide, and the controls in its bar keep still while it plays. Below 360 px, Restart shows just its icon.
 - A change of length starts the alignment again. In mid-slip, it goes back to the lock just left.
 - Play begins with the step that was in the ear at Pause, even if a few notes are then heard twice. That's four steps at top tempo, on headphones that lag by 0.3 s.
 - Every alignment is listed below. Tick **Linger** to stay there for longer than two loops, and press **High**, **Low** or **Doubled** to give that tune to the bell.

@@ -15,8 +15,8 @@ pub view Transport() {
     </div>
     <div class="controls">
       <Pressable now={player.status} control={HoldButton}/>
-      <button class="ghost" on.click={player.go_to(0)}>
-        <Icon name={icons.skip_back}/>"Restart"
+      <button class="ghost restart" on.click={player.go_to(0)}>
+        <Icon name={icons.skip_back}/><span>"Restart"</span>
       </button>
       <label class="volume">
         <Icon name={icons.volume_2}/>

@@ -28,15 +28,27 @@ It's written in Stet, whose pages are experimental. It has only been tried in Ch
 - Mute is like the volume, and isn't part of the piece. It isn't saved, shared, linked, undone or written to MIDI, and it lasts until it's pressed again or the page is reloaded.
 - A tab in the background keeps its place, even if it's silent and the browser lets it sleep or freezes it. The steps that it slept through are passed over, and never played late. After a stall in a tab that's in front, the music goes on from where it stopped. Neither rule depends on Mute or the volume.
 - The bell only doubles notes that are sounding. So it leaves out a note of its tune that only a muted generator has, and rests if both are muted. A doubled note still rings while either is heard. The grid's trace, and the line that says what the bell plays, leave out the same notes. The cards and the three tunes' buttons go on showing the whole piece.
-- **P** plays or pauses, **H** holds or lets go, and **R** restarts from unison. They never change your piece. They work while a list, such as Scale or Drift, is closed and has the focus, and the arrow keys still choose from it. While a list is open the keys are the browser's, and a letter picks an option.
+- **P** plays or pauses, **H** holds or lets go, and **R** restarts from unison. They never change your piece. They work while a list, such as Scale or Drift, is closed and has the focus, and the arrow keys still choose from it. While a list is open the keys are the browser's, and a letter picks an option. Shift+R isn't Restart, so on the closed Scale list it picks Rain.
 - The browser saves one piece, and a change in one tab shows in the others. **Copy link** puts a whole piece in an address, which is the way to keep another. Opening someone's link doesn't replace your saved piece until you change theirs.
 - **Undo** goes back 1,000 steps, from any tab and on a later visit. So it brings back a piece that a link or **New piece** has replaced. A change forgets whatever had been undone, but never the saved piece.
+- Choices that are made one after another by keyboard, on Scale, Drift, Tempo or Linger for, are one step to undo for that control, however far apart they come.
+- A slider that's dragged away and back counts as a change. It clears Redo, and leaves a step to undo that changes nothing.
 - Until you change a link's piece, no Undo or Redo saves it. When one brings it back, it's shown with its link in the address, and the last of your own pieces that was shown stays saved. Other tabs go on showing that one, and a reload keeps this tab's place. **New piece** replaces a link's piece without making it yours. Once you've changed it, it's yours, even if you undo that change.
-- Steps that were saved before the page marked links all count as your own.
+
+## Known limits
+
+- If two tabs save within a few milliseconds, one change may be lost without a word.
+- A browser that crashes or is killed can lose its last minute of saves.
+- Undo steps that were saved before the page marked links all count as your own, so Undo or Redo saves one even if it came from a link.
+- While the page is paused, a second change of length forgets the first, and can put the machines back where they were before it.
+- Once it has played, a paused page keeps its audio running, which takes about 10% of a core.
+- A tab in the background keeps its place by the audio clock. If the device stops that, as for a call, the piece waits too.
+- P, H and R do nothing on a keyboard layout that isn't Latin.
+- In a light high-contrast theme, the generators' pegs and names can't be seen, and the chosen tune is faint.
 
 ## The rules that it keeps
 
-The page works out each step's notes, and *books* them with the speakers a little ahead of time. After a change, it takes back the steps that haven't begun, and books them again. The proofs are about what's worked out. That the controls ask for it, and that the speakers and the screen follow it, is only tested. REVIEWS.md lists the bugs that are known there.
+The page works out each step's notes, and *books* them with the speakers a little ahead of time. After a change, it takes back the steps that haven't begun, and books them again. The proofs are about what's worked out. That the controls ask for it, and that the speakers and the screen follow it, is only tested.
 
 **At each lock, the machines are a whole number of steps apart, with no accumulated drift** (phase.stet, score.stet, schedule.stet, proofs/score.stet).
 - Proved: at a lock, both generators strike exactly on the beat, and the drifting one is a whole number of steps ahead. A slip gains exactly the steps to its goal, at one even pace right up to the lock.
@@ -45,7 +57,7 @@ The page works out each step's notes, and *books* them with the speakers a littl
 - Proved: passing over the steps that a hidden tab slept through leaves the machines at the very step and time that playing them would have. It goes up to the present, or to the end, and passes none that's 50 ms or more away. Those steps keep their places but aren't heard.
 - Proved: a step lasts as long as the tempo says, and starts as the one before it ends, unless it's already overdue, as after a stall. Each note that isn't muted is made once, and notes that are struck together get the very same time.
 - Only tested: a note's frequency, and its time in seconds within its step, since the proofs count in exact fractions of a step. So is keeping the place after a stall, a pause or an Undo, and restarting both machines after a jump or a late Hold.
-- A change of length while the page is paused isn't proved, and two in a row can put it in the wrong place.
+- A change of length while the page is paused isn't proved.
 
 **The listener chooses where to go, how long to stay, and whether to end** (phase.stet, piece.stet, schedule.stet).
 - Proved: a lock lasts for two loops, or where Linger is ticked, for its own number or else that of Linger for. A held lock never slips, and one that has outstayed its limit slips at the end of its loop.
@@ -54,7 +66,7 @@ The page works out each step's notes, and *books* them with the speakers a littl
 - Proved: with End at unison, the steps stop just where a slip would leave the closing lock. They never stop in mid-loop, at the opening, on Hold or with Go round. A late Hold or a change of length in the closing lock leaves it the closing lock.
 - Only tested: that the page stops once the last step has been heard and waits at the opening, that it stops for an ending that's chosen late, and that a pause keeps the closing lock.
 - Proved: Hold calls for a restart exactly when it's too late, which is when the booked steps have left the lock that it's asked to keep. The restart is at the top of that lock, with its loops counted. While Hold is on, the steps never get past one lock.
-- Only tested: that the button and H ask for the lock that the label names, and make that restart.
+- Only tested: that the button and H ask for the lock that the label named as they went down, and make that restart, even after a pause or the end.
 - Only tested: that a change is heard from the steady generator's next step that's at least 50 ms away, even if that was already booked.
 
 **A highlighted tune uses only notes that are really sounding then** (tunes.stet, score.stet, muting.stet).
@@ -85,16 +97,17 @@ The page works out each step's notes, and *books* them with the speakers a littl
 - Proved: a piece that's marked as a link's is never the one that the list says to save. Undo and Redo say to save each of your own as they reach it, and only an edit takes a mark off. The list splits into the parts that are stored, and comes back with the same pieces and marks.
 - Only tested: that a piece reads back as it was written. Every change, even one note, is saved as a line of text and read back before it's shown, so both of those rules rest on this, as links do.
 - Only tested: that the page marks each link and tells an edit from a new piece, adds each piece to the list before it replaces it, saves what the list says for every tab, and puts a link in the address.
-- Not covered: a browser that's killed can lose its last minute of saves, and if two tabs save within a few milliseconds, one change may be lost.
+- Only tested: that a swipe changes nothing, and that a slow press changes the alignment that it began on.
 
 ### Where the proofs stop
 
 They say nothing about a call that panics or never ends. The controls, the keys, the player's timing, the synth, the drawings, saving, links and the MIDI file's bytes are only tested.
 
-- meddling.tests presses the page's controls in mid-play, in drawn orders, at drawn times and with a drawn lag of up to 2 s: edits, skips, own loops, settings, the ending, presets, Hold, Mute, Pause, jumps, Undo and Redo. It compares every note's pitch and time, which machines hum, and the hum's speed, with plain_player.tests, a simple model that books nothing ahead. Its speakers are fake, but cancel by the same rule as the synth. It has no stalls, which are drawn in schedule.tests, without the player, and tried once in player.tests.
+- meddling.tests presses the page's controls in mid-play, in drawn orders, at drawn times and with a drawn lag of up to 2 s: edits, skips, own loops, settings, the ending, presets, quick and slow Holds, Mute, Pause, jumps, Undo and Redo. It compares every note's pitch and time, which machines hum, and the hum's speed, with plain_player.tests, a simple model that books nothing ahead. Its speakers are fake, but cancel by the same rule as the synth. It has no stalls, which are drawn in schedule.tests, without the player, and tried once in player.tests.
 - studio.tests edits, undoes, reloads and opens links in two tabs, in drawn orders, and then undoes it all from a third. It checks what's saved after every move.
 - background.tests lets a hidden tab sleep for drawn times while another changes the piece, and compares it with the plain player. test/frozen.py freezes a real one. slow/background.py leaves real ones in the background for over three minutes, so the gate doesn't run it: `stet build && slow/background.py site/tmp/site`.
 - midi.tests reads files back with a reader of its own, and compares them with the plain player, for drawn pieces and for the longest. saving_midi.tests compares a download with what the page books. No music program has yet opened one.
+- pressing.tests keeps the mouse, a finger or a key down on a control while the music moves on. swiping.tests swipes from each kind of control, and transport.tests measures the bar at 33 widths. Their touch is Chromium's emulation, and no real phone has been tried.
 - keys.tests presses P, H and R on every control that the Tab key reaches, and checks that each does its job and leaves the piece alone.
 - Other page tests read back the drawings and the booked notes, and compare them with answers that were worked out separately.
 - test/sound.py records the real synth in Chromium, and measures its pitches, the bell, the silence after Pause, the ring and the silence after an ending, and that two very loud pieces don't clip. After one edit, one Hold and one jump in mid-play, the sound has to match a recording in which what they canceled was never booked, and a late Hold has to sound like a jump to its lock. Each generator is recorded alone, and the two have to add up to the sound of both. A mute or an unmute in mid-play has to match those recordings before and after it. The sound has been measured, but nobody has yet judged it by ear.
@@ -108,6 +121,7 @@ It's all in site/src.
 | Rules, with no vars or views | pattern, tunes, groups, phase, scales, piece, score, muting, schedule, performance, midi, notation, history, presets, invention, and the lemmas in proofs/ |
 | State | studio (the piece), player (playing it), sharing, keys |
 | Sound | speakers (a port, which tests fake), browser_speakers, synth |
+| Reading a press or a swipe | pressable, slider |
 | Views and their helpers | app, and the rest |
 
-The page uses Stet's look, icons, dialog, menus, toasts, tooltips, shortcuts and list_keys. It leaves extra/undo, whose steps can't be saved, extra/data_table, since the alignments are pictures with nothing to sort or filter, and tabs, since an alignment's three tunes are meant to be seen together and none need be chosen. Its lists are plain selects, since their options need no markup.
+The page uses Stet's look, icons, dialog, menus, toasts, tooltips, shortcuts and list_keys. It leaves extra/undo, whose steps can't be saved, extra/data_table, since the alignments are pictures with nothing to sort or filter, and tabs, since an alignment's three tunes are meant to be seen together and none need be chosen. It leaves widgets/range_slider, which has two thumbs, and extra/gestures, which takes scrolling away from the browser. Its lists are plain selects, since their options need no markup.

@@ -1,5 +1,7 @@
 # Reviews
 
+The owner has settled both reviews below. Five of their bugs have been fixed. The other two, and all seven questions, stay as they were, and README.md gives each as a rule or a known limit.
+
 ## 2027-01-08, at fb25fad
 
 Four bugs, none of which loses work. All were seen in the built page, in headless Chromium.

@@ -100,6 +100,7 @@ pub fn History.timeline(self, saved_line: Str, detour: Int) -> Timeline {
   claim result.steps.map(step => step.line) == @earlier + [saved_line] + @undone.reversed()
   claim result.saved == @earlier.size
   claim every i, step in result.steps { step.is_link == (i != result.saved and @links.has(i)) }
+
   spec place = @earlier.size + detour
   spec is_reachable = 0 <= place < result.steps.size and every i, step in result.steps {
     if result.saved < i <= place or place <= i < result.saved { step.is_link }

@@ -30,6 +30,7 @@ pub view Slider(label: Str, low: Int, high: Int, amount: Int, notch: Int = 1, on
   }
 
   // The browser cancels the pointer when it begins to scroll, but the touch goes on until it lifts.
+  // A pen may send no word of lifting, so the next key or press ends a scroll too.
   <input
     type="range"
     aria-label={label}
@@ -47,5 +48,6 @@ pub view Slider(label: Str, low: Int, high: Int, amount: Int, notch: Int = 1, on
     on.pointercancel={@finger = :scrolling}
     on.touchend={trust()}
     on.touchcancel={@finger = :trusted}
+    on.keydown={@finger = :trusted}
   />
 }

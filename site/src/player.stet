@@ -27,8 +27,8 @@ pub live gap = @place.gap(@part)
 
 var booked = Schedule(@heard)
 
-// The piece that was last booked, if the tab was hidden then. A browser may let a hidden tab sleep
-// for as long as it likes, if it's silent, and the music has to go on without it.
+// The piece that was last booked, if the tab has been hidden since. A browser may let a hidden tab
+// sleep for as long as it likes, if it's silent, and the music has to go on without it.
 var left_playing: Piece? = none
 
 // Whether it's waiting at the opening because the piece came to its end.
@@ -182,7 +182,7 @@ task watch_tab {
 
   loop {
     await Window.wait_for(["visibilitychange"])
-    keep_booking.restart()
+    if Window.is_visible() { keep_booking.restart() } else { @left_playing = studio.piece }
   }
 }
 

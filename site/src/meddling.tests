@@ -138,9 +138,10 @@ fn Session.make(edit self, move: Move) {
 
 // Clicks Hold, or keeps Space down on it for a while.
 fn Session.use_hold(edit self, down_for: PressTime?) {
+  // Moving the focus draws a frame, which may change the label.
+  if down_for is not none { @tab.focus(css(".hold")) }
   @model.press_hold(named_lock(@tab), @tab.texts(css(".hold")) == ["Hold this lock"])
   if down_for is some(ms) {
-    @tab.focus(css(".hold"))
     @tab.key_down("space")
     @listen(ms)
     @tab.key_up("space")
@@ -346,8 +347,9 @@ test "Hold keeps the lock that its label named as it went down, however long it 
   line = each(quick_piece, short_piece)
   var session = start_playing(Speakers.lag, line: line)
   (time, down_for) =
-    each((300, 400), (900, 300), (900, 6000), (2500, 2000), (2500, 4000), (4990, 900))
+    each((300, 400), (900, 300), (900, 6000), (1050, 5254), (2500, 2000), (2500, 4000), (4990, 900))
   session.listen(time)
+  session.tab.focus(css(".hold"))
   named = named_lock(session.tab)
   session.make(:slow_hold(down_for))
   session.listen(3500)

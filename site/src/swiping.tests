@@ -79,7 +79,7 @@ const swipes: List<(F64, List<(F64, F64)>)> = [
   (0.1, [(0.0, -60.0)]),
   (0.5, [(-9.0, 0.0), (-9.0, -60.0)]),
   (0.9, [(-50.0, -60.0)]),
-  (0.8, [(0.0, -40.0), (-45.0, 0.0)]),
+  (0.8, [(0.0, -40.0), (-45.0, -20.0)]),
 ]
 
 test "wherever a swipe that scrolls the page begins, it leaves everything as it was" {

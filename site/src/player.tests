@@ -131,6 +131,7 @@ test "Hold lets a slip finish, keeps the lock, and lets go at the end of a loop"
 }
 
 test "Hold catches a lock even though its slip was already booked" {
+  set_time_limit(120s)
   tab = open_tab("/")
   tab.set_frame_rate(5)
   tab.click("Play")

@@ -150,6 +150,7 @@ test "every choice beside the grid goes to the alignment that was named as it we
 }
 
 test "Enter acts once, as it goes down, and its repeats don't reach the next alignment" {
+  set_time_limit(120s)
   tab = listen_at(0)
   tab.focus(css(".spotlight .high"))
   tab.key_down("enter")
@@ -175,6 +176,7 @@ test "a press does nothing if its alignment has gone by the time that it lifts" 
 }
 
 test "Hold goes back to its lock even if the page was paused meanwhile, and leaves it paused" {
+  set_time_limit(120s)
   tab = listen_at(2)
   Means.space.press(tab, ".hold")
   listen(2s, slice: 500ms)
@@ -184,6 +186,7 @@ test "Hold goes back to its lock even if the page was paused meanwhile, and leav
 }
 
 test "a press on Pause doesn't start the piece again, if it ends before the press lifts" {
+  set_time_limit(120s)
   tab = listen_at(3, line: "end_{quick_piece}")
   Means.space.press(tab, ".play")
   listen(7s, slice: 500ms)

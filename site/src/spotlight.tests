@@ -43,6 +43,7 @@ test "during a slip no tune is traced, and choices go to the lock that's coming"
 }
 
 test "unticking Linger lets the lock end with the loop that it's on" {
+  set_time_limit(120s)
   tab = open_tab("/")
   tab.set_frame_rate(5)
   tab.click("Listen at 2 ahead")

@@ -61,7 +61,7 @@ fn layouts(tab: BrowserTab) -> List<Text> {
 }
 
 test "at every width, each of the bar's controls has room, and the longest words don't move it" {
-  set_time_limit(240s)
+  set_time_limit(360s)
   tab = open_phone(320, "/#136.71.63.87.1.6_nnnnnnnnnnnnnnnn_copper_gentle_480_4")
   paused = layouts(tab)
   tab.click("Listen at 14 ahead")

@@ -1,5 +1,5 @@
 import test_tabs { css, open_tab }
-import ./listening { FakeSpeakers }
+import ./helpers/fake_speakers { FakeSpeakers }
 
 with test_tabs, Speakers = FakeSpeakers {}
 

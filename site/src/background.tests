@@ -1,9 +1,9 @@
 // Leaves the page in a background tab. While it's silent, Chromium wakes it only once a minute.
 import random
 import test_tabs { BrowserTab, css, open_blank_tab, open_tab, wait }
-import ./listening { FakeSpeakers, heard, listen }
+import ./helpers/fake_speakers { FakeSpeakers, heard, listen }
 import ./notation
-import ./plain_player { PlainPlayer }
+import ./helpers/plain_player { PlainPlayer }
 import ./score { Voice }
 import ./speakers { Speakers }
 

@@ -1,7 +1,7 @@
 // Plays pieces that end. The first note comes 0.05 s after Play, and the times here count from it.
 import test_tabs { BrowserTab, css, open_tab }
-import ./listening { FakeSpeakers, heard, listen, spread }
-import ./reading { readout }
+import ./helpers/fake_speakers { FakeSpeakers, heard, listen, spread }
+import ./helpers/readings { readout }
 import ./score { Voice }
 import ./speakers { Speakers }
 

@@ -1,8 +1,8 @@
 // Presses Hold as a lock is ending. In the first preset a step takes 0.2 s, and the first slip
 // begins at 4.85 s and takes 9.6 s.
 import test_tabs { BrowserTab, css, open_tab }
-import ./listening { FakeSpeakers, listen, played }
-import ./reading { readout }
+import ./helpers/fake_speakers { FakeSpeakers, listen, played }
+import ./helpers/readings { readout }
 import ./scales { Scale }
 import ./speakers { Speakers }
 

@@ -1,5 +1,5 @@
 import test_tabs { BrowserTab, css, open_tab }
-import ./listening { FakeSpeakers, listen }
+import ./helpers/fake_speakers { FakeSpeakers, listen }
 import ./speakers { Speakers }
 
 with test_tabs, Speakers = FakeSpeakers {}

@@ -1,15 +1,15 @@
 // Presses the page's controls while it plays, and compares all that reaches the speakers with what
 // the plain player would have played.
 import test_tabs { BrowserTab, css, open_tab, wait }
-import ./listening { FakeSpeakers }
+import ./helpers/fake_speakers { FakeSpeakers }
 import ./muting { Machine }
 import ./notation
 import ./pattern { Lead, Pitch }
 import ./phase { Drift }
 import ./piece { Ending, LingerLoops, Piece }
-import ./plain_player { PlainPlayer }
+import ./helpers/plain_player { PlainPlayer }
 import ./presets { Preset }
-import ./reading { named_lock }
+import ./helpers/readings { named_lock }
 import ./scales { Scale }
 import ./score { Voice }
 import ./speakers { Speakers }

@@ -1,8 +1,8 @@
-import ./midi_reader { ReadNote, Song, read_song }
+import ./helpers/midi_reader { ReadNote, Song, read_song }
 import ./notation
 import ./pattern { Pattern }
 import ./piece { Settings, Stop }
-import ./plain_player { PlainPlayer }
+import ./helpers/plain_player { PlainPlayer }
 
 test variable_length {
   0         => [0x00]

@@ -1,8 +1,8 @@
 // Presses Mute. The first note comes 0.05 s after Play, and the times here count from it.
 import test_tabs { BrowserTab, css, open_tab }
-import ./listening { FakeSpeakers, heard, listen, spread }
-import ./midi_reader { read_song }
-import ./reading { drawn, readout }
+import ./helpers/fake_speakers { FakeSpeakers, heard, listen, spread }
+import ./helpers/midi_reader { read_song }
+import ./helpers/readings { drawn, readout }
 import ./score { Voice }
 import ./speakers { Speakers }
 

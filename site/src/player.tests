@@ -1,6 +1,6 @@
 import test_tabs { open_tab, role }
-import ./listening { FakeSpeakers, listen, played }
-import ./reading { readout }
+import ./helpers/fake_speakers { FakeSpeakers, listen, played }
+import ./helpers/readings { readout }
 
 with test_tabs, Speakers = FakeSpeakers {}
 

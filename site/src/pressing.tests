@@ -1,11 +1,11 @@
 // Presses that stay down while the page moves on. In Night shift the first slip begins at 4.85 s on
 // the speakers' clock, which is 4.8 s after the first note.
 import test_tabs { BrowserTab, css, open_tab, wait }
-import ./listening { FakeSpeakers, listen, played }
+import ./helpers/fake_speakers { FakeSpeakers, listen, played }
 import ./notation
 import ./pattern { Lead }
 import ./piece { Piece }
-import ./reading { readout }
+import ./helpers/readings { readout }
 import ./speakers { Speakers }
 import ./tunes { Tune }
 

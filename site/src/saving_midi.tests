@@ -1,8 +1,8 @@
 // Presses Save MIDI, and reads back what's downloaded.
 import test_tabs { BrowserTab, css, open_tab }
-import ./listening { FakeSpeakers, listen }
-import ./midi_reader { Song, read_song }
-import ./reading { readout }
+import ./helpers/fake_speakers { FakeSpeakers, listen }
+import ./helpers/midi_reader { Song, read_song }
+import ./helpers/readings { readout }
 import ./score { Voice }
 import ./speakers { Speakers }
 

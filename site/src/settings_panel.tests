@@ -1,5 +1,5 @@
 import test_tabs { css, open_tab }
-import ./listening { FakeSpeakers }
+import ./helpers/fake_speakers { FakeSpeakers }
 import ./speakers { Speakers }
 
 with test_tabs, Speakers = FakeSpeakers {}

@@ -1,7 +1,7 @@
 // Skips alignments on the page. The first note is at 0.05 s.
 import test_tabs { css, open_tab }
-import ./listening { FakeSpeakers, listen, played }
-import ./reading { readout }
+import ./helpers/fake_speakers { FakeSpeakers, listen, played }
+import ./helpers/readings { readout }
 import ./speakers { Speakers }
 
 with test_tabs, Speakers = FakeSpeakers {}

@@ -1,6 +1,6 @@
 import test_tabs { css, open_tab }
-import ./listening { FakeSpeakers, listen, played }
-import ./reading { drawn }
+import ./helpers/fake_speakers { FakeSpeakers, listen, played }
+import ./helpers/readings { drawn }
 import ./speakers { Speakers }
 
 with test_tabs, Speakers = FakeSpeakers {}

@@ -1,6 +1,6 @@
 import test_tabs { css, open_tab }
-import ./listening { FakeSpeakers, listen }
-import ./reading { readout }
+import ./helpers/fake_speakers { FakeSpeakers, listen }
+import ./helpers/readings { readout }
 import ./speakers { Speakers }
 
 with test_tabs, Speakers = FakeSpeakers {}

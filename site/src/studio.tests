@@ -1,7 +1,7 @@
 // Works on the piece in two tabs, and compares what they show with what the listener has made.
 import random
 import test_tabs { BrowserTab, css, open_tab }
-import ./listening { FakeSpeakers }
+import ./helpers/fake_speakers { FakeSpeakers }
 import ./speakers { Speakers }
 import ./wording
 

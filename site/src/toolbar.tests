@@ -1,6 +1,6 @@
 import test_tabs { BrowserTab, css, open_tab }
-import ./listening { FakeSpeakers, listen }
-import ./reading { drawn }
+import ./helpers/fake_speakers { FakeSpeakers, listen }
+import ./helpers/readings { drawn }
 import ./speakers { Speakers }
 
 with test_tabs, Speakers = FakeSpeakers {}

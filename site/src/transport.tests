@@ -1,6 +1,6 @@
 // Measures the bar that has Play, Hold, Restart and the volume.
 import test_tabs { BrowserTab, css, open_blank_tab }
-import ./listening { FakeSpeakers, listen }
+import ./helpers/fake_speakers { FakeSpeakers, listen }
 import ./speakers { Speakers }
 
 with test_tabs, Speakers = FakeSpeakers {}

@@ -1,11 +1,11 @@
 // Speakers that make no sound, and run on the test's clock.
 import test_tabs { wait }
-import ./muting { Machine }
-import ./pattern { pitch_count }
-import ./scales { Scale }
-import ./schedule { Note }
-import ./score { Voice }
-import ./speakers { Speakers, is_canceled }
+import ../muting { Machine }
+import ../pattern { pitch_count }
+import ../scales { Scale }
+import ../schedule { Note }
+import ../score { Voice }
+import ../speakers { Speakers, is_canceled }
 
 pub data HumChange { machine: Machine, is_humming: Bool, start: F64 }
 

@@ -1,9 +1,9 @@
 // A slow, plain model of what the listener hears. It books nothing ahead, but decides each step
 // just before it's due. It has no ticks, and works out the tunes for itself, so it must never call
 // phase, tunes, score, muting or schedule.
-import ./pattern { Pitch }
-import ./piece { Piece }
-import ./score { Voice }
+import ../pattern { Pitch }
+import ../piece { Piece }
+import ../score { Voice }
 
 // A change is heard from the first step that's at least this many seconds away.
 const reaction = 0.05

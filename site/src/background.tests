@@ -2,8 +2,9 @@
 import random
 import test_tabs { BrowserTab, css, open_blank_tab, open_tab, wait }
 import ./helpers/fake_speakers { FakeSpeakers, heard, listen }
-import ./notation
+import ./helpers/pieces { piece_of }
 import ./helpers/plain_player { PlainPlayer }
+import ./helpers/readings { bar }
 import ./score { Voice }
 import ./speakers { Speakers }
 
@@ -12,8 +13,6 @@ with test_tabs, Speakers = FakeSpeakers {}
 fn toggle_both(tab: BrowserTab) {
   for name in ["Steady", "Drifting"] { tab.click("Mute {name}") }
 }
-
-fn bar(tab: BrowserTab) -> Text { tab.texts(css(".play, .readout > *")).join(", ") }
 
 test "a silent piece comes to its end in the background" {
   tab = open_tab("/#end_1425_nnnn_dusk_gentle_120_3")
@@ -53,7 +52,7 @@ test "a silent piece is where it would have been when the listener comes back" {
 }
 
 // These slip a step at a time, pass over alignments, and come to an end.
-const pieces: List<Text> = [
+const lines: List<Text> = [
   "18.5_lHdl_dusk_brisk_480_3", "14625_nH5l-nd-_rain_gentle_330_4",
   "end_1425_nHnl_dusk_brisk_190_3",
 ]
@@ -65,10 +64,10 @@ test "however a hidden tab sleeps, it comes back where it would have been, and p
   seed = each(0..18)
   var dice = random.new(u32(seed))
   (tab, other) = (open_blank_tab(), open_blank_tab())
-  tab.store(:local, "piece", "\"{pieces[seed % 3]}\"")
+  tab.store(:local, "piece", "\"{lines[seed % 3]}\"")
   for either in [tab, other] { either.visit("/") }
   tab.set_frame_rate(2)
-  var model = PlainPlayer(notation.read(pieces[seed % 3]) else panic("that isn't a piece"), 0.0)
+  var model = PlainPlayer(piece_of(lines[seed % 3]), 0.0)
   is_muted = seed % 2 == 0
   if is_muted { toggle_both(tab) } else { tab.type("Volume", "0") }
   tab.click("Play")

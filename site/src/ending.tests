@@ -1,7 +1,7 @@
 // Plays pieces that end. The first note comes 0.05 s after Play, and the times here count from it.
 import test_tabs { BrowserTab, css, open_tab }
 import ./helpers/fake_speakers { FakeSpeakers, heard, listen, spread }
-import ./helpers/readings { readout }
+import ./helpers/readings { bar, readout }
 import ./score { Voice }
 import ./speakers { Speakers }
 
@@ -17,7 +17,6 @@ fn small_piece() -> BrowserTab {
   tab
 }
 
-fn bar(tab: BrowserTab) -> Text { tab.texts(css(".play, .readout > *")).join(", ") }
 fn time(tab: BrowserTab) -> Text { tab.texts(css(".lap"))[0] }
 fn wait(span: Duration) { listen(span, slice: 250ms) }
 

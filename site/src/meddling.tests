@@ -1,24 +1,19 @@
 // Presses the page's controls while it plays, and compares all that reaches the speakers with what
 // the plain player would have played.
 import test_tabs { BrowserTab, css, open_tab, wait }
+import ./helpers/editing { Change, apply }
 import ./helpers/fake_speakers { FakeSpeakers }
-import ./muting { Machine }
-import ./notation
-import ./pattern { Lead, Pitch }
-import ./phase { Drift }
-import ./piece { Ending, LingerLoops, Piece }
+import ./helpers/pieces { piece_of }
 import ./helpers/plain_player { PlainPlayer }
-import ./presets { Preset }
 import ./helpers/readings { named_lock }
-import ./scales { Scale }
+import ./muting { Machine }
+import ./pattern { Lead }
+import ./piece { Piece }
+import ./presets { Preset }
 import ./score { Voice }
 import ./speakers { Speakers }
-import ./tunes { Tune }
 
 with test_tabs, Speakers = FakeSpeakers {}
-
-// The slider's notches are ten steps a minute apart.
-type TempoNotch = Int where 12 <= it <= 48
 
 // In milliseconds.
 type PressTime = Int where 0 <= it <= 6000
@@ -33,21 +28,6 @@ type Move =
   | undo
   | redo
   | change(Change)
-
-type Change =
-  | note(step: Lead, pitch: Pitch)
-  | linger(Lead)
-  | own_loops(Lead, LingerLoops?)
-  | skip(Lead)
-  | tune(Lead, Tune)
-  | lengthen
-  | shorten
-  | tempo(TempoNotch)
-  | drift(Drift)
-  | scale(Scale)
-  | ending(Ending)
-  | linger_for(LingerLoops)
-  | preset(Preset)
 
 type Session {
   tab: BrowserTab,
@@ -67,7 +47,7 @@ const short_piece = "end_18.5_lH-d-l-_dusk_brisk_480_3"
 fn start_playing(lag: F64, line: Str = quick_piece) -> Session {
   tab = open_tab("/#{line}")
   tab.set_frame_rate(1)
-  piece = notation.read(line) else panic("that isn't a piece")
+  piece = piece_of(line)
 
   // Opening a link can be undone too.
   var session = Session {
@@ -164,80 +144,6 @@ fn Session.change(edit self, change: Change) {
   if knob is none or knob != @last_knob { @earlier.push(before) }
   @undone.clear()
   @last_knob = knob
-}
-
-// Makes the change on the page and in `piece`. Returns the knob's label, if it turned one.
-fn apply(change: Change, tab: BrowserTab, edit piece: Piece) -> Text? {
-  size = piece.pattern.size
-  match change {
-    :note(step, pitch) => {
-      tab.click(css("#cell-{step % size}-{pitch}"))
-      piece.toggle_note(step % size, pitch)
-    }
-    :linger(lead) => {
-      tab.click(css("#alignment-{lead % size} .linger input"))
-      piece.toggle_linger(lead % size)
-    }
-    :own_loops(lead, loops) => if piece.stops[lead % size].lingers {
-      following = "Linger for ({piece.settings.linger_loops})"
-      tab.type(
-        css("#alignment-{lead % size} select"),
-        loops.map(own => "{own} loops") else following,
-      )
-      piece.set_own_loops(lead % size, loops)
-    }
-    :skip(number) => {
-      lead = 1 + number % (size - 1)
-      tab.click(css("#alignment-{lead} .skip input"))
-      piece.toggle_skip(lead)
-    }
-    :tune(lead, tune) => {
-      button = css("#alignment-{lead % size} .{tune.name}")
-      if tab.is_disabled(button) { return none }
-      tab.click(button)
-      piece.toggle_tune(lead % size, tune)
-    }
-    :lengthen => if size < 16 {
-      tab.click("Add a step")
-      piece.add_step()
-    }
-    :shorten => if size > 4 {
-      tab.click("Remove a step")
-      piece.remove_step()
-    }
-    :preset(preset) => {
-      tab.click("New piece")
-      tab.click(preset.title)
-      piece = preset.piece()
-    }
-    :tempo(notch) => {
-      piece.settings.tempo = notch * 10
-      return turn(tab, "Tempo", "{notch * 10}")
-    }
-    :drift(drift) => {
-      piece.settings.drift = drift
-      return turn(tab, "Drift", drift.title)
-    }
-    :scale(scale) => {
-      piece.settings.scale = scale
-      return turn(tab, "Scale", scale.title)
-    }
-    :ending(ending) => {
-      tab.type("Ending", ending.title)
-      piece.settings.ending = ending
-    }
-    :linger_for(loops) => {
-      piece.settings.linger_loops = loops
-      return turn(tab, "Linger for", "{loops}")
-    }
-  }
-
-  none
-}
-
-fn turn(tab: BrowserTab, knob: Str, value: Str) -> Text {
-  tab.type(knob, value)
-  knob
 }
 
 // Pauses, so that nothing is booked ahead, and then compares every note since the page was opened.

@@ -1,8 +1,8 @@
 import ./helpers/midi_reader { ReadNote, Song, read_song }
-import ./notation
+import ./helpers/pieces { piece_from, piece_of }
+import ./helpers/plain_player { PlainPlayer }
 import ./pattern { Pattern }
 import ./piece { Settings, Stop }
-import ./helpers/plain_player { PlainPlayer }
 
 test variable_length {
   0         => [0x00]
@@ -11,8 +11,6 @@ test variable_length {
   16_383    => [0xFF, 0x7F]
   2_097_152 => [0x81, 0x80, 0x80, 0x00]
 }
-
-fn piece_of(line: Str) -> Piece { notation.read(line) else panic("that isn't a piece") }
 
 fn expect_as_played(piece: Piece) {
   song = read_song(file_of(piece))
@@ -48,15 +46,7 @@ test "the file has just the notes that the plain player plays, each within 2 ms"
   settings: Settings,
 ) {
   set_time_limit(120s)
-  var piece = Piece(pattern, settings: settings)
-  for lead, stop in stops[..min(stops.size, pattern.size)] {
-    if stop.lingers { piece.toggle_linger(lead) }
-    if stop.tune is some(tune) { piece.toggle_tune(lead, tune) }
-    if stop.is_skipped and lead > 0 { piece.toggle_skip(lead) }
-    piece.set_own_loops(lead, stop.own_loops)
-  }
-
-  expect_as_played(piece)
+  expect_as_played(piece_from(pattern, stops, settings))
 }
 
 // At 123 steps a minute, a quarter note is far from a whole number of microseconds.

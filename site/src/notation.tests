@@ -1,3 +1,4 @@
+import ./helpers/pieces { piece_from }
 import ./pattern { Pattern }
 
 test "a piece reads back as it was written" (
@@ -5,14 +6,7 @@ test "a piece reads back as it was written" (
   stops: List<Stop>,
   settings: Settings,
 ) {
-  var piece = Piece(pattern, settings: settings)
-  for lead, stop in stops[..min(stops.size, pattern.size)] {
-    if stop.lingers { piece.toggle_linger(lead) }
-    if stop.tune is some(tune) { piece.toggle_tune(lead, tune) }
-    piece.set_own_loops(lead, stop.own_loops)
-    if stop.is_skipped and lead > 0 { piece.toggle_skip(lead) }
-  }
-
+  piece = piece_from(pattern, stops, settings)
   expect read(write(piece)) == piece
 }
 

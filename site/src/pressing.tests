@@ -2,10 +2,10 @@
 // the speakers' clock, which is 4.8 s after the first note.
 import test_tabs { BrowserTab, css, open_tab, wait }
 import ./helpers/fake_speakers { FakeSpeakers, listen, played }
+import ./helpers/pieces { piece_of }
+import ./helpers/readings { readout, saved_line }
 import ./notation
 import ./pattern { Lead }
-import ./piece { Piece }
-import ./helpers/readings { readout }
 import ./speakers { Speakers }
 import ./tunes { Tune }
 
@@ -93,10 +93,10 @@ test "High and Linger go to the alignment that was named as they went down, in o
   tab = press_late(means, control)
   expect tab.is_disabled("Undo")
   means.lift(tab)
-  expect tab.stored(:local, "piece") == "\"1461.8416.74_{stops}_dusk_gentle_300_4\""
+  expect saved_line(tab) == "1461.8416.74_{stops}_dusk_gentle_300_4"
   expect tab.name_of(css(control)).ends_with("at 1 ahead")
   tab.click("Undo")
-  expect tab.stored(:local, "piece") == `"1461.8416.74_nLHnnDHnnLnn_dusk_gentle_300_4"`
+  expect saved_line(tab) == "1461.8416.74_nLHnnDHnnLnn_dusk_gentle_300_4"
   expect tab.is_disabled("Undo")
 }
 
@@ -111,10 +111,6 @@ fn listen_at(lead: Lead, line: Str = quick_piece) -> BrowserTab {
   tab
 }
 
-fn saved(tab: BrowserTab) -> Piece? {
-  notation.read((try tab.stored(:local, "piece")).replace(`"`, ""))
-}
-
 type Choice = tune(Tune) | linger | skip
 
 test "every choice beside the grid goes to the alignment that was named as it went down" {
@@ -125,7 +121,7 @@ test "every choice beside the grid goes to the alignment that was named as it we
   choice = choices[each(0..5)]
   if choice == :skip and lead == 0 { return }
 
-  var due = notation.read(quick_piece) else panic("that isn't a piece")
+  var due = piece_of(quick_piece)
   match choice {
     :tune(tune) => due.toggle_tune(lead, tune)
     :linger => due.toggle_linger(lead)
@@ -144,9 +140,9 @@ test "every choice beside the grid goes to the alignment that was named as it we
   heading = tab.texts(css("#spotlight-title"))
   means.press(tab, control)
   listen(down_for, slice: 500ms)
-  expect tab.texts(css("#spotlight-title")) != heading and saved(tab) is none
+  expect tab.texts(css("#spotlight-title")) != heading and saved_line(tab) is none
   means.lift(tab)
-  expect saved(tab) == if is_disabled { none } else { some(due) }
+  expect saved_line(tab) == if is_disabled { none } else { some(notation.write(due)) }
 }
 
 test "Enter acts once, as it goes down, and its repeats don't reach the next alignment" {
@@ -157,7 +153,7 @@ test "Enter acts once, as it goes down, and its repeats don't reach the next ali
   listen(2s, slice: 500ms)
   tab.key_repeat("enter")
   tab.key_up("enter")
-  expect tab.stored(:local, "piece") == `"18.5_hHnL_dusk_brisk_480_3"`
+  expect saved_line(tab) == "18.5_hHnL_dusk_brisk_480_3"
 }
 
 test "a press does nothing if its alignment has gone by the time that it lifts" {
@@ -171,7 +167,7 @@ test "a press does nothing if its alignment has gone by the time that it lifts" 
   listen(each(0s, 500ms), slice: 500ms)
   means.lift(tab)
   listen(500ms, slice: 250ms)
-  expect saved(tab) == notation.read(quick_piece) and tab.is_enabled("Redo")
+  expect saved_line(tab) == quick_piece and tab.is_enabled("Redo")
   expect tab.name_of(css(".spotlight .high")) == "High tune at Unison"
 }
 
@@ -205,6 +201,6 @@ test "a finger that stays down for long presses a control just once" {
   }
 
   listen(1s, slice: 500ms)
-  expect tab.stored(:local, "piece") == `"18.5_LHnL_dusk_brisk_480_3"`
+  expect saved_line(tab) == "18.5_LHnL_dusk_brisk_480_3"
   expect readout(tab) == "Locked 1 step apart: Held until you let go"
 }

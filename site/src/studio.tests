@@ -1,14 +1,15 @@
 // Works on the piece in two tabs, and compares what they show with what the listener has made.
 import random
 import test_tabs { BrowserTab, css, open_tab }
+import ./helpers/editing { Change, apply }
 import ./helpers/fake_speakers { FakeSpeakers }
+import ./helpers/readings { saved_line }
 import ./speakers { Speakers }
 import ./wording
 
 with test_tabs, Speakers = FakeSpeakers {}
 
-type Edit = note(Lead, Pitch) | linger(Lead) | skip(Lead) | lengthen | shorten | preset(Preset)
-type Move = change(Edit) | undo | redo | reload | copy_link | open_link(Text) | peek_at(Text)
+type Move = change(Change) | undo | redo | reload | copy_link | open_link(Text) | peek_at(Text)
 
 const links: List<Text> = ["14.8_nHnn_dusk_brisk_200_5", "22.31_Lnnnd_rain_gentle_300_4"]
 
@@ -38,42 +39,6 @@ fn drawn_moves(seed: u32) -> List<(Int, Move)> {
   }
 
   moves
-}
-
-// Makes the edit on the page, and returns what `before` should become.
-fn edited(tab: BrowserTab, before: Piece, how: Edit) -> Piece {
-  var after = copy before
-  size = before.pattern.size
-  match how {
-    :note(step, pitch) => {
-      tab.click(css("#cell-{step % size}-{pitch}"))
-      after.toggle_note(step % size, pitch)
-    }
-    :linger(lead) => {
-      tab.click(css("#alignment-{lead % size} .linger input"))
-      after.toggle_linger(lead % size)
-    }
-    :skip(number) => {
-      lead = 1 + number % (size - 1)
-      tab.click(css("#alignment-{lead} .skip input"))
-      after.toggle_skip(lead)
-    }
-    :lengthen => if size < 16 {
-      tab.click("Add a step")
-      after.add_step()
-    }
-    :shorten => if size > 4 {
-      tab.click("Remove a step")
-      after.remove_step()
-    }
-    :preset(preset) => {
-      tab.click("New piece")
-      tab.click(preset.title)
-      after = preset.piece()
-    }
-  }
-
-  after
 }
 
 fn expect_shown(tab: BrowserTab, due: Piece) {
@@ -142,7 +107,8 @@ fn Work.make(edit self, move: Move, tab: BrowserTab, side: Int) {
   was_saved = @saved()
   match move {
     :change(how) => {
-      after = edited(tab, @shown(side), how)
+      var after = @shown(side)
+      _ = apply(how, tab, edit after)
       if after == @shown(side) { return }
 
       // What had been undone is forgotten, but never the saved piece.
@@ -187,18 +153,16 @@ fn Work.make(edit self, move: Move, tab: BrowserTab, side: Int) {
   if @saved() != was_saved { @open(1 - side, copy @linked[1 - side]) }
 }
 
-fn saved_line(tab: BrowserTab) -> Text {
-  tab.stored(:local, "piece")?.replace(`"`, "") else notation.write(Preset.night_shift.piece())
-}
-
 fn try_session(moves: [(Int, Move)]) {
   tabs = [open_tab("/"), open_tab("/")]
   var work = Work {}, unchanged = Set.of(links)
+  at_first = notation.write(work.saved())
   for (side, move) in moves {
     before = work.shown(side)
     work.make(move, tabs[side], side)
     for either, tab in tabs { expect_shown(tab, work.shown(either)) }
-    expect saved_line(tabs[side]) == notation.write(work.saved())
+    stored = saved_line(tabs[side]) else at_first
+    expect stored == notation.write(work.saved())
     if work.linked[side] is some(piece) {
       expect tabs[side].address() == "/#{notation.write(piece)}"
     }
@@ -208,7 +172,7 @@ fn try_session(moves: [(Int, Move)]) {
       _ = unchanged.swap_remove(notation.write(before))
     }
 
-    expect not unchanged.has(saved_line(tabs[side]))
+    expect not unchanged.has(stored)
   }
 
   for tab in tabs { tab.close() }
@@ -218,7 +182,8 @@ fn try_session(moves: [(Int, Move)]) {
     version = work.pieces[at]
     if not version.is_theirs { mine = version.piece }
     expect_shown(later, version.piece)
-    expect saved_line(later) == notation.write(mine) and later.is_enabled("Undo") == (at > 0)
+    expect (saved_line(later) else at_first) == notation.write(mine)
+    expect later.is_enabled("Undo") == (at > 0)
     if at > 0 { later.click("Undo") }
   }
 }

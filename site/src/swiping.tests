@@ -1,20 +1,13 @@
 // Swipes, taps and drags on a phone.
-import test_tabs { BrowserTab, css, open_blank_tab, open_tab }
+import test_tabs { BrowserTab, css, open_tab }
 import ./helpers/fake_speakers { FakeSpeakers }
-import ./helpers/readings { drawn }
+import ./helpers/opening { open_phone }
+import ./helpers/readings { drawn, saved_line }
 import ./speakers { Speakers }
 
 with test_tabs, Speakers = FakeSpeakers {}
 
 const plain_link = "/#1425_nnnn_dusk_brisk_120_3"
-
-fn open_phone() -> BrowserTab {
-  tab = open_blank_tab()
-  tab.add_touch_screen()
-  tab.resize(390, 800)
-  tab.visit("/")
-  tab
-}
 
 // Puts a finger down `part` of the way along a control, and takes it to each of `path` in turn.
 // Those count in pixels from that point of the control. Returns how far the page has scrolled.
@@ -34,7 +27,7 @@ fn swipe_up(tab: BrowserTab, control: Str, part: F64) {
 
 test "a swipe from Tempo leaves someone's link alone, and a drag along it makes the piece mine" {
   set_time_limit(120s)
-  tab = open_phone()
+  tab = open_phone(390, 800)
   tab.click("G5 on step 1")
   tab.visit(plain_link)
   swipe_up(tab, "Tempo", 0.85)
@@ -47,14 +40,14 @@ test "a swipe from Tempo leaves someone's link alone, and a drag along it makes 
   expect tab.is_visible("480 steps a minute")
   tab.finger_up()
   expect tab.value("Tempo") == "480"
-  expect tab.stored(:local, "piece") == `"1425_nnnn_dusk_brisk_480_3"`
+  expect saved_line(tab) == "1425_nnnn_dusk_brisk_480_3"
   tab.click("Undo")
   expect tab.value("Tempo") == "120"
 }
 
 test "swipes from Linger for and the volume leave them and Redo alone, and a tap still sets one" {
   set_time_limit(120s)
-  tab = open_phone()
+  tab = open_phone(390, 800)
   for label in ["G5 on step 1", "Undo"] { tab.click(label) }
   swipe_up(tab, "Linger for", 0.85)
   tab.hover(css("h1"))
@@ -87,7 +80,7 @@ test "wherever a swipe that scrolls the page begins, it leaves everything as it 
   (part, path) = swipes[each(0..swipes.size)]
 
   // A piece is saved, Undo and Redo both have steps, and a link is open that shows every control.
-  tab = open_phone()
+  tab = open_phone(390, 800)
   for label in ["G5 on step 1", "G5 on step 2", "Undo"] { tab.click(label) }
   tab.visit("/#1425_nHnn_dusk_brisk_300_9")
   before = everything(tab)
@@ -108,7 +101,7 @@ test "wherever a swipe that scrolls the page begins, it leaves everything as it 
 
 test "after a swipe, the keys, the mouse and a short drag still set a slider" {
   set_time_limit(120s)
-  tab = open_phone()
+  tab = open_phone(390, 800)
   swipe_up(tab, "Tempo", 0.85)
   tab.press_in("Tempo", "right")
   expect tab.is_visible("310 steps a minute")

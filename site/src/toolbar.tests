@@ -1,20 +1,16 @@
 import test_tabs { BrowserTab, css, open_tab }
+import ./helpers/editing { choose_new_piece }
 import ./helpers/fake_speakers { FakeSpeakers, listen }
 import ./helpers/readings { drawn }
 import ./speakers { Speakers }
 
 with test_tabs, Speakers = FakeSpeakers {}
 
-fn start_new(tab: BrowserTab, choice: Str) {
-  tab.click("New piece")
-  tab.click(choice)
-}
-
 test "an empty grid says what to do, and Undo brings back the notes and the choices" {
   tab = open_tab("/")
   expect tab.is_disabled("Undo") and tab.is_disabled("Redo")
-  start_new(tab, "Empty grid")
-  start_new(tab, "Empty grid")
+  choose_new_piece(tab, "Empty grid")
+  choose_new_piece(tab, "Empty grid")
   expect tab.is_visible("12 alignments, 1 combined pattern")
   expect tab.is_visible("Place a few notes, and their tunes will show here.")
   tab.click("Undo")
@@ -39,7 +35,7 @@ test "a preset that's chosen in mid-play takes over from unison" {
   tab = open_tab("/")
   tab.click("Listen at 9 ahead")
   listen(100ms)
-  start_new(tab, "Seven pylons")
+  choose_new_piece(tab, "Seven pylons")
   listen(300ms)
   expect tab.is_visible("Locked in unison") and tab.is_visible("Pause")
   expect drawn(tab, ".editor .roll .drifting", 7) == "13.5174"
@@ -49,9 +45,9 @@ test "a preset that's chosen in mid-play takes over from unison" {
 
 test "each surprise is a new piece, with tunes already chosen" {
   tab = open_tab("/")
-  start_new(tab, "Surprise me")
+  choose_new_piece(tab, "Surprise me")
   first = tab.attribute(css(".steady .outline"), "points")
-  start_new(tab, "Surprise me")
+  choose_new_piece(tab, "Surprise me")
   expect tab.attribute(css(".steady .outline"), "points") != first
   expect tab.count(css(".mark.rings")) > 0
 }

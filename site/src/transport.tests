@@ -1,18 +1,10 @@
 // Measures the bar that has Play, Hold, Restart and the volume.
-import test_tabs { BrowserTab, css, open_blank_tab }
+import test_tabs { BrowserTab, css }
 import ./helpers/fake_speakers { FakeSpeakers, listen }
+import ./helpers/opening { open_phone }
 import ./speakers { Speakers }
 
 with test_tabs, Speakers = FakeSpeakers {}
-
-fn open_phone(width: Int, address: Str) -> BrowserTab {
-  tab = open_blank_tab()
-  tab.add_touch_screen()
-  tab.resize(width, 700)
-  tab.visit(address)
-  tab.set_frame_rate(1)
-  tab
-}
 
 // Where each control is, from the top left of the page.
 fn places(tab: BrowserTab) -> List<Text> {
@@ -31,7 +23,8 @@ fn tap_volume(tab: BrowserTab, part: F64) -> Int {
 
 test "a narrow phone can set the volume, and the bar keeps still through a lock, a slip and a Hold" {
   set_time_limit(120s)
-  tab = open_phone(each(320, 344, 360), "/#18.5_lHdl_dusk_brisk_480_3")
+  tab = open_phone(each(320, 344, 360), 700, address: "/#18.5_lHdl_dusk_brisk_480_3")
+  tab.set_frame_rate(1)
   expect tab.bounding_box("Volume").width >= 60.0
   paused = places(tab)
   tab.tap("Play")
@@ -62,7 +55,8 @@ fn layouts(tab: BrowserTab) -> List<Text> {
 
 test "at every width, each of the bar's controls has room, and the longest words don't move it" {
   set_time_limit(360s)
-  tab = open_phone(320, "/#136.71.63.87.1.6_nnnnnnnnnnnnnnnn_copper_gentle_480_4")
+  tab = open_phone(320, 700, address: "/#136.71.63.87.1.6_nnnnnnnnnnnnnnnn_copper_gentle_480_4")
+  tab.set_frame_rate(1)
   paused = layouts(tab)
   tab.click("Listen at 14 ahead")
   tab.hover(css("h1"))

@@ -1,4 +1,4 @@
-// Helpers that read the page back, and its drawings from where their shapes really are.
+// Reads the page back. Its drawings are read from where their shapes really are.
 import test_tabs { BrowserTab, css }
 
 // The circles that match `selector`, written as a pattern of `size` steps, such as "14.6".
@@ -21,6 +21,9 @@ pub fn drawn(tab: BrowserTab, selector: Str, size: Int) -> Text {
 
 pub fn readout(tab: BrowserTab) -> Text { tab.texts(css(".readout > *")).join(": ") }
 
+// What Play's button says, and then the readout.
+pub fn bar(tab: BrowserTab) -> Text { tab.texts(css(".play, .readout > *")).join(", ") }
+
 // The alignment that Hold's label stands for, which the readout beside it names.
 pub fn named_lock(tab: BrowserTab) -> Int {
   headline = tab.texts(css(".readout strong"))[0]
@@ -28,4 +31,10 @@ pub fn named_lock(tab: BrowserTab) -> Int {
   expect tab.texts(css(".hold")) == [label]
   if headline.ends_with("unison") { return 0 }
   headline.words().list().filter_map(word => word.to_int())[0]
+}
+
+// The piece that the browser has saved, which is none until the listener has changed something.
+pub fn saved_line(tab: BrowserTab) -> Text? {
+  stored = try tab.stored(:local, "piece")
+  stored.strip_prefix(`"`)?.strip_suffix(`"`) else panic("it isn't saved as a JSON string")
 }

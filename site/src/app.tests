@@ -1,5 +1,6 @@
 import test_tabs { css, open_tab }
 import ./helpers/fake_speakers { FakeSpeakers }
+import ./helpers/opening { start_playing }
 
 with test_tabs, Speakers = FakeSpeakers {}
 
@@ -46,9 +47,7 @@ test "the longest pattern fits a phone and a tablet, and Play stays in reach" {
 
 test "nothing that's pressed at random breaks the page" {
   set_time_limit(240s)
-  tab = open_tab("/")
-  tab.set_frame_rate(4)
-  tab.click("Play")
+  tab = start_playing(frame_rate: 4)
   tab.run_random_steps(60)
   expect tab.count(css(".mark")) == tab.count(css("article"))
 }

@@ -1,6 +1,7 @@
 // Plays pieces that end. The first note comes 0.05 s after Play, and the times here count from it.
 import test_tabs { BrowserTab, css, open_tab }
 import ./helpers/fake_speakers { FakeSpeakers, heard, listen, spread }
+import ./helpers/opening { start_playing }
 import ./helpers/readings { bar, readout }
 import ./score { Voice }
 import ./speakers { Speakers }
@@ -9,7 +10,7 @@ with test_tabs, Speakers = FakeSpeakers {}
 
 const waiting = "Play, Locked in unison, Loop 1 of 2"
 
-fn small_piece() -> BrowserTab {
+fn make_small_piece() -> BrowserTab {
   tab = open_tab("/#1425_nHnn_dusk_brisk_120_3")
   tab.set_frame_rate(1)
   for lead in [2, 3] { tab.click("Skip at {lead} ahead") }
@@ -18,7 +19,6 @@ fn small_piece() -> BrowserTab {
 }
 
 fn time(tab: BrowserTab) -> Text { tab.texts(css(".lap"))[0] }
-fn wait(span: Duration) { listen(span, slice: 250ms) }
 
 fn expect_small_piece(start: F64) {
   (unison, ahead) = ("D4 A4 F4 C5", "A4 F4 C5 D4")
@@ -71,24 +71,24 @@ test "the time counts skips, own lengths and the closing lock, which a reload an
 
 test "the small piece plays to its end, waits at the opening, and plays again" {
   set_time_limit(120s)
-  tab = small_piece()
+  tab = make_small_piece()
   expect time(tab) == "0:38"
   for start in [0.05, 45.05] {
     tab.click("Play")
-    wait(35500ms)
+    listen(35500ms, slice: 250ms)
     expect bar(tab) == "Pause, Closing lock in unison, Loop 1 of 2"
-    wait(2500ms)
+    listen(2500ms, slice: 250ms)
     expect bar(tab) == "Pause, Closing lock in unison, Loop 2 of 2"
       and Speakers.humming() == [:steady, :drifting]
-    wait(500ms)
+    listen(500ms, slice: 250ms)
     expect bar(tab) == waiting and Speakers.humming() == []
-    wait(6500ms)
+    listen(6500ms, slice: 250ms)
     expect_small_piece(start)
   }
 }
 
 test "it ends in a hidden tab too" {
-  tab = small_piece()
+  tab = make_small_piece()
   tab.click("Play")
   tab.hide()
   listen(41s, slice: 1s)
@@ -97,47 +97,47 @@ test "it ends in a hidden tab too" {
 }
 
 test "with every alignment skipped, its one slip gains a whole loop" {
-  tab = small_piece()
+  tab = make_small_piece()
   tab.click("Skip at 1 ahead")
   expect time(tab) == "0:20"
   tab.click("Play")
-  wait(6s)
+  listen(6s, slice: 250ms)
   expect readout(tab) == "Slipping toward unison: Running 16.7% fast"
-  wait(15s)
+  listen(15s, slice: 250ms)
   expect bar(tab) == waiting
     and Voice.all.map(voice => heard(Speakers.notes, voice).size) == [40, 44, 0]
 }
 
 test "a slip that's under way keeps its goal, and the next one follows the new ticks" {
   set_time_limit(120s)
-  tab = small_piece()
+  tab = make_small_piece()
   tab.click("Play")
-  wait(8s)
+  listen(8s, slice: 250ms)
   tab.click(css("#alignment-1 .skip input"))
-  wait(17s)
+  listen(17s, slice: 250ms)
   tab.click(css("#alignment-2 .skip input"))
-  wait(15s)
+  listen(15s, slice: 250ms)
   expect_small_piece(0.05)
   tab.click("Play")
-  wait(17500ms)
+  listen(17500ms, slice: 250ms)
   expect readout(tab) == "Locked 2 steps apart: Loop 1 of 2"
 }
 
 test "Hold keeps the closing lock while its last step is in the ear"
     with Speakers = FakeSpeakers { lag: 0.25 } {
   set_time_limit(120s)
-  tab = small_piece()
+  tab = make_small_piece()
   tab.click("Play")
-  wait(38s)
+  listen(38s, slice: 250ms)
   listen(100ms)
   tab.click("Hold this lock")
-  wait(20500ms)
+  listen(20500ms, slice: 250ms)
   expect bar(tab) == "Pause, Closing lock in unison, Held until you let go"
     and Speakers.humming() == [:steady, :drifting]
 
   // It started again 38.15 s after Play, and is let go in its eleventh loop since.
   tab.click("Hold this lock")
-  wait(5s)
+  listen(5s, slice: 250ms)
   expect bar(tab) == waiting and slips() == ["4.00", "22.00"]
   for voice in [Voice.steady, :drifting] {
     expect heard(Speakers.notes, voice, start: 38.15) == spread("D4 A4 F4 C5", 44, 0, 22)
@@ -146,12 +146,12 @@ test "Hold keeps the closing lock while its last step is in the ear"
 
 test "a jump to a skipped alignment locks there, and Go round calls off the end" {
   goes_round = each(false, true)
-  tab = small_piece()
+  tab = make_small_piece()
   tab.click("Listen at 2 ahead")
-  wait(17250ms)
+  listen(17250ms, slice: 250ms)
   expect readout(tab) == "Closing lock in unison: Loop 1 of 2"
   if goes_round { tab.type("Ending", "Go round") }
-  wait(5s)
+  listen(5s, slice: 250ms)
   if goes_round {
     expect slips() == ["4.00", "20.00"] and tab.is_visible("Slipping toward 1 ahead")
   } else {
@@ -162,15 +162,7 @@ test "a jump to a skipped alignment locks there, and Go round calls off the end"
 }
 
 // Its closing lock, or its second lock in unison, is from 4 s to 5 s.
-const quick_piece = "1425_nn-n-n-_dusk_brisk_480_3"
-
-fn play_until(time_ms: Int, line: Str) -> BrowserTab {
-  tab = open_tab("/#{line}")
-  tab.set_frame_rate(10)
-  tab.click("Play")
-  listen(Duration.from_ms(time_ms), slice: 100ms)
-  tab
-}
+const one_slip_piece = "1425_nn-n-n-_dusk_brisk_480_3"
 
 test "a pause or a change of length leaves it the closing lock, but a restart or a jump doesn't" {
   set_time_limit(120s)
@@ -181,11 +173,12 @@ test "a pause or a change of length leaves it the closing lock, but a restart or
     ("Restart", false),
     ("Listen at Unison", false),
   )
-  tab = play_until(4400, "end_{quick_piece}")
+  tab = start_playing(line: "end_{one_slip_piece}", frame_rate: 10)
+  listen(4400ms, slice: 100ms)
   for label in labels.split(',') { tab.click(label) }
   listen(300ms, slice: 100ms)
   expect tab.is_visible(if is_closing { "Closing lock in unison" } else { "Locked in unison" })
-  wait(2s)
+  listen(2s, slice: 250ms)
   expect (bar(tab) == waiting) == is_closing and slips().size == if is_closing { 1 } else { 2 }
 }
 
@@ -194,17 +187,19 @@ test "End at unison can be chosen for as long as that lock is in the ear"
   set_time_limit(120s)
 
   // The second is too late to call off the slip's first two steps.
-  (time_ms, steps) = each((4500, 40), (5200, 42))
-  tab = play_until(time_ms, quick_piece)
+  (pressed, steps) = each((4500ms, 40), (5200ms, 42))
+  tab = start_playing(line: one_slip_piece, frame_rate: 10)
+  listen(pressed, slice: 100ms)
   expect tab.is_visible("Locked in unison")
   tab.type("Ending", "End at unison")
-  wait(2s)
+  listen(2s, slice: 250ms)
   expect bar(tab) == waiting and heard(Speakers.notes, :steady).size == steps
 }
 
 test "so can Go round" with Speakers = FakeSpeakers { lag: 0.25 } {
-  tab = play_until(5200, "end_{quick_piece}")
+  tab = start_playing(line: "end_{one_slip_piece}", frame_rate: 10)
+  listen(5200ms, slice: 100ms)
   tab.type("Ending", "Go round")
-  wait(1s)
+  listen(1s, slice: 250ms)
   expect tab.is_visible("Slipping toward unison") and slips() == ["1.00", "5.20"]
 }

@@ -1,5 +1,6 @@
 import test_tabs { BrowserTab, css, open_tab }
 import ./helpers/fake_speakers { FakeSpeakers, listen }
+import ./helpers/opening { start_playing }
 import ./speakers { Speakers }
 
 with test_tabs, Speakers = FakeSpeakers {}
@@ -25,9 +26,7 @@ test "the rotors and the needle show the lock" {
 
 test "in mid-slip, the rotor, the needle and the rings show the same gain"
     with Speakers = FakeSpeakers { clock_stops_at: 10.3, lag: 0.5 } {
-  tab = open_tab("/")
-  tab.set_frame_rate(10)
-  tab.click("Play")
+  tab = start_playing(frame_rate: 10)
 
   // The ear is at 9.8 s, or 24.75 steps into a slip of 48. That's 0.5156 of a 30 degree step.
   listen(11s, slice: 200ms)

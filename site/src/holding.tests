@@ -1,28 +1,27 @@
 // Presses Hold as a lock is ending. In the first preset a step takes 0.2 s, and the first slip
 // begins at 4.85 s and takes 9.6 s.
-import test_tabs { BrowserTab, css, open_tab }
+import test_tabs { BrowserTab, css }
 import ./helpers/fake_speakers { FakeSpeakers, listen, played }
+import ./helpers/opening { start_playing }
 import ./helpers/readings { readout }
 import ./scales { Scale }
 import ./speakers { Speakers }
 
 with test_tabs, Speakers = FakeSpeakers {}
 
-fn play_for(time: Duration) -> BrowserTab {
-  tab = open_tab("/")
-  tab.set_frame_rate(1)
-  tab.click("Play")
+// Listens from Play until `time`, with enough frames toward the end for the page to keep up.
+fn listen_closely(tab: BrowserTab, time: Duration) {
   listen(3s, slice: 200ms)
   tab.set_frame_rate(10)
   listen(time - 3s, slice: 10ms)
   tab.set_frame_rate(1)
-  tab
 }
 
 test "Hold keeps the lock that's shown, though the slip is on its way to the ear"
     with Speakers = FakeSpeakers { lag: 0.25 } {
   set_time_limit(120s)
-  tab = play_for(4950ms)
+  tab = start_playing()
+  listen_closely(tab, 4950ms)
   expect readout(tab) == "Locked in unison: Loop 2 of 2"
   tab.click("Hold this lock")
   listen(20s, slice: 200ms)
@@ -33,7 +32,8 @@ test "Hold keeps the lock that's shown, though the slip is on its way to the ear
 
 test "H keeps the lock that's shown, though the slip is too near to cancel" {
   set_time_limit(120s)
-  tab = play_for(4820ms)
+  tab = start_playing()
+  listen_closely(tab, 4820ms)
   tab.press("h")
   listen(20s, slice: 200ms)
   expect readout(tab) == "Locked in unison: Held until you let go"
@@ -43,7 +43,8 @@ test "H keeps the lock that's shown, though the slip is too near to cancel" {
 
 test "a Hold that's in time moves no note" {
   set_time_limit(120s)
-  tab = play_for(each(4100ms, 4790ms))
+  tab = start_playing()
+  listen_closely(tab, each(4100ms, 4790ms))
   tab.click("Hold this lock")
   listen(6s, slice: 200ms)
   expect readout(tab) == "Locked in unison: Held until you let go"
@@ -59,7 +60,8 @@ test "a Hold that's in time moves no note" {
 test "once the slip is shown, Hold lets it run and keeps the next lock"
     with Speakers = FakeSpeakers { lag: 0.25 } {
   set_time_limit(120s)
-  tab = play_for(5300ms)
+  tab = start_playing()
+  listen_closely(tab, 5300ms)
   tab.click("Hold next lock")
   listen(20s, slice: 200ms)
   expect readout(tab) == "Locked 1 step apart: Held until you let go"
@@ -70,7 +72,8 @@ test "once the slip is shown, Hold lets it run and keeps the next lock"
 test "a lock that was held late has had its loops, and slips at the end of the one it's on"
     with Speakers = FakeSpeakers { lag: 0.25 } {
   set_time_limit(120s)
-  tab = play_for(4950ms)
+  tab = start_playing()
+  listen_closely(tab, 4950ms)
   tab.click("Hold this lock")
   listen(1s)
   tab.click("Hold this lock")
@@ -88,9 +91,7 @@ test "a lock that was held late has had its loops, and slips at the end of the o
 test "after a late Hold on the longest lock, the bell goes on with its tune"
     with Speakers = FakeSpeakers { lag: 0.25 } {
   set_time_limit(120s)
-  tab = open_tab("/#1425_nHnn_dusk_gentle_120_16")
-  tab.set_frame_rate(1)
-  tab.click("Listen at 1 ahead")
+  tab = start_playing(line: "1425_nHnn_dusk_gentle_120_16", at: 1)
   listen(32s, slice: 200ms)
   listen(150ms)
   tab.click("Hold this lock")
@@ -111,7 +112,8 @@ test "after a late Hold on the longest lock, the bell goes on with its tune"
 test "ticking Linger after a Hold gives the rest of those loops, whether or not Hold was late" {
   set_time_limit(120s)
   (time, slip_start) = each((4790ms, "9.65"), (4820ms, "9.67"))
-  tab = play_for(time)
+  tab = start_playing()
+  listen_closely(tab, time)
   tab.click("Hold this lock")
   listen(1s, slice: 200ms)
   tab.click(css(".spotlight .linger input"))
@@ -125,9 +127,7 @@ test "ticking Linger after a Hold gives the rest of those loops, whether or not 
 test "a late Hold keeps unison, even if the slip out of it is bound for unison too"
     with Speakers = FakeSpeakers { lag: 0.25 } {
   set_time_limit(120s)
-  tab = open_tab("/#1425_nn-n-n-_dusk_brisk_120_3")
-  tab.set_frame_rate(1)
-  tab.click("Play")
+  tab = start_playing(line: "1425_nn-n-n-_dusk_brisk_120_3")
   listen(4200ms, slice: 100ms)
   tab.click("Hold this lock")
   listen(3s, slice: 200ms)

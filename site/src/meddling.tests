@@ -1,8 +1,9 @@
 // Presses the page's controls while it plays, and compares all that reaches the speakers with what
 // the plain player would have played.
-import test_tabs { BrowserTab, css, open_tab, wait }
+import test_tabs { BrowserTab, css, wait }
 import ./helpers/editing { Change, apply }
 import ./helpers/fake_speakers { FakeSpeakers }
+import ./helpers/opening { start_playing }
 import ./helpers/pieces { piece_of }
 import ./helpers/plain_player { PlainPlayer }
 import ./helpers/readings { named_lock }
@@ -44,20 +45,12 @@ const quick_piece = "18.5_lHdl_dusk_brisk_480_3"
 // This one slips from unison to unison, and its closing lock is from 4.05 s to 5.05 s.
 const short_piece = "end_18.5_lH-d-l-_dusk_brisk_480_3"
 
-fn start_playing(lag: F64, line: Str = quick_piece) -> Session {
-  tab = open_tab("/#{line}")
-  tab.set_frame_rate(1)
-  piece = piece_of(line)
+fn Session.new(lag: F64, line: Str = quick_piece) -> Session {
+  var model = PlainPlayer(piece_of(line), lag)
+  model.play()
 
   // Opening a link can be undone too.
-  var session = Session {
-    tab,
-    model: PlainPlayer(piece, lag),
-    earlier: [Preset.night_shift.piece()],
-  }
-
-  session.make(:play_or_pause)
-  session
+  Session { tab: start_playing(line: line), model, earlier: [Preset.night_shift.piece()] }
 }
 
 // The fake's clock may stand still until a wait ends, so this waits half a second at a time.
@@ -177,7 +170,7 @@ test "whatever is pressed in mid-play, the page plays what the plain player does
 ) {
   set_time_limit(240s)
   Speakers.lag = F64(lag) / 1000.0
-  var session = start_playing(Speakers.lag, line: if is_short { short_piece } else { quick_piece })
+  var session = Session(Speakers.lag, line: if is_short { short_piece } else { quick_piece })
   for (gap, move) in moves {
     session.listen(gap)
     session.make(move)
@@ -204,7 +197,7 @@ const tour: List<Move> = [
 test "it does so for every kind of move, whether they come at once or far apart" {
   set_time_limit(240s)
   gap = each(0, 40, 300, 900, 2100)
-  var session = start_playing(Speakers.lag)
+  var session = Session(Speakers.lag)
   for move in tour {
     session.listen(gap)
     session.make(move)
@@ -219,7 +212,7 @@ test "it does so for every kind of move, whether they come at once or far apart"
 test "muting over and over leaves every other note where it was" {
   set_time_limit(240s)
   Speakers.lag = each(0.0, 1.8)
-  var session = start_playing(Speakers.lag)
+  var session = Session(Speakers.lag)
   for press in 0..36 {
     session.listen(170)
     session.make(:mute(if press % 3 == 0 { :steady } else { :drifting }))
@@ -234,7 +227,7 @@ test "muting over and over leaves every other note where it was" {
 test "Hold keeps the lock that its label names, whenever it's pressed" {
   set_time_limit(240s)
   Speakers.lag = each(0.0, 0.3, 1.8)
-  var session = start_playing(Speakers.lag)
+  var session = Session(Speakers.lag)
   session.listen(each(990, 1020, 1300, 2500, 3900, 5490, 5520, 5800))
   named = named_lock(session.tab)
   session.make(:hold)
@@ -251,7 +244,7 @@ test "Hold keeps the lock that its label names, whenever it's pressed" {
 test "Hold keeps the lock that its label named as it went down, however long it stays down" {
   set_time_limit(240s)
   line = each(quick_piece, short_piece)
-  var session = start_playing(Speakers.lag, line: line)
+  var session = Session(Speakers.lag, line: line)
   (time, down_for) =
     each((300, 400), (900, 300), (900, 6000), (1050, 5254), (2500, 2000), (2500, 4000), (4990, 900))
   session.listen(time)
@@ -270,7 +263,7 @@ test "Hold keeps the lock that its label named as it went down, however long it 
 test "Hold tells one lock in unison from the next" {
   set_time_limit(240s)
   Speakers.lag = each(0.0, 1.8)
-  var session = start_playing(Speakers.lag, line: "18.5_lH-d-l-_dusk_brisk_480_3")
+  var session = Session(Speakers.lag, line: "18.5_lH-d-l-_dusk_brisk_480_3")
   session.listen(each(1020, 3900, 5020, 5800, 6500))
   session.make(:hold)
   session.listen(5000)
@@ -295,7 +288,7 @@ test "a press near the end does what the plain player does" {
   ]
 
   (line, move) = moves[each(0..6)]
-  var session = start_playing(lag, line: line)
+  var session = Session(lag, line: line)
   session.listen(time)
   session.make(move)
   session.listen(3500)

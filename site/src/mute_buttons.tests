@@ -2,26 +2,17 @@
 import test_tabs { BrowserTab, css, open_tab }
 import ./helpers/fake_speakers { FakeSpeakers, heard, listen, spread }
 import ./helpers/midi_reader { read_song }
+import ./helpers/opening { start_playing }
 import ./helpers/readings { drawn, readout }
 import ./score { Voice }
 import ./speakers { Speakers }
 
 with test_tabs, Speakers = FakeSpeakers {}
 
-const plain_piece = "/#1425_nnnn_dusk_brisk_120_3"
+const plain_piece = "1425_nnnn_dusk_brisk_120_3"
+const to_first_note = 50ms
 const unison = "D4 A4 F4 C5"
 const ahead = "A4 F4 C5 D4"
-
-fn play(link: Str, muting: [Str] = []) -> BrowserTab {
-  tab = open_tab(link)
-  tab.set_frame_rate(4)
-  for name in muting { tab.click("Mute {name}") }
-  tab.click("Play")
-  listen(50ms)
-  tab
-}
-
-fn wait(span: Duration) { listen(span, slice: 100ms) }
 
 fn before_20_s(voice: Voice) -> List<Text> {
   heard(Speakers.notes.filter(note => note.start < 20.049), voice)
@@ -43,24 +34,26 @@ fn muted(tab: BrowserTab) -> List<Text> {
 
 test "with Drifting muted only Steady is heard, and the slip goes on as usual" {
   set_time_limit(120s)
-  tab = play(plain_piece, muting: ["Drifting"])
-  wait(3900ms)
+  tab = start_playing(line: plain_piece, frame_rate: 4, muting: ["Drifting"])
+  listen(to_first_note)
+  listen(3900ms, slice: 100ms)
   expect readout(tab) == "Locked in unison: Loop 2 of 2" and muted(tab) == ["Drifting"]
-  wait(400ms)
+  listen(400ms, slice: 100ms)
   expect tab.is_visible("Slipping toward 1 ahead")
-  wait(11600ms)
+  listen(11600ms, slice: 100ms)
   expect tab.is_visible("Slipping toward 1 ahead")
-  wait(400ms)
+  listen(400ms, slice: 100ms)
   expect readout(tab) == "Locked 1 step apart: Loop 1 of 2"
-  wait(4s)
+  listen(4s, slice: 100ms)
   expect before_20_s(:steady) == spread(unison, 40, 0, 20)
   expect Speakers.notes.all(note => note.voice == :steady) and hums() == ["steady in at -0.05"]
 }
 
 test "with Steady muted only Drifting is heard" {
   set_time_limit(120s)
-  tab = play(plain_piece, muting: ["Steady"])
-  wait(20s)
+  tab = start_playing(line: plain_piece, frame_rate: 4, muting: ["Steady"])
+  listen(to_first_note)
+  listen(20s, slice: 100ms)
   expect muted(tab) == ["Steady"]
   expect before_20_s(:drifting)
     == spread(unison, 8, 0, 4) + spread(unison, 25, 4, 16) + spread(ahead, 8, 16, 20)
@@ -69,12 +62,13 @@ test "with Steady muted only Drifting is heard" {
 
 test "a generator that's muted through a slip comes back a step ahead" {
   set_time_limit(120s)
-  tab = play(plain_piece)
-  wait(1200ms)
+  tab = start_playing(line: plain_piece, frame_rate: 4)
+  listen(to_first_note)
+  listen(1200ms, slice: 100ms)
   tab.click("Mute Drifting")
-  wait(15s)
+  listen(15s, slice: 100ms)
   tab.click("Mute Drifting")
-  wait(4s)
+  listen(4s, slice: 100ms)
   expect before_20_s(:drifting) == spread(unison, 8, 0, 4)[..3] + spread(ahead, 8, 16, 20)[1..]
   expect before_20_s(:steady) == spread(unison, 40, 0, 20)
   expect hums()[2..] == ["drifting out at 1.50", "drifting in at 16.50"]
@@ -85,12 +79,13 @@ test "a generator that's muted through a slip comes back a step ahead" {
 
 test "a generator that's unmuted in mid-slip comes back off the beat, with the slip's hum" {
   set_time_limit(120s)
-  tab = play(plain_piece, muting: ["Drifting"])
-  wait(9800ms)
+  tab = start_playing(line: plain_piece, frame_rate: 4, muting: ["Drifting"])
+  listen(to_first_note)
+  listen(9800ms, slice: 100ms)
   tab.click("Mute Drifting")
-  wait(6500ms)
+  listen(6500ms, slice: 100ms)
   expect readout(tab) == "Locked 1 step apart: Loop 1 of 2" and muted(tab) == []
-  wait(4s)
+  listen(4s, slice: 100ms)
   expect before_20_s(:drifting)[0] == "A4 at 10.240"
   expect before_20_s(:drifting) == spread(unison, 25, 4, 16)[13..] + spread(ahead, 8, 16, 20)
   expect hums() == ["steady in at -0.05", "drifting in at 10.00"]
@@ -102,35 +97,39 @@ test "a mute waits for a step that's 50 ms away, even if Steady is muted" {
     (1440ms, "F4 at 1.000", "drifting out at 1.50"),
     (1460ms, "C5 at 1.500", "drifting out at 2.00"),
   )
-  tab = play(plain_piece, muting: ["Steady"])
+  tab = start_playing(line: plain_piece, frame_rate: 4, muting: ["Steady"])
+  listen(to_first_note)
   listen(pressed, slice: 20ms)
   tab.click("Mute Drifting")
-  wait(2s)
+  listen(2s, slice: 100ms)
   expect before_20_s(:drifting).last() == last and hums()[1..] == [fade]
 }
 
 test "Pause stops the hums, even just before the step that would bring one back" {
-  tab = play(plain_piece, muting: ["Drifting"])
-  wait(1200ms)
+  tab = start_playing(line: plain_piece, frame_rate: 4, muting: ["Drifting"])
+  listen(to_first_note)
+  listen(1200ms, slice: 100ms)
   tab.click("Mute Drifting")
   listen(280ms, slice: 20ms)
   tab.click("Pause")
-  wait(2s)
+  listen(2s, slice: 100ms)
   expect hums() == ["steady in at -0.05", "steady out at 1.48"]
 }
 
 test "with both muted, the rotors turn in silence until the piece ends" {
   set_time_limit(120s)
-  tab = play("/#end_1425_nnn-n-_dusk_brisk_120_3", muting: ["Steady", "Drifting"])
+  line = "end_1425_nnn-n-_dusk_brisk_120_3"
+  tab = start_playing(line: line, frame_rate: 4, muting: ["Steady", "Drifting"])
+  listen(to_first_note)
   for _ in 0..2 {
     rotors = [".steady .rotor", ".drifting .rotor"]
     angles = rotors.map(rotor => tab.attribute(css(rotor), "transform"))
-    wait(17900ms)
+    listen(17900ms, slice: 100ms)
     for i, rotor in rotors { expect tab.attribute(css(rotor), "transform") != angles[i] }
   }
 
   expect tab.texts(css(".play")) == ["Pause"]
-  wait(500ms)
+  listen(500ms, slice: 100ms)
   expect tab.texts(css(".play")) == ["Play"] and muted(tab) == ["Steady", "Drifting"]
   expect Speakers.notes.is_empty() and hums() == []
 }
@@ -156,11 +155,8 @@ test "the bell, its trace and its line leave out the notes that only a muted gen
   ]
 
   (names, trace, rung, line) = cases[each(0..4)]
-  tab = open_tab("/#1425_nHnn_dusk_brisk_120_3")
-  tab.set_frame_rate(4)
-  for name in names { tab.click("Mute {name}") }
-  tab.click("Listen at 1 ahead")
-  wait(2s)
+  tab = start_playing(line: "1425_nHnn_dusk_brisk_120_3", frame_rate: 4, muting: names, at: 1)
+  listen(2s, slice: 100ms)
   expect heard(Speakers.notes.filter(note => note.start < 2.0), :bell) == rung
   expect drawn(tab, ".editor .bead", 4) == trace and tab.texts(css(".bell-line")) == [line]
   expect drawn(tab, "#alignment-1 .roll .bead", 4) == "4455"
@@ -179,7 +175,7 @@ test "a mute is no part of the piece, and lasts until a reload" {
   }
 
   tab.click("A4 on step 1")
-  wait(2s)
+  listen(2s, slice: 100ms)
   expect Speakers.notes.map(note => note.hertz) == [440.0]
   tab.click("Undo")
   expect muted(tab) == ["Steady"]
@@ -190,16 +186,16 @@ test "a mute is no part of the piece, and lasts until a reload" {
 test "a note that's placed while paused sounds once, even with both muted" {
   tab = open_tab("/")
   for label in ["Mute Steady", "Mute Drifting", "A4 on step 1"] { tab.click(label) }
-  wait(2s)
+  listen(2s, slice: 100ms)
   expect Speakers.notes.map(note => (note.hertz, note.level)) == [(440.0, 1.0)] and hums() == []
 }
 
 test "a mute changes neither the link, the time nor the MIDI file" {
-  tab = open_tab(plain_piece)
+  tab = open_tab("/#{plain_piece}")
   for _ in 0..2 {
     tab.click("Copy link")
     tab.click("Save MIDI")
-    expect tab.copied() is some(link) and link.ends_with(plain_piece)
+    expect tab.copied() is some(link) and link.ends_with("/#{plain_piece}")
     expect tab.texts(css(".lap")) == ["1:04"]
     tab.click("Mute Drifting")
   }

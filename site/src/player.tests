@@ -1,5 +1,6 @@
 import test_tabs { open_tab, role }
 import ./helpers/fake_speakers { FakeSpeakers, listen, played }
+import ./helpers/opening { start_playing }
 import ./helpers/readings { readout }
 
 with test_tabs, Speakers = FakeSpeakers {}
@@ -16,9 +17,7 @@ test "a note sounds as it's placed, but not as it's cleared" {
 // In the first preset a loop takes 2.4 s, and a slip or a lingering lock takes four of them.
 test "the machines lock, slip a step, and lock again with the chosen tune" {
   set_time_limit(120s)
-  tab = open_tab("/")
-  tab.set_frame_rate(5)
-  tab.click("Play")
+  tab = start_playing(frame_rate: 5)
   listen(3s)
   expect readout(tab) == "Locked in unison: Loop 2 of 2"
   listen(3s)
@@ -72,9 +71,7 @@ test "Play goes on from the step that was heard, even if the picture had fallen 
     with Speakers = FakeSpeakers { lag: 0.2 } {
   // The ear is in the seventh step or the ninth. With a frame a second, one of them has no frame.
   (time, resumed) = each((1500ms, "416.741461.8"), (1900ms, "6.741461.841"))
-  tab = open_tab("/")
-  tab.set_frame_rate(1)
-  tab.click("Play")
+  tab = start_playing()
   listen(time, slice: 100ms)
   tab.click("Pause")
   listen(3s - time, slice: 100ms)
@@ -85,9 +82,7 @@ test "Play goes on from the step that was heard, even if the picture had fallen 
 
 test "after a stall, all three instruments go on together from the next step"
     with Speakers = FakeSpeakers { stalls_at: 0.1 } {
-  tab = open_tab("/")
-  tab.set_frame_rate(5)
-  tab.click("Listen at 1 ahead")
+  tab = start_playing(frame_rate: 5, at: 1)
   listen(2s)
   expect played(Speakers.notes, :steady, 0.05) == "1461.841...."
 
@@ -117,9 +112,7 @@ test "a note that's placed in mid-play is heard on its very next turn, and only 
 
 test "Hold lets a slip finish, keeps the lock, and lets go at the end of a loop" {
   set_time_limit(120s)
-  tab = open_tab("/")
-  tab.set_frame_rate(2)
-  tab.click("Play")
+  tab = start_playing(frame_rate: 2)
   listen(6s)
   tab.click("Hold next lock")
   listen(55s, slice: 200ms)
@@ -132,9 +125,7 @@ test "Hold lets a slip finish, keeps the lock, and lets go at the end of a loop"
 
 test "Hold catches a lock even though its slip was already booked" {
   set_time_limit(120s)
-  tab = open_tab("/")
-  tab.set_frame_rate(5)
-  tab.click("Play")
+  tab = start_playing(frame_rate: 5)
   listen(4700ms)
   tab.click("Hold this lock")
   listen(3s)
@@ -142,9 +133,7 @@ test "Hold catches a lock even though its slip was already booked" {
 }
 
 test "Restart goes back to unison, and doesn't start machines that are paused" {
-  tab = open_tab("/")
-  tab.set_frame_rate(5)
-  tab.click("Play")
+  tab = start_playing(frame_rate: 5)
   listen(6s)
   tab.click("Pause")
   tab.click("Restart")

@@ -1,11 +1,11 @@
 // Presses that stay down while the page moves on. In Night shift the first slip begins at 4.85 s on
 // the speakers' clock, which is 4.8 s after the first note.
-import test_tabs { BrowserTab, css, open_tab, wait }
+import test_tabs { BrowserTab, css, wait }
 import ./helpers/fake_speakers { FakeSpeakers, listen, played }
+import ./helpers/opening { start_playing }
 import ./helpers/pieces { piece_of }
 import ./helpers/readings { readout, saved_line }
 import ./notation
-import ./pattern { Lead }
 import ./speakers { Speakers }
 import ./tunes { Tune }
 
@@ -38,26 +38,24 @@ fn Means.lift(self, tab: BrowserTab) {
   }
 }
 
-// Presses a control in unison's last moments, and keeps it down until the slip shows.
-fn press_late(means: Means, control: Str) -> BrowserTab {
-  tab = open_tab("/")
-  tab.set_frame_rate(1)
-  tab.click("Play")
+// Waits for the last moments of Night shift's opening, presses a control, and keeps it down until
+// the slip shows.
+fn Means.press_late(self, tab: BrowserTab, control: Str) {
   listen(4500ms, slice: 750ms)
   wait(290ms)
   tab.set_frame_rate(20)
   expect readout(tab) == "Locked in unison: Loop 2 of 2"
-  means.press(tab, control)
+  @press(tab, control)
   listen(160ms, slice: 80ms)
   expect tab.is_visible("Slipping toward 1 ahead") and tab.is_visible("Coming at 1 ahead")
   tab.set_frame_rate(1)
-  tab
 }
 
 test "a press that begins on Hold this lock keeps unison, though the slip shows before it lifts" {
   set_time_limit(120s)
   means = Means.all[each(0..3)]
-  tab = press_late(means, ".hold")
+  tab = start_playing()
+  means.press_late(tab, ".hold")
   expect tab.attribute(css(".hold"), "aria-pressed") == "false"
   means.lift(tab)
   tab.hide()
@@ -71,7 +69,8 @@ test "a press that begins on Hold this lock keeps unison, though the slip shows 
 test "a press that slides off, or that the browser takes over, does nothing" {
   set_time_limit(120s)
   (means, control) = (each(Means.mouse, Means.finger), each(".hold", ".spotlight .high"))
-  tab = press_late(means, control)
+  tab = start_playing()
+  means.press_late(tab, control)
   if means == :mouse {
     tab.point_at(css(control), -30.0, -30.0)
     tab.pointer_up()
@@ -90,7 +89,8 @@ test "High and Linger go to the alignment that was named as they went down, in o
   means = Means.all[each(0..3)]
   (control, stops) =
     each((".spotlight .high", "hLHnnDHnnLnn"), (".spotlight .linger input", "NLHnnDHnnLnn"))
-  tab = press_late(means, control)
+  tab = start_playing()
+  means.press_late(tab, control)
   expect tab.is_disabled("Undo")
   means.lift(tab)
   expect saved_line(tab) == "1461.8416.74_{stops}_dusk_gentle_300_4"
@@ -102,14 +102,7 @@ test "High and Linger go to the alignment that was named as they went down, in o
 
 // A lock takes 1 s, or 1.5 s where it lingers, and a slip takes 3 s. From one alignment to the
 // next, Skip, the list of loops and the doubled tune each come and go.
-const quick_piece = "18.5_lHnL_dusk_brisk_480_3"
-
-fn listen_at(lead: Lead, line: Str = quick_piece) -> BrowserTab {
-  tab = open_tab("/#{line}")
-  tab.set_frame_rate(2)
-  tab.click(css("#alignment-{lead} .listen"))
-  tab
-}
+const varied_piece = "18.5_lHnL_dusk_brisk_480_3"
 
 type Choice = tune(Tune) | linger | skip
 
@@ -121,7 +114,7 @@ test "every choice beside the grid goes to the alignment that was named as it we
   choice = choices[each(0..5)]
   if choice == :skip and lead == 0 { return }
 
-  var due = piece_of(quick_piece)
+  var due = piece_of(varied_piece)
   match choice {
     :tune(tune) => due.toggle_tune(lead, tune)
     :linger => due.toggle_linger(lead)
@@ -134,7 +127,7 @@ test "every choice beside the grid goes to the alignment that was named as it we
     :skip => ".spotlight .skip input"
   }
 
-  tab = listen_at(lead)
+  tab = start_playing(line: varied_piece, frame_rate: 2, at: lead)
   is_disabled = tab.is_disabled(css(control))
   if is_disabled and means == :space { return }
   heading = tab.texts(css("#spotlight-title"))
@@ -147,7 +140,7 @@ test "every choice beside the grid goes to the alignment that was named as it we
 
 test "Enter acts once, as it goes down, and its repeats don't reach the next alignment" {
   set_time_limit(120s)
-  tab = listen_at(0)
+  tab = start_playing(line: varied_piece, frame_rate: 2, at: 0)
   tab.focus(css(".spotlight .high"))
   tab.key_down("enter")
   listen(2s, slice: 500ms)
@@ -159,7 +152,7 @@ test "Enter acts once, as it goes down, and its repeats don't reach the next ali
 test "a press does nothing if its alignment has gone by the time that it lifts" {
   set_time_limit(120s)
   means = each(Means.mouse, Means.finger)
-  tab = listen_at(0)
+  tab = start_playing(line: varied_piece, frame_rate: 2, at: 0)
   tab.click("Add a step")
   tab.click("Listen at 4 ahead")
   means.press(tab, ".spotlight .high")
@@ -167,13 +160,13 @@ test "a press does nothing if its alignment has gone by the time that it lifts" 
   listen(each(0s, 500ms), slice: 500ms)
   means.lift(tab)
   listen(500ms, slice: 250ms)
-  expect saved_line(tab) == quick_piece and tab.is_enabled("Redo")
+  expect saved_line(tab) == varied_piece and tab.is_enabled("Redo")
   expect tab.name_of(css(".spotlight .high")) == "High tune at Unison"
 }
 
 test "Hold goes back to its lock even if the page was paused meanwhile, and leaves it paused" {
   set_time_limit(120s)
-  tab = listen_at(2)
+  tab = start_playing(line: varied_piece, frame_rate: 2, at: 2)
   Means.space.press(tab, ".hold")
   listen(2s, slice: 500ms)
   tab.press("p")
@@ -183,7 +176,7 @@ test "Hold goes back to its lock even if the page was paused meanwhile, and leav
 
 test "a press on Pause doesn't start the piece again, if it ends before the press lifts" {
   set_time_limit(120s)
-  tab = listen_at(3, line: "end_{quick_piece}")
+  tab = start_playing(line: "end_{varied_piece}", frame_rate: 2, at: 3)
   Means.space.press(tab, ".play")
   listen(7s, slice: 500ms)
   expect tab.is_visible("Play")
@@ -193,7 +186,7 @@ test "a press on Pause doesn't start the piece again, if it ends before the pres
 
 test "a finger that stays down for long presses a control just once" {
   set_time_limit(120s)
-  tab = listen_at(0)
+  tab = start_playing(line: varied_piece, frame_rate: 2, at: 0)
   for control in [".spotlight .linger", ".hold"] {
     Means.finger.press(tab, control)
     listen(2s, slice: 500ms)

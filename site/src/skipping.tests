@@ -1,6 +1,7 @@
 // Skips alignments on the page. The first note is at 0.05 s.
 import test_tabs { css, open_tab }
 import ./helpers/fake_speakers { FakeSpeakers, listen, played }
+import ./helpers/opening { start_playing }
 import ./helpers/readings { readout }
 import ./speakers { Speakers }
 
@@ -33,9 +34,7 @@ test "a slip passes the skipped alignments at one pace, in the usual time" {
 
 test "the needle passes the skipped marks at the slip's pace"
     with Speakers = FakeSpeakers { clock_stops_at: 10.05 } {
-  tab = open_tab("/#1425_nn-n-n_dusk_brisk_120_3")
-  tab.set_frame_rate(1)
-  tab.click("Play")
+  tab = start_playing(line: "1425_nn-n-n_dusk_brisk_120_3")
   listen(12s, slice: 500ms)
 
   // That's halfway through a slip of three quarter turns.
@@ -57,9 +56,7 @@ test "a skipped alignment shows it, and keeps its group, its Linger and its tune
 }
 
 test "a lock that's skipped late plays as usual" {
-  tab = open_tab("/")
-  tab.set_frame_rate(2)
-  tab.click("Listen at 5 ahead")
+  tab = start_playing(frame_rate: 2, at: 5)
   tab.click(css(".spotlight .skip input"))
   expect tab.is_checked(css("#alignment-5 .skip input"))
   listen(8s, slice: 200ms)

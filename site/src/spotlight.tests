@@ -1,5 +1,6 @@
 import test_tabs { css, open_tab }
 import ./helpers/fake_speakers { FakeSpeakers, listen, played }
+import ./helpers/opening { start_playing }
 import ./helpers/readings { drawn }
 import ./speakers { Speakers }
 
@@ -30,9 +31,7 @@ test "picking another tune in mid-lock changes what the bell plays from the next
 
 test "during a slip no tune is traced, and choices go to the lock that's coming" {
   set_time_limit(120s)
-  tab = open_tab("/")
-  tab.set_frame_rate(2)
-  tab.click("Listen at 2 ahead")
+  tab = start_playing(frame_rate: 2, at: 2)
   listen(11s, slice: 200ms)
   expect tab.is_visible("Coming at 3 ahead")
   expect tab.count(css(".editor .bead")) == 0 and tab.count(css("[aria-current='true'] h3")) == 0
@@ -44,9 +43,7 @@ test "during a slip no tune is traced, and choices go to the lock that's coming"
 
 test "unticking Linger lets the lock end with the loop that it's on" {
   set_time_limit(120s)
-  tab = open_tab("/")
-  tab.set_frame_rate(5)
-  tab.click("Listen at 2 ahead")
+  tab = start_playing(frame_rate: 5, at: 2)
   listen(5s)
   tab.click(css("#alignment-2 .linger input"))
   listen(3s)

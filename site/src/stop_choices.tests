@@ -1,5 +1,6 @@
 import test_tabs { css, open_tab }
 import ./helpers/fake_speakers { FakeSpeakers, listen }
+import ./helpers/opening { start_playing }
 import ./helpers/readings { readout }
 import ./speakers { Speakers }
 
@@ -34,9 +35,7 @@ test "unticking Linger gives two loops, and remembers the number" {
 }
 
 test "a lock that has outstayed its new number slips at the end of the loop that it's on" {
-  tab = open_tab("/#1425_nH10nn_dusk_brisk_120_3")
-  tab.set_frame_rate(1)
-  tab.click("Listen at 1 ahead")
+  tab = start_playing(line: "1425_nH10nn_dusk_brisk_120_3", at: 1)
   listen(9500ms, slice: 500ms)
   expect readout(tab) == "Locked 1 step apart: Loop 5 of 10"
   tab.type(css(".spotlight select"), "4 loops")

@@ -22,10 +22,10 @@ test "the machines lock, slip a step, and lock again with the chosen tune" {
   expect readout(tab) == "Locked in unison: Loop 2 of 2"
   listen(3s)
   expect readout(tab) == "Slipping toward 1 ahead: Running 2.1% fast"
-  expect Speakers.hum_speed == 49.0 / 48.0
+  expect Speakers.last_hum_speed() == 49.0 / 48.0
   listen(12s)
   expect readout(tab) == "Locked 1 step apart: Loop 2 of 4"
-  expect Speakers.hum_speed == 1.0
+  expect Speakers.last_hum_speed() == 1.0
 
   expect played(Speakers.notes, :drifting, 0.05) == "1461.8416.74"
   expect played(Speakers.notes, :steady, 14.45) == "1461.8416.74"
@@ -80,10 +80,11 @@ test "Play goes on from the step that was heard, even if the picture had fallen 
   expect played(Speakers.notes, :steady, 3.05) == resumed
 }
 
-test "after a stall, all three instruments go on together from the next step"
-    with Speakers = FakeSpeakers { stalls_at: 0.1 } {
-  tab = start_playing(frame_rate: 5, at: 1)
-  listen(2s)
+test "after a stall, all three instruments go on together from the next step" {
+  _ = start_playing(frame_rate: 5, at: 1)
+  listen(100ms)
+  Speakers.slept += 60.0
+  listen(1900ms)
   expect played(Speakers.notes, :steady, 0.05) == "1461.841...."
 
   // The page wakes at 200 ms, when the fake's clock may be a slice behind.

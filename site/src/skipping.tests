@@ -18,7 +18,7 @@ test "a slip passes the skipped alignments at one pace, in the usual time" {
   expect readout(tab) == "Locked 2 steps apart: Loop 4 of 4"
   listen(2s, slice: 500ms)
   expect readout(tab) == "Slipping toward 5 ahead: Running 6.3% fast"
-  expect tab.is_visible("Coming at 5 ahead") and Speakers.hum_speed == 51.0 / 48.0
+  expect tab.is_visible("Coming at 5 ahead") and Speakers.last_hum_speed() == 51.0 / 48.0
   listen(10s, slice: 500ms)
   expect readout(tab) == "Locked 5 steps apart: Loop 1 of 4"
   expect played(Speakers.notes, :steady, 52.85) == "1461.8416.74"

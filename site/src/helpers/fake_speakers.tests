@@ -1,4 +1,4 @@
-// Speakers that make no sound, and run on the test's clock.
+// Speakers that make no sound and run on the test's clock, with ways to read what they were sent.
 import test_tabs { wait }
 import ../muting { Machine }
 import ../pattern { pitch_count }
@@ -12,15 +12,14 @@ pub data HumChange { machine: Machine, is_humming: Bool, start: F64 }
 pub data FakeSpeakers {
   can_open: Bool = true,
   clock_stops_at: F64 = 1e9,
-  // At this time the clock leaps a minute, as it does for a page that was frozen.
-  stalls_at: F64 = 1e9,
-  // How long the clock has run while the page's timers didn't.
+  // Seconds that the clock has run while the page's timers didn't. Add to it for a stall, or for a
+  // hidden tab's sleep. A freeze is the same here, since the real speakers' clock makes up the time
+  // that the audio clock loses in one.
   slept: F64 = 0.0,
   lag: F64 = 0.0,
   opened: Moment? = none,
   notes: List<Note> = [],
   hums: List<HumChange> = [],
-  hum_speed: F64 = 1.0,
   // Each speed that's booked for the hum, after its time.
   hum_speeds: List<(F64, F64)> = [],
   volume: F64 = 1.0,
@@ -34,8 +33,7 @@ pub FakeSpeakers is Speakers {
 
   fn now(self) -> F64 {
     opened = @opened else panic("they aren't open")
-    seconds = min(F64((Clock.now() - opened).ms()) / 1000.0 + @slept, @clock_stops_at)
-    if seconds < @stalls_at { seconds } else { seconds + 60.0 }
+    min(F64((Clock.now() - opened).ms()) / 1000.0 + @slept, @clock_stops_at)
   }
 
   fn latency(self) -> F64 { @lag }
@@ -56,17 +54,15 @@ pub FakeSpeakers is Speakers {
     }
   }
 
-  fn set_hum_speed(edit self, speed: F64, time: F64) {
-    @hum_speed = speed
-    @hum_speeds.push((time, speed))
-  }
-
+  fn set_hum_speed(edit self, speed: F64, time: F64) { @hum_speeds.push((time, speed)) }
   fn set_volume(edit self, volume: F64) { @volume = volume }
 }
 
 fn FakeSpeakers.hums_at(self, machine: Machine, time: F64) -> Bool {
   @hums.last_where(hum => hum.machine == machine and hum.start <= time)?.is_humming else false
 }
+
+pub fn FakeSpeakers.last_hum_speed(self) -> F64? { @hum_speeds.last()?.1 }
 
 // The machines that are humming at `time`, or else now.
 pub fn FakeSpeakers.humming(self, time: F64? = none) -> List<Voice> {

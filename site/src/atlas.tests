@@ -1,6 +1,6 @@
 import test_tabs { BrowserTab, css, open_tab }
 import ./helpers/fake_speakers { FakeSpeakers }
-import ./helpers/readings { drawn }
+import ./helpers/readings { drawn, grid_notes }
 import ./speakers { Speakers }
 
 with test_tabs, Speakers = FakeSpeakers {}
@@ -31,7 +31,7 @@ test "the groups follow the pattern as it's edited" {
   for _ in 0..6 { tab.click("Remove a step") }
   tab.click("A4 on step 5")
   tab.click("D5 on step 6")
-  expect drawn(tab, ".editor .roll .steady", 6) == "146146"
+  expect grid_notes(tab, 6) == "146146"
   expect grouping(tab) == ["Unison, 3 ahead", "1 ahead, 2 ahead, 4 ahead, 5 ahead"]
   expect tab.texts(css(".group .caption"))
     == ["The same combined pattern at 2 alignments", "The same combined pattern at 4 alignments"]

@@ -1,17 +1,17 @@
 import test_tabs { css, open_tab }
 import ./helpers/fake_speakers { FakeSpeakers }
-import ./helpers/readings { drawn }
+import ./helpers/readings { drawn, grid_notes }
 import ./speakers { Speakers }
 
 with test_tabs, Speakers = FakeSpeakers {}
 
 test "pressing squares places, moves and clears notes, for both generators" {
   tab = open_tab("/")
-  expect drawn(tab, ".editor .roll .steady", 12) == "1461.8416.74"
+  expect grid_notes(tab, 12) == "1461.8416.74"
   tab.click("F4 on step 5")
   tab.click("G5 on step 1")
   tab.click("A4 on step 2")
-  expect drawn(tab, ".editor .roll .steady", 12) == "8.6128416.74"
+  expect grid_notes(tab, 12) == "8.6128416.74"
   expect drawn(tab, ".editor .roll .drifting", 12) == "8.6128416.74"
   expect tab.attribute("G5 on step 1", "aria-pressed") == "true"
   expect tab.attribute("D4 on step 1", "aria-pressed") == "false"
@@ -34,7 +34,7 @@ test "the length stops at 16 steps and at 4" {
   expect tab.is_visible("16 steps") and tab.is_disabled("Add a step")
   for _ in 0..12 { tab.click("Remove a step") }
   expect tab.is_visible("4 steps") and tab.is_disabled("Remove a step")
-  expect drawn(tab, ".editor .roll .steady", 4) == "1461"
+  expect grid_notes(tab, 4) == "1461"
 }
 
 test "the pattern can be written with the keyboard" {
@@ -42,7 +42,7 @@ test "the pattern can be written with the keyboard" {
   tab.focus("D4 on step 1")
   for key in ["left", "down", "right", "up", "up", "enter"] { tab.press(key) }
   expect tab.is_focused("G4 on step 2")
-  expect drawn(tab, ".editor .roll .steady", 12) == "1361.8416.74"
+  expect grid_notes(tab, 12) == "1361.8416.74"
 }
 
 test "the Tab key still reaches the grid after the cursor's step is removed" {

@@ -2,7 +2,7 @@
 import test_tabs { BrowserTab, css, open_tab }
 import ./helpers/fake_speakers { FakeSpeakers }
 import ./helpers/opening { open_phone }
-import ./helpers/readings { drawn, saved_line }
+import ./helpers/readings { grid_notes, saved_line }
 import ./speakers { Speakers }
 
 with test_tabs, Speakers = FakeSpeakers {}
@@ -33,7 +33,7 @@ test "a swipe from Tempo leaves someone's link alone, and a drag along it makes 
   swipe_up(tab, "Tempo", 0.85)
   expect tab.value("Tempo") == "120" and tab.address() == plain_link
   other = open_tab("/")
-  expect drawn(other, ".editor .roll .steady", 12) == "8461.8416.74"
+  expect grid_notes(other, 12) == "8461.8416.74"
 
   // The piece follows the finger, without waiting for it to lift.
   _ = slide(tab, "Tempo", 0.3, [(260.0, 0.0)])
@@ -54,7 +54,7 @@ test "swipes from Linger for and the volume leave them and Redo alone, and a tap
   swipe_up(tab, "Volume", 0.2)
   expect (tab.value("Linger for"), tab.value("Volume")) == ("4", "80") and tab.is_disabled("Undo")
   tab.click("Redo")
-  expect drawn(tab, ".editor .roll .steady", 12) == "8461.8416.74"
+  expect grid_notes(tab, 12) == "8461.8416.74"
 
   _ = slide(tab, "Linger for", 0.99, [])
   tab.finger_up()

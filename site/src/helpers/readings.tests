@@ -19,6 +19,8 @@ pub fn drawn(tab: BrowserTab, selector: Str, size: Int) -> Text {
   text
 }
 
+pub fn grid_notes(tab: BrowserTab, size: Int) -> Text { drawn(tab, ".editor .roll .steady", size) }
+
 pub fn readout(tab: BrowserTab) -> Text { tab.texts(css(".readout > *")).join(": ") }
 
 // What Play's button says, and then the readout.

@@ -2,6 +2,7 @@
 import random
 import test_tabs { BrowserTab, css, open_blank_tab, open_tab, wait }
 import ./helpers/fake_speakers { FakeSpeakers, heard, listen }
+import ./helpers/opening { start_playing }
 import ./helpers/pieces { piece_of }
 import ./helpers/plain_player { PlainPlayer }
 import ./helpers/readings { bar }
@@ -49,6 +50,21 @@ test "a silent piece is where it would have been when the listener comes back" {
   toggle_both(tab)
   expect heard(Speakers.notes, :steady, start: 0.05)[0] == "C5 at 209.500"
   expect heard(Speakers.notes, :drifting, start: 0.05)[0] == "D4 at 209.500"
+}
+
+test "a Hold in mid-slip keeps the next lock while the tab sleeps" {
+  tab = start_playing(line: "1425_nnnn_dusk_brisk_120_3", muting: ["Steady", "Drifting"])
+  listen(6s, slice: 500ms)
+  tab.click("Hold next lock")
+  tab.hide()
+  for _ in 0..2 {
+    Speakers.slept += 59.8
+    wait(200ms)
+  }
+
+  tab.show()
+  listen(1s, slice: 500ms)
+  expect bar(tab) == "Pause, Locked 1 step apart, Held until you let go"
 }
 
 // These slip a step at a time, pass over alignments, and come to an end.

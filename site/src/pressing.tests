@@ -2,9 +2,9 @@
 // the speakers' clock, which is 4.8 s after the first note.
 import test_tabs { BrowserTab, css, wait }
 import ./helpers/fake_speakers { FakeSpeakers, listen, played }
-import ./helpers/opening { start_playing }
+import ./helpers/opening { open_phone, start_playing }
 import ./helpers/pieces { piece_of }
-import ./helpers/readings { readout, saved_line }
+import ./helpers/readings { bar, readout, saved_line }
 import ./notation
 import ./speakers { Speakers }
 import ./tunes { Tune }
@@ -196,4 +196,46 @@ test "a finger that stays down for long presses a control just once" {
   listen(1s, slice: 500ms)
   expect saved_line(tab) == "18.5_LHnL_dusk_brisk_480_3"
   expect readout(tab) == "Locked 1 step apart: Held until you let go"
+}
+
+// The piece ends 20 s after its first note.
+test "a press on Hold that lifts after the end brings back the closing lock, with its loops done" {
+  set_time_limit(120s)
+  tab = start_playing(line: "end_1425_nn-n-n-_dusk_brisk_120_3")
+  listen(19s, slice: 500ms)
+  Means.mouse.press(tab, ".hold")
+  listen(2s, slice: 500ms)
+  expect bar(tab) == "Play, Locked in unison, Loop 1 of 2"
+  Means.mouse.lift(tab)
+  expect bar(tab) == "Pause, Closing lock in unison, Held until you let go"
+  listen(5s, slice: 500ms)
+  tab.click("Hold this lock")
+  listen(500ms, slice: 500ms)
+  expect bar(tab) == "Pause, Closing lock in unison, Loop 2 of 2"
+  listen(1s, slice: 100ms)
+  expect bar(tab) == "Play, Locked in unison, Loop 1 of 2"
+  expect Speakers.notes.count(note => note.voice == :steady and note.start > 20.1) == 12
+}
+
+test "on a phone, Enter's repeats leave Hold on, and a long touch on Skip is one step to undo" {
+  set_time_limit(120s)
+  tab = open_phone(390, 800)
+  tab.set_frame_rate(1)
+  tab.focus(css(".hold"))
+  tab.key_down("enter")
+  for _ in 0..5 {
+    expect tab.attribute(css(".hold"), "aria-pressed") == "true"
+    tab.key_repeat("enter")
+  }
+
+  tab.key_up("enter")
+  expect tab.attribute(css(".hold"), "aria-pressed") == "true"
+
+  for label in ["Listen at 3 ahead", "Pause"] { tab.click(label) }
+  Means.finger.press(tab, ".spotlight .skip")
+  wait(1s)
+  Means.finger.lift(tab)
+  expect tab.texts(css(".mark.skipped")) == ["3"]
+  tab.click("Undo")
+  expect tab.texts(css(".mark.skipped")) == [] and tab.is_disabled("Undo")
 }

@@ -81,6 +81,20 @@ test "each press of any knob is exactly one step to undo" {
   expect tab.is_disabled("Undo")
 }
 
+test "choices by keyboard are one step to undo on Scale, and one each on Ending" {
+  set_time_limit(120s)
+  tab = open_tab("/")
+  for key in ["down", "down"] { tab.press_in("Scale", key) }
+  expect tab.value("Scale") == "rain"
+  for key in ["down", "up"] { tab.press_in("Ending", key) }
+  for due in ["rain, end_at_unison", "rain, go_round", "dusk, go_round"] {
+    tab.click("Undo")
+    expect "{tab.value("Scale")}, {tab.value("Ending")}" == due
+  }
+
+  expect tab.is_disabled("Undo")
+}
+
 const friends_link = "/#14.8_nHnn_dusk_brisk_200_5"
 
 type Detour = try_a_links_tune | undo_a_second_link | hear_a_preset
@@ -195,6 +209,47 @@ test "changing a link's piece that Undo brought back doesn't lose the piece that
   expect tab.address() == "/" and grid_notes(open_tab("/"), 4) == "8888"
   tab.click("Undo")
   expect grid_notes(tab, 7) == "13.5174"
+}
+
+test "a link that New piece has replaced comes back as a link, and is never saved" {
+  set_time_limit(120s)
+  (mine, millrace) =
+    ("8461.8416.74_nLHnnDHnnLnn_dusk_gentle_300_4", "1536.538_nnHnDLnn_daylight_gentle_380_6")
+  tab = open_tab("/")
+  tab.click("G5 on step 1")
+  tab.visit(their_link)
+  choose_new_piece(tab, "Millrace")
+  tab.click("Undo")
+  expect_theirs(tab)
+  expect saved_line(tab) == millrace
+  tab.click("Undo")
+  expect_mine(tab, "8461.8416.74")
+  expect saved_line(tab) == mine
+  tab.click("Redo")
+  expect_theirs(tab)
+  expect saved_line(tab) == mine
+  tab.click("Redo")
+  expect grid_notes(tab, 8) == "1536.538" and saved_line(tab) == millrace
+}
+
+test "a link to my own piece is no step to undo" {
+  tab = open_tab("/")
+  for label in ["G5 on step 1", "Copy link"] { tab.click(label) }
+  expect tab.address() == "/#8461.8416.74_nLHnnDHnnLnn_dusk_gentle_300_4"
+  tab.reload()
+  tab.click("Undo")
+  expect_mine(tab, "1461.8416.74")
+  expect tab.is_disabled("Undo")
+}
+
+test "a tab keeps its link through another's change, and Undo there leads to that change" {
+  (visitor, tab) = (open_tab(their_link), open_tab("/"))
+  tab.click("G5 on step 1")
+  expect_theirs(visitor)
+  visitor.click("Undo")
+  expect_mine(visitor, "8461.8416.74")
+  visitor.click("Undo")
+  for either in [visitor, tab] { expect_mine(either, "1461.8416.74") }
 }
 
 test "steps that were saved before links were marked still come back, in both directions" {

@@ -1,18 +1,15 @@
 #!/usr/bin/env python3
 """A browser may freeze a silent tab in the background, and that stops the audio clock too."""
 import os
-import pathlib
 import sys
 import time
 
 sys.dont_write_bytecode = True
-from driving.chromium import CHROMIUM, check, open_piece
+from driving.chromium import check, open_piece, skip_without_chromium
 
 
 def main():
-    if not CHROMIUM:
-        pathlib.Path(os.environ["SKIP_FILE"]).write_text("There's no Chromium.")
-        return
+    skip_without_chromium()
 
     # The lock at 1 ahead is from 16 s to 48 s, so a slow machine has time to look.
     with open_piece(os.environ["SITE"], "1425_nNnn_dusk_brisk_120_16") as page:

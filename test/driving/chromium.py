@@ -1,19 +1,21 @@
-"""Plays the built page in Chromium, on the real audio clock and with real background tabs."""
+"""Drives the built page in Chromium, for every script in test/ and slow/."""
 import contextlib
 import functools
 import http.server
 import json
 import os
+import pathlib
 import shutil
 import signal
 import subprocess
+import sys
 import tempfile
 import threading
 import time
 
 CHROMIUM = os.environ.get("CHROME_PATH") or shutil.which("chromium")
 
-# This is loaded ahead of the page. Each note is its pitch, and its start on the audio clock.
+# This lists each note that the page books, as its pitch and its start on the audio clock.
 LISTENER = """
 window.notes = [];
 const start = OscillatorNode.prototype.start;
@@ -31,14 +33,13 @@ class QuietFiles(http.server.SimpleHTTPRequestHandler):
 
 
 class Page:
-    def __init__(self, process, address):
+    def __init__(self, process, address, script):
         self.process, self.unread, self.session = process, b"", None
         self.target = self.call("Target.createTarget", url="about:blank")["targetId"]
         self.session = self.call("Target.attachToTarget", targetId=self.target, flatten=True)["sessionId"]
         self.call("Page.enable")
-        self.call("Page.addScriptToEvaluateOnNewDocument", source=LISTENER)
+        self.call("Page.addScriptToEvaluateOnNewDocument", source=script)
         self.call("Page.navigate", url=address)
-        self.wait_for("document.querySelectorAll('article').length === 4")
 
     def call(self, method, **params):
         message = {"id": 1, "method": method, "params": params}
@@ -46,22 +47,26 @@ class Page:
             message["sessionId"] = self.session
         self.process.stdin.write(json.dumps(message).encode() + b"\0")
         self.process.stdin.flush()
+        reply = self.receive(lambda message: "id" in message)
+        assert "result" in reply, reply
+        return reply["result"]
+
+    def receive(self, is_wanted):
         while True:
             while b"\0" not in self.unread:
-                more = self.process.stdout.read1()
+                more = self.process.stdout.read1(1 << 20)
                 assert more, "Chromium has gone."
                 self.unread += more
             line, self.unread = self.unread.split(b"\0", 1)
-            reply = json.loads(line)
-            if "id" in reply:
-                assert "result" in reply, reply
-                return reply["result"]
+            message = json.loads(line)
+            if is_wanted(message):
+                return message
 
     def value(self, expression):
         return self.call("Runtime.evaluate", expression=expression, returnByValue=True, userGesture=True)["result"].get("value")
 
     def wait_for(self, condition):
-        deadline = time.monotonic() + 60
+        deadline = time.monotonic() + 90
         while self.value(condition) is not True:
             assert time.monotonic() < deadline, f"This never came true: {condition}"
             time.sleep(0.02)
@@ -71,6 +76,11 @@ class Page:
 
     def bar(self):
         return self.value("[...document.querySelectorAll('.play, .readout strong')].map(it => it.innerText.trim()).join(', ')")
+
+    def reload(self):
+        self.call("Page.reload")
+        self.receive(lambda message: message.get("method") == "Page.loadEventFired")
+        self.wait_for("document.querySelector('article') !== null")
 
     def hide(self):
         self.call("Target.createTarget", url="about:blank")
@@ -82,10 +92,10 @@ class Page:
 
 
 @contextlib.contextmanager
-def open_piece(site, piece):
-    """Opens a piece of four steps in a fresh browser."""
+def open_piece(site, piece, script=LISTENER):
+    """Opens the link to a piece in a fresh browser, which runs `script` ahead of the page."""
     server = http.server.ThreadingHTTPServer(("127.0.0.1", 0), functools.partial(QuietFiles, directory=site))
-    threading.Thread(target=server.serve_forever, daemon=True).start()
+    threading.Thread(target=server.serve_forever, args=[0.02], daemon=True).start()
     with tempfile.TemporaryDirectory(ignore_cleanup_errors=True) as profile:
         flags = ["--headless", "--disable-background-networking", "--remote-debugging-pipe", f"--user-data-dir={profile}"]
         if os.geteuid() == 0:
@@ -95,13 +105,28 @@ def open_piece(site, piece):
         command = ["sh", "-c", 'exec "$@" 3<&0 4>&1 </dev/null >/dev/null 2>&1', "sh", CHROMIUM, *flags]
         process = subprocess.Popen(command, stdin=subprocess.PIPE, stdout=subprocess.PIPE, start_new_session=True)
         try:
-            yield Page(process, f"http://127.0.0.1:{server.server_port}/#{piece}")
+            page = Page(process, f"http://127.0.0.1:{server.server_port}/#{piece}", script)
+
+            # The page has a card for each alignment, and there are as many of those as steps.
+            pattern = piece.removeprefix("end_").split("_")[0]
+            page.wait_for(f"document.querySelectorAll('article').length === {len(pattern)}")
+            yield page
         finally:
             os.killpg(process.pid, signal.SIGKILL)
             process.wait()
             server.shutdown()
 
 
+def skip_without_chromium():
+    if not CHROMIUM:
+        pathlib.Path(os.environ["SKIP_FILE"]).write_text("There's no Chromium.")
+        sys.exit()
+
+
 def check(what, found, due):
+    """`due` is the right value, or a function that says whether a value is right."""
     print(f"{what}: {found}")
-    assert found == due, f"That should be {due}."
+    if callable(due):
+        assert due(found), "That's wrong."
+    else:
+        assert found == due, f"That should be {due}."

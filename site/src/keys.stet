@@ -20,8 +20,8 @@ pub fn press(event: KeyEvent) {
   // This page has no real text field.
   shortcut = @listener.press(KeyEvent { ..event, in_text_field: false }, commands) else return
   match shortcut {
-    :undo => studio.step_back()
-    :redo => studio.step_forward()
+    :undo => studio.undo()
+    :redo => studio.redo()
 
     // A key that's held down shouldn't make the music stutter.
     :play | :hold | :restart if event.repeat => {}

@@ -17,14 +17,14 @@ pub live own = notation.read(@saved.value) else Preset.night_shift.piece()
 var linked: Piece? = none
 pub live piece = @linked else @own
 
-// Every tab shares these steps. Opening a link is one more, until that piece is changed or left.
-live steps = storage.slot("history", History())
+// Every tab shares this. Opening a link adds one more version, until that piece is changed or left.
+live stored_history = storage.slot("history", History())
 
 // How far Undo and Redo have taken this tab from the saved piece, among links. It outlasts a
 // reload, as the link in the address does.
 live detour = storage.slot("detour", 0, area: :tab)
 
-live timeline = @steps.value.timeline(notation.write(@own), @detour.value)
+live timeline = @stored_history.value.timeline(notation.write(@own), @detour.value)
 live is_new_link = @linked is some(other) and not @timeline.is_at_link(notation.write(other))
 pub live can_undo = @is_new_link or @timeline.can_undo()
 pub live can_redo = not @is_new_link and @timeline.can_redo()
@@ -89,11 +89,11 @@ fn change(make_change: fn(edit Piece), knob: Knob? = none, is_edit: Bool = true)
   @last_knob = knob
 }
 
-pub fn step_back() {
+pub fn undo() {
   if @can_undo { travel(it => it.undo()) }
 }
 
-pub fn step_forward() {
+pub fn redo() {
   if @can_redo { travel(it => it.redo()) }
 }
 
@@ -101,7 +101,7 @@ pub fn step_forward() {
 fn travel(move: pure fn(edit Timeline)) {
   (present, away) = (newest_saved(), @detour.value)
   link = @linked.map(other => notation.write(other))
-  moved = @steps.change(it => {
+  moved = @stored_history.change(it => {
     var latest = it.timeline(present, away)
     if link is some(line) { latest.open(line) }
     move(edit latest)
@@ -109,7 +109,7 @@ fn travel(move: pure fn(edit Timeline)) {
     latest
   })
 
-  (kept, shown) = (moved.steps[moved.saved], moved.steps[moved.shown])
+  (kept, shown) = (moved.versions[moved.saved], moved.versions[moved.shown])
   if kept.line != present { @saved.set(kept.line) }
   @detour.set(moved.shown - moved.saved)
   if not shown.is_link { return show_own() }

@@ -21,7 +21,7 @@ pub view Toolbar() {
       aria-label="Undo"
       data-tip="Undo"
       disabled={not studio.can_undo}
-      on.click={studio.step_back()}
+      on.click={studio.undo()}
     >
       <Icon name={icons.undo_2}/>
     </button>
@@ -30,7 +30,7 @@ pub view Toolbar() {
       aria-label="Redo"
       data-tip="Redo"
       disabled={not studio.can_redo}
-      on.click={studio.step_forward()}
+      on.click={studio.redo()}
     >
       <Icon name={icons.redo_2}/>
     </button>

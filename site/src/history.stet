@@ -8,6 +8,11 @@ const max_undos = 1000
 // changed.
 pub data Version { line: Text, is_link: Bool = false }
 
+// A link's piece, which a tab shows in place of the saved one. `detour` is how many versions Undo
+// and Redo have taken the tab from the saved piece, and is negative if that's backward. A link
+// that has just been opened isn't stored until the tab's next move, and goes after that place.
+pub data Visit { line: Text, detour: Int }
+
 // Every piece that the listener can reach, oldest first, with the positions of the one that's saved
 // and the one that this tab shows.
 pub type Timeline {
@@ -23,8 +28,14 @@ pub type Timeline {
     if @saved < i <= @shown or @shown <= i < @saved { version.is_link }
   }
 
-pub fn Timeline.can_undo(self) -> Bool { @shown > 0 }
-pub fn Timeline.can_redo(self) -> Bool { @shown + 1 < @versions.size }
+// It's none if the tab shows the saved piece.
+pub fn Timeline.visit(self) -> Visit? {
+  version = @versions[@shown]
+  if version.is_link { Visit { line: version.line, detour: @shown - @saved } } else { none }
+}
+
+fn Timeline.can_undo(self) -> Bool { @shown > 0 }
+fn Timeline.can_redo(self) -> Bool { @shown + 1 < @versions.size }
 
 pub fn Timeline.undo(edit self) {
   claim @versions == old @versions and @shown == max(0, old @shown - 1)
@@ -42,12 +53,12 @@ pub fn Timeline.redo(edit self) {
   if not @versions[@shown].is_link { @saved = @shown }
 }
 
-pub fn Timeline.is_at_link(self, line: Str) -> Bool {
+fn Timeline.is_at_link(self, line: Str) -> Bool {
   @versions[@shown] == Version { line, is_link: true }
 }
 
 // Shows a link's piece, which is one more version unless it's shown already.
-pub fn Timeline.open(edit self, line: Str) {
+fn Timeline.open(edit self, line: Str) {
   spec before = old @versions
   spec next = old @shown + 1
   claim @versions[@shown] == Version { line, is_link: true }
@@ -99,9 +110,31 @@ pub History is Json
 
 pub fn History.new() -> History { History {} }
 
-// The timeline of a tab that's `detour` steps from the saved piece. If another tab has since put
+// The timeline of a tab, in which the version that's shown is the one on its screen.
+pub fn History.seen_from(self, saved_line: Str, visit: Visit?) -> Timeline {
+  claim result.versions[result.saved].line == saved_line
+  claim result.visit()?.line == visit?.line
+
+  var timeline = @timeline(saved_line, visit?.detour else 0)
+  if visit is some(link) { timeline.open(link.line) }
+  timeline
+}
+
+pub data Moves { can_undo: Bool, can_redo: Bool }
+
+// What the Undo and Redo buttons offer a tab.
+pub fn History.moves(self, saved_line: Str, visit: Visit?) -> Moves {
+  claim result.can_undo == @seen_from(saved_line, visit).can_undo()
+
+  // Undo leaves a link that isn't stored yet, and there's nothing to redo from it.
+  stored = @timeline(saved_line, visit?.detour else 0)
+  if stored.visit() != visit { return Moves { can_undo: true, can_redo: false } }
+  Moves { can_undo: stored.can_undo(), can_redo: stored.can_redo() }
+}
+
+// The stored versions, for a tab that's `detour` from the saved piece. If another tab has since put
 // anything but links in the way, it's back at the saved piece.
-pub fn History.timeline(self, saved_line: Str, detour: Int) -> Timeline {
+fn History.timeline(self, saved_line: Str, detour: Int) -> Timeline {
   claim result.versions.map(version => version.line) == @earlier + [saved_line] + @undone.reversed()
   claim result.saved == @earlier.size
   claim every i, version in result.versions {

@@ -1,16 +1,14 @@
-// Ways to take a piece away: a link that carries all of it, or a MIDI file.
+// Takes a piece away, as a link that carries all of it or as a MIDI file, and opens such links.
 import browser
-import router
 import widgets/toasts
 import ./midi
-import ./notation
 import ./player
 import ./studio
 
 pub action copy_link() {
   skip if running
 
-  router.replace("#{notation.write(studio.piece)}")
+  studio.put_link_in_address()
   if await Clipboard.write(window.location.href) {
     toasts.show("Copied a link to this piece.", kind: :success)
   } else {
@@ -24,16 +22,12 @@ pub fn save_midi() {
 }
 
 task open_link {
-  restart on router.fragment()
+  restart on studio.address
 
-  line = router.fragment()
-  named = if line.is_empty() { some(studio.own) } else { notation.read(line) }
-  wanted = named else {
-    toasts.show("That link's piece couldn't be read. It may have been cut short.", kind: :warning)
-    return
+  match studio.follow_address() {
+    :same_piece => {}
+    :other_piece => player.go_to(0)
+    :unreadable =>
+      toasts.show("That link's piece couldn't be read. It may have been cut short.", kind: :warning)
   }
-
-  if wanted == studio.piece { return }
-  studio.visit(wanted)
-  player.go_to(0)
 }

@@ -1,7 +1,7 @@
-// The piece that the listener is working on, and its history.
+// The piece that this tab shows, and the listener's changes to it.
 import router
 import storage
-import ./history { History, Timeline }
+import ./history { History, Timeline, Visit }
 import ./invention
 import ./notation
 import ./pattern { Lead, Pitch }
@@ -9,38 +9,27 @@ import ./piece { Ending, LingerLoops, Piece, Settings }
 import ./presets { Preset }
 import ./tunes { Tune }
 
-pub type Knob = scale | drift | tempo | linger
-
-// Every tab shows the saved piece, unless it has opened a link to another.
+// Every tab shares the saved piece and its history.
 live saved = storage.slot("piece", "", on.outside_change: follow_other_tab())
-pub live own = notation.read(@saved.value) else Preset.night_shift.piece()
-var linked: Piece? = none
-pub live piece = @linked else @own
-
-// Every tab shares this. Opening a link adds one more version, until that piece is changed or left.
+live own = notation.read(@saved.value) else Preset.night_shift.piece()
 live stored_history = storage.slot("history", History())
 
-// How far Undo and Redo have taken this tab from the saved piece, among links. It outlasts a
-// reload, as the link in the address does.
-live detour = storage.slot("detour", 0, area: :tab)
+// These two are how a visit outlasts a reload. The address is a piece's line, or else empty.
+pub live address = router.fragment()
+live stored_detour = storage.slot("detour", 0, area: :tab)
 
-live timeline = @stored_history.value.timeline(notation.write(@own), @detour.value)
-live is_new_link = @linked is some(other) and not @timeline.is_at_link(notation.write(other))
-pub live can_undo = @is_new_link or @timeline.can_undo()
-pub live can_redo = not @is_new_link and @timeline.can_redo()
+// This alone decides which piece the tab shows. While it's none, that's the saved one.
+var visit = visit_to(piece_in_address() else @own, @stored_detour.value)
+pub live piece = notation.read(@visit?.line else "") else @own
 
-task end_detour {
-  run while @linked is none and @detour.value != 0
+live moves = @stored_history.value.moves(notation.write(@own), @visit)
+pub live can_undo = @moves.can_undo
+pub live can_redo = @moves.can_redo
 
-  // As the page loads, the link in its address has yet to be opened.
-  await next_draw()
-  @detour.set(0)
-}
+pub type Knob = scale | drift | tempo | linger
 
 // The knob that made the latest change, if one did and it hasn't been pressed again since.
 var last_knob: Knob? = none
-
-pub fn begin_turn() { @last_knob = none }
 
 pub fn toggle_note(step: Size, pitch: Pitch) { change(it => it.toggle_note(step, pitch)) }
 pub fn add_step() { change(it => it.add_step()) }
@@ -48,14 +37,39 @@ pub fn remove_step() { change(it => it.remove_step()) }
 pub fn toggle_linger(lead: Lead) { change(it => it.toggle_linger(lead)) }
 pub fn toggle_skip(lead: Lead) { change(it => it.toggle_skip(lead)) }
 pub fn toggle_tune(lead: Lead, tune: Tune) { change(it => it.toggle_tune(lead, tune)) }
-pub fn adjust(knob: Knob, settings: Settings) { change(it => it.settings = settings, knob: knob) }
+pub fn set_ending(ending: Ending) { change(it => it.settings.ending = ending) }
 
 pub fn set_own_loops(lead: Lead, loops: LingerLoops?) {
   change(it => it.set_own_loops(lead, loops))
 }
 
-pub fn set_ending(ending: Ending) { change(it => it.settings.ending = ending) }
-pub fn load(other: Piece) { change(it => it = other, is_edit: false) }
+fn change(make_change: fn(edit Piece)) {
+  var changed = copy @piece
+  make_change(edit changed)
+  record(@piece, changed)
+}
+
+pub fn begin_turn() { @last_knob = none }
+
+// A slider sends many changes as it's dragged. Only the first adds a version, and the rest replace
+// that one, so Undo takes them back together.
+pub fn adjust(knob: Knob, settings: Settings) {
+  before = copy @piece
+  if settings == before.settings { return }
+  var after = copy before
+  after.settings = settings
+
+  if newest_saved() == before and knob == @last_knob {
+    @saved.set(notation.write(after))
+    show(none)
+  } else {
+    record(before, after)
+  }
+
+  @last_knob = knob
+}
+
+pub fn load(other: Piece) { record(@piece, other, is_edit: false) }
 
 pub fn blank() -> Piece {
   Piece(List.filled(@piece.pattern.size, none), settings: @piece.settings)
@@ -65,28 +79,15 @@ pub fn surprise() -> Piece {
   invention.invent(u32(Random.below(1 << 32)), @piece.settings)
 }
 
-fn change(make_change: fn(edit Piece), knob: Knob? = none, is_edit: Bool = true) {
-  var changed = copy @piece
-  make_change(edit changed)
-  if changed == @piece { return }
-
-  (before, after) = (notation.write(@piece), notation.write(changed))
-  is_mine = is_edit or @linked is none
-  is_unsaved = newest_saved() != before
-
-  // A slider sends many changes as it's dragged, and Undo takes them back together.
-  if knob is not none and knob == @last_knob and not is_unsaved {
-    @saved.set(after)
-    show_own()
-  } else {
-    travel(it => {
-      // If what's shown isn't what's saved, Undo has to reach both.
-      if is_unsaved { it.open(before) }
-      it.record(after, is_mine)
-    })
-  }
-
-  @last_knob = knob
+// Saves `after` as a new version, in place of the piece that the listener saw.
+fn record(before: Piece, after: Piece, is_edit: Bool = true) {
+  if after == before { return }
+  (seen, line) = (notation.write(before), notation.write(after))
+  travel(it => {
+    // Another tab may have replaced that piece while this one was frozen. Undo has to reach both.
+    if it.versions[it.shown].line != seen { it.record(seen, is_edit) }
+    it.record(line, is_edit)
+  })
 }
 
 pub fn undo() {
@@ -97,47 +98,69 @@ pub fn redo() {
   if @can_redo { travel(it => it.redo()) }
 }
 
-// Changes the newest timeline, and then saves and shows the pieces that it says to.
+// Makes a move in the newest timeline, and then saves and shows the pieces that it says to.
 fn travel(move: pure fn(edit Timeline)) {
-  (present, away) = (newest_saved(), @detour.value)
-  link = @linked.map(other => notation.write(other))
+  (saved_line, from) = (notation.write(newest_saved()), copy @visit)
   moved = @stored_history.change(it => {
-    var latest = it.timeline(present, away)
-    if link is some(line) { latest.open(line) }
-    move(edit latest)
-    it = latest.history()
-    latest
+    var timeline = it.seen_from(saved_line, from)
+    move(edit timeline)
+    it = timeline.history()
+    timeline
   })
 
-  (kept, shown) = (moved.versions[moved.saved], moved.versions[moved.shown])
-  if kept.line != present { @saved.set(kept.line) }
-  @detour.set(moved.shown - moved.saved)
-  if not shown.is_link { return show_own() }
-  @linked = notation.read(shown.line)
-  @last_knob = none
-  router.replace("#{shown.line}")
-}
-
-// Shows a piece from a link. It doesn't replace the listener's saved one until they change it.
-pub fn visit(other: Piece) {
-  @linked = if other == @own { none } else { other }
-  @last_knob = none
+  to_save = moved.versions[moved.saved].line
+  if to_save != saved_line { @saved.set(to_save) }
+  show(moved.visit())
 }
 
 // A tab that was frozen may not have heard of another's change.
-fn newest_saved() -> Text {
+fn newest_saved() -> Piece {
   @saved.read_again()
-  notation.write(@own)
+  @own
 }
 
 fn follow_other_tab() {
-  if @piece == @own { show_own() }
+  if @piece == @own { show(none) }
 }
 
-fn show_own() {
-  @linked = none
+// Shows a link's piece, or else the saved one, and has the address follow.
+fn show(link: Visit?) {
+  line = link?.line else ""
+  @visit = if notation.read(line) is none { none } else { link }
   @last_knob = none
 
   // A link that stayed in the address would hide the saved piece after a reload.
-  if not router.fragment().is_empty() { router.replace("#") }
+  if line != @address { set_address(line) }
+}
+
+pub fn put_link_in_address() { set_address(notation.write(@piece)) }
+
+fn set_address(line: Str) { router.replace("#{line}") }
+
+pub type Addressed = same_piece | other_piece | unreadable
+
+// Shows the piece that the address names, as after a pasted link or Back. It doesn't replace the
+// saved one until the listener changes it.
+pub fn follow_address() -> Addressed {
+  named = piece_in_address() else return :unreadable
+  if named == @piece { return :same_piece }
+  @visit = visit_to(named, @visit?.detour else 0)
+  @last_knob = none
+  :other_piece
+}
+
+fn piece_in_address() -> Piece? {
+  if @address.is_empty() { @own } else { notation.read(@address) }
+}
+
+// A link to the saved piece is just the saved piece.
+fn visit_to(linked: Piece, detour: Int) -> Visit? {
+  if linked == @own { none } else { Visit { line: notation.write(linked), detour } }
+}
+
+task store_detour {
+  restart on @visit
+
+  detour = @visit?.detour else 0
+  if detour != @stored_detour.value { @stored_detour.set(detour) }
 }

@@ -1,4 +1,5 @@
 // Plays the piece, and knows where it has got to.
+import ./hidden_tab
 import ./muting { Machine, Muted, machines }
 import ./pattern { Lead, Pitch }
 import ./phase { Phase }
@@ -27,10 +28,6 @@ pub live gap = @place.gap(@part)
 
 var booked = Schedule(@heard)
 
-// The piece that was last booked, if the tab has been hidden since. A browser may let a hidden tab
-// sleep for as long as it likes, if it's silent, and the music has to go on without it.
-var left_playing: Piece? = none
-
 // Whether it's waiting at the opening because the piece came to its end.
 var has_ended = false
 
@@ -50,19 +47,17 @@ pub fn toggle_hold(seen: Status) {
   @is_held = not seen.is_held
   if not @is_held { return }
   shown = seen.place.fitted(studio.piece.pattern.size)
-
-  if seen.is_playing and @has_ended {
-    jump_to(shown.lock_after(studio.piece.loops_at(shown.lock_lead())))
-    return play()
-  }
+  has_run_out = seen.is_playing and @has_ended
 
   // This can't wait for `keep_booking`, since by then the slip may be too near to cancel.
   if @is_playing { take_back() } else { @booked = Schedule(@place) }
-  if @booked.restart_for_hold(shown, studio.piece) is some(start) {
+  if @booked.restart_for_hold(shown, studio.piece, has_run_out) is some(start) {
     jump_to(start)
   } else if @is_playing {
     book_ahead()
   }
+
+  if has_run_out { play() }
 }
 
 pub fn set_volume(percent: Int) {
@@ -79,7 +74,9 @@ fn jump_to(start: Phase) {
   @heard = start
   @part = 0.0
   @has_ended = false
-  if @is_playing { play() }
+
+  // Opening the speakers again wakes them, if a phone has interrupted the sound.
+  if @is_playing and open_speakers() { book_from_place() }
 }
 
 pub fn listen_at(lead: Lead) {
@@ -103,24 +100,31 @@ fn open_speakers() -> Bool {
 }
 
 fn play() {
-  was_playing = @is_playing
   @is_playing = open_speakers()
   @has_no_sound = not @is_playing
   if @has_no_sound { return }
 
   @has_ended = false
-  Speakers.cancel_from(Speakers.now() + notice)
-  if not was_playing { hum_from(Speakers.now()) }
-  @booked = Schedule(@place)
-  book_ahead()
+  hum_from(Speakers.now())
+  book_from_place()
 }
 
 fn pause() {
   // The last frame may have been drawn several steps ago, and Play shouldn't repeat those.
-  catch_up()
+  show_heard_step()
   @is_playing = false
   Speakers.cancel_from(Speakers.now() + notice)
   for machine in machines { Speakers.set_humming(machine, false, Speakers.now()) }
+}
+
+// The one rule for when a piece stops by itself. Either its last step has been heard, and until
+// then the listener can still keep the machines going, or the ending was chosen too late to call
+// off the slip out of the closing lock. A change from another tab can't call off an end that came
+// while this one slept.
+fn is_finished() -> Bool {
+  time = time_in_the_ear()
+  @booked.is_over(hidden_tab.left_playing else studio.piece, @is_held, time)
+    or @booked.has_overrun(studio.piece, time)
 }
 
 // The notes that have begun ring out.
@@ -130,15 +134,19 @@ fn finish() {
   @has_ended = true
 }
 
-// Until the last step has been heard, the listener can still keep the machines going.
-fn is_over() -> Bool { @booked.is_over(studio.piece, @is_held, time_in_the_ear()) }
-
 fn time_in_the_ear() -> F64 { Speakers.now() - Speakers.latency() }
+
+// Drops what was booked, and starts again from the step that's shown.
+fn book_from_place() {
+  Speakers.cancel_from(Speakers.now() + notice)
+  @booked = Schedule(@place)
+  book_ahead()
+}
 
 fn book_ahead() {
   now = Speakers.now()
-  if @left_playing is some(piece) { _ = @booked.pass_missed(piece, @is_held, now) }
-  @left_playing = if Window.is_visible() { none } else { studio.piece }
+  hidden_tab.catch_up(edit @booked, @is_held, now)
+  hidden_tab.note_piece()
 
   beats = @booked.extend(studio.piece, @is_held, now)
   for beat in beats {
@@ -159,16 +167,12 @@ fn take_back() {
 // This goes by a timer and not by frames, which a hidden tab doesn't get.
 task keep_booking {
   run while @is_playing
-  restart on studio.piece, @is_held, @muted
+  restart on studio.piece, @is_held, @muted, hidden_tab.times_shown
 
-  // A change from another tab has no say in what went before it.
-  if @left_playing is some(piece) {
-    _ = @booked.pass_missed(piece, @is_held, Speakers.now())
-    if @booked.is_over(piece, @is_held, time_in_the_ear()) { return finish() }
-  }
-
+  // The piece may have ended while the tab slept, before whatever has woken it.
+  hidden_tab.catch_up(edit @booked, @is_held, Speakers.now())
   take_back()
-  while not (is_over() or @booked.has_overrun(studio.piece, time_in_the_ear())) {
+  while not is_finished() {
     book_ahead()
     await sleep(200ms)
   }
@@ -176,29 +180,20 @@ task keep_booking {
   finish()
 }
 
-// The next timer may be a minute away as the tab is hidden, or as it comes back.
-task watch_tab {
-  run while @is_playing
-
-  loop {
-    await Window.wait_for(["visibilitychange"])
-    if Window.is_visible() { keep_booking.restart() } else { @left_playing = studio.piece }
-  }
-}
-
-// The picture follows the sound's clock, so the two can't come apart.
+// The picture follows the sound's clock, so the two can't come apart. A frame also notices the end
+// sooner than the timer would.
 task follow_sound {
   run while @is_playing
 
-  while not is_over() {
+  while not is_finished() {
     _ = await Window.next_frame()
-    catch_up()
+    show_heard_step()
   }
 
   finish()
 }
 
-fn catch_up() {
+fn show_heard_step() {
   time = time_in_the_ear()
   beat = @booked.beat_at(time) else return
   @heard = beat.phase

@@ -229,15 +229,16 @@ pub fn Schedule.retract(edit self, now: F64) -> F64? {
 }
 
 // Where the machines have to start again for Hold to keep the lock that the page names, which is
-// none unless the booked beats have left it. Take back what can still be canceled first.
-pub fn Schedule.restart_for_hold(self, shown: Phase, piece: Piece) -> Phase? {
+// none unless the booked beats have left it, or the piece `has_ended` since it was shown. Take back
+// what can still be canceled first.
+pub fn Schedule.restart_for_hold(self, shown: Phase, piece: Piece, has_ended: Bool) -> Phase? {
   require shown.size == piece.pattern.size
 
   // Either way, the listener gets the lock that's shown, or the one that a slip is shown nearing.
   spec named = if shown.stage is :slipping(_, _, goal) { goal } else { shown.lead }
   spec lap = if shown.stage is :slipping(_, _, 0) { shown.lap.next() } else { shown.lap }
   spec bound_for = @coming(piece, true)?.lock_after(0)
-  claim (result is none) == (bound_for?.lead == named and bound_for?.lap == lap)
+  claim (result is none) == (not has_ended and bound_for?.lead == named and bound_for?.lap == lap)
 
   // It starts again from the top, with its loops behind it.
   claim if result is some(start) {
@@ -250,7 +251,10 @@ pub fn Schedule.restart_for_hold(self, shown: Phase, piece: Piece) -> Phase? {
 
   // The lead alone wouldn't tell, since a slip may go from unison to unison.
   latest = @beats.last()?.phase else @opening
-  if latest.fitted(shown.size).lock_after(0) == shown.lock_after(0) { return none }
+  if not has_ended and latest.fitted(shown.size).lock_after(0) == shown.lock_after(0) {
+    return none
+  }
+
   shown.lock_after(piece.loops_at(shown.lock_lead()))
 }
 

@@ -1,2 +1,1 @@
-/* A long touch would otherwise select a label's words, and not press it. */
-.pressable { display: contents; user-select: none }
+.pressable { display: contents }

@@ -1,7 +1,8 @@
 // A slider that a swipe can begin on. The browser's own moves to a finger as soon as it lands,
 // before anyone can tell whether it has come to scroll the page.
 
-// In pixels. A browser makes up its mind to scroll before a finger has gone this far.
+// In pixels. A browser makes up its mind to scroll before a finger has gone this far. It's only by
+// chance that long_touch.stet's `wobble` is the same.
 const shortest_drag = 20.0
 
 // `asked` is where the browser has tried to put the slider since the finger landed.

@@ -2,6 +2,7 @@
 import ./pattern { Lead }
 import ./phase { max_loops }
 import ./piece { LingerLoops, passing_loops }
+import ./pressable { OpensOnPress }
 import ./studio
 import ./wording
 
@@ -20,18 +21,18 @@ pub view Stay(lead: Lead) {
 view LoopsList(lead: Lead) {
   live chosen: LingerLoops? = studio.piece.stops[lead].own_loops
 
-  // The mouse and Space open a list as they go down, and the page may never hear them lift. So
-  // only a finger's press is left to a `Pressable`.
-  <select
-    aria-label="Loops at {wording.alignment(lead)}"
-    value={@chosen}
-    on.change={studio.set_own_loops(lead, value)}
-    on.pointerdown={if not event.touch { event.stop_propagation() }}
-    on.keydown.space={event.stop_propagation()}
-  >
-    <option value="">"Linger for ({studio.piece.settings.linger_loops})"</option>
-    for loops in passing_loops + 1..=max_loops { <option value="{loops}">"{loops} loops"</option> }
-  </select>
+  <OpensOnPress>
+    <select
+      aria-label="Loops at {wording.alignment(lead)}"
+      value={@chosen}
+      on.change={studio.set_own_loops(lead, value)}
+    >
+      <option value="">"Linger for ({studio.piece.settings.linger_loops})"</option>
+      for loops in passing_loops + 1..=max_loops {
+        <option value="{loops}">"{loops} loops"</option>
+      }
+    </select>
+  </OpensOnPress>
 }
 
 view LingerBox(lead: Lead) {

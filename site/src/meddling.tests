@@ -258,8 +258,8 @@ test "Hold keeps the lock that its label named as it went down, however long it 
   session.compare()
 }
 
-// With every alignment skipped, one lock in unison is from 4.05 s to 5.05 s, and the next at 8.05
-// s.
+// With every alignment skipped, one lock in unison is from 4.05 s to 5.05 s, and the next begins
+// at 8.05 s.
 test "Hold tells one lock in unison from the next" {
   set_time_limit(240s)
   Speakers.lag = each(0.0, 1.8)

@@ -1,4 +1,4 @@
-// Everything that the listener has chosen.
+// The pattern and the listener's choices for it. Hold, Mute and the volume are the player's.
 import ./pattern { Lead, Pattern, Pitch, max_steps, min_steps }
 import ./phase { Drift, Loops, Phase, max_loops }
 import ./scales { Scale }

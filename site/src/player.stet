@@ -84,7 +84,7 @@ pub fn listen_at(lead: Lead) {
   if not @is_playing { play() }
 }
 
-// Sounds a note as it's placed, unless the generators are about to play it anyway.
+// Sounds a note as it's placed, unless the piece is playing.
 pub fn audition(pitch: Pitch) {
   claim before Speakers.book(note) { note.voice != :bell }
 

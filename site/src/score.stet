@@ -1,4 +1,5 @@
-// What each instrument plays during one step. Every note that the page sounds comes from here.
+// What each instrument plays during one step. Every note of a piece comes from here. The only other
+// note that the page sounds is `player.audition`'s preview.
 import ./pattern { Pitch }
 import ./phase { Hit, Phase }
 import ./piece { Piece }

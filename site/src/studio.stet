@@ -28,7 +28,7 @@ pub live can_redo = @moves.can_redo
 
 pub type Knob = scale | drift | tempo | linger
 
-// The knob that made the latest change, if one did and it hasn't been pressed again since.
+// The knob that made the latest change, if one did and no setting has been pressed since.
 var last_knob: Knob? = none
 
 pub fn toggle_note(step: Size, pitch: Pitch) { change(it => it.toggle_note(step, pitch)) }

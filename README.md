@@ -1,127 +1,185 @@
 # Two Generators Drifting
 
-Two humming machines play the same short pattern. One runs slightly fast until it has gained a step, locks in, and later slips again. At each alignment the page picks out the high, low and doubled notes that the ear may hear as new tunes, and a soft bell brings forward the one that you choose. A piece can skip alignments, come to an end, and be saved as MIDI. Either machine can be muted, to hear the other alone. All the sound is synthesized in the page.
+This web page is for hearing the tunes that hide in a pattern when it's played against itself. You write one short pattern, and two humming generators play it together. One of them runs slightly fast until it's a step ahead, locks in, and later slips ahead again. At each lock your ear picks out tunes that neither generator is playing, and a soft bell brings forward the one that you choose. All the sound is synthesized in the page.
 
-It's written in Stet, whose pages are experimental. It has only been tried in Chromium.
+## Its words
 
-    stet run --watch    # serves it at http://127.0.0.1:8080
+- A **pattern** has 4 to 16 **steps**, and each step is a note or a rest. Once through the pattern is a **loop**.
+- The two **generators**, which the page also calls machines, both play the pattern. **Steady** keeps the beat, and **Drifting** gains on it.
+- An **alignment** is a whole number of steps that Drifting is ahead by, such as "3 ahead". At **unison** it isn't ahead at all.
+- A **lock** is a stay at one alignment, with both generators on the beat. To **linger** is to stay for longer than the usual two loops.
+- A **slip** takes Drifting from one lock to the next. Once the slips have gained a whole loop, the generators are in unison again, and that's a **lap**.
+- Each alignment has three hidden **tunes**. They're made of its high notes, its low notes, and the doubled notes that both generators play at once. The **bell** plays along with the one that you choose.
+- A **piece** is a pattern with all your choices for it. It begins with a lock in unison, which is the **opening**. If it ends, it does so with another, which is the **closing lock**.
+
+## Try it
+
+The page is written in Stet, whose pages are experimental, and it has only been tried in Chromium. Run this in the project's folder, and open http://127.0.0.1:8080.
+
+    stet run --watch
+
+A first visit shows a piece called Night shift, which you can hear by pressing **Play**. To make one of your own, start from that first visit and follow these steps.
+
+1. **Write a pattern.** Choose **Empty grid** from **New piece**, and press the minus button above the grid until it says "4 steps". Press the squares for D4, A4, F4 and C5, on steps 1 to 4.
+2. **Hear a hidden tune.** Press **Hold this lock**, so that the generators will stay where you put them. Below the grid, each alignment has a card. On the one for "1 ahead", press **High**, and then the round button. The page says "Locked 1 step apart" and "The bell plays A4 A4 C5 C5." The generators take turns to play that tune:
+
+   | Step | 1 | 2 | 3 | 4 |
+   |-|-|-|-|-|
+   | Steady | D4 | **A4** | F4 | **C5** |
+   | Drifting | **A4** | F4 | **C5** | D4 |
+
+3. **Hear a slip.** Press **Hold this lock** again to let go, and Drifting slips toward 2 ahead.
+4. **Keep the piece.** The browser has already saved it, but it only saves one. Press **Copy link** for an address that holds all of it, and ends `#1425_nhnn_dusk_gentle_300_4`. **Save MIDI** downloads it for a music program.
+
+## How far you can trust it
+
+Stet's compiler has proved that, in the notes that the page works out, no drift builds up, the bell only doubles a note that's sounding, and alignments are grouped correctly. It has also proved that Undo and Redo lose no piece from their list. The controls, the timing in seconds, the sound, the drawings, saving, links and the MIDI file's bytes are only tested. [What's proved and what's tested](#whats-proved-and-whats-tested) has the details, and this runs every check:
+
     stet prove --thorough && stet test --thorough --scripts
 
-## Using it
+## The rules
 
-- Press **Play**, and write on the grid, even while it plays. A pattern has 4 to 16 steps. **New piece** has an empty grid, a surprise and four presets.
-- A swipe that scrolls the page changes nothing, even if it begins on a slider. A finger sets a slider when it lifts, or as it goes, once it has gone 20 px along it.
-- From 320 px up, the volume slider is at least 60 px wide, and the controls in its bar keep still while it plays. Below 360 px, Restart shows just its icon.
-- A change of length starts the alignment again. In mid-slip, it goes back to the lock just left.
+### Playing
+
+- You can change the piece while it plays. A change, or a press on Mute, is heard from Steady's next step that's at least 50 ms away.
 - Play begins with the step that was in the ear at Pause, even if a few notes are then heard twice. That's four steps at top tempo, on headphones that lag by 0.3 s.
-- Every alignment is listed below. Tick **Linger** to stay there for longer than two loops, and press **High**, **Low** or **Doubled** to give that tune to the bell.
-- A press on Hold, on Play or Pause, or on a tune, Linger or Skip beside the grid means what the page said as the mouse button, finger or Space went down, however long it stays down. A pressed choice goes on showing that alignment. It takes effect when you let go, and does nothing if you slide off or scroll, or if that alignment has been removed. Enter acts once, as it goes down. The list of loops beside the grid closes when the page moves on.
-- A lingered alignment can have its own number of loops, from 3 to 16, chosen from the list beside its tick. Until then it follows **Linger for**, and the list's first choice puts it back. Unticking Linger gives two loops, and remembers the number.
-- Tick **Skip** at any alignment but unison, and slips pass over it. A slip heads for the next alignment that isn't skipped, and gains all those steps in the usual time. Skip only counts as a slip begins: one that's under way keeps its goal, and a lock at a skipped alignment plays as usual. An added step's alignment isn't skipped. A skipped one is struck out on its card and on the dial.
-- **Ending** is **Go round** or **End at unison**. With the second, a unison that a slip led to is the closing lock. It has unison's loops and tune, and ends where it would have slipped. The last notes then ring out, and the page waits at the opening. An empty grid or a surprise keeps the Ending, as it does the other settings, and the presets go round.
-- Restart, or a jump to unison, is the opening. So is the unison that a change of length falls back to when its alignment has gone. A pause, a late Hold or a change of length in the closing lock leaves it the closing lock.
-- Until the closing lock's last step has been heard, Hold, Go round or more loops keep the machines going. If they had already stopped, there's a short gap. End at unison counts for as long as that lock is in the ear. If the slip out of it has begun by then, the machines stop at once.
-- **Save MIDI** downloads the time that's shown above the cards, from the opening: one lap, or through to the end. Its tracks are Steady, Drifting and Bell, on channels 1 to 3, after one for the tempo. A step is a sixteenth note, a loop is a bar, and D4 is note 62. A note lasts until its instrument's next step, even if that's a rest. The generators' velocity is 100, and the bell's swells from 30 to 100. The file depends on the piece alone.
-- To go straight to an alignment, press its round button, or its number on the dial.
-- **Hold** keeps the lock that its label names, whenever you press it. If the slip out of that lock can still be called off as you let go, no note moves. If it's too late, both machines start the lock again from the top of the pattern, even if the piece has ended during the press. It has had its loops, so once Hold is off it slips at the end of the loop that it's on, unless you've since asked to linger there for longer. Once the label reads **Hold next lock**, the slip that's shown goes on to the next lock.
-- **Mute**, by each generator, silences its notes and fades out its hum, from the steady generator's next step that's at least 50 ms away. It keeps its place, and comes back just where it would have been. A note that's placed while the page is paused still sounds.
-- Mute is like the volume, and isn't part of the piece. It isn't saved, shared, linked, undone or written to MIDI, and it lasts until it's pressed again or the page is reloaded.
-- A tab in the background keeps its place, even if it's silent and the browser lets it sleep or freezes it. The steps that it slept through are passed over, and never played late. After a stall in a tab that's in front, the music goes on from where it stopped. Neither rule depends on Mute or the volume.
-- The bell only doubles notes that are sounding. So it leaves out a note of its tune that only a muted generator has, and rests if both are muted. A doubled note still rings while either is heard. The grid's trace, and the line that says what the bell plays, leave out the same notes. The cards and the three tunes' buttons go on showing the whole piece.
-- **P** plays or pauses, **H** holds or lets go, and **R** restarts from unison. They never change your piece. They work while a list, such as Scale or Drift, is closed and has the focus, and the arrow keys still choose from it. While a list is open the keys are the browser's, and a letter picks an option. Shift+R isn't Restart, so on the closed Scale list it picks Rain.
-- The browser saves one piece, and a change in one tab shows in the others. **Copy link** puts a whole piece in an address, which is the way to keep another. Opening someone's link doesn't replace your saved piece until you change theirs.
-- **Undo** goes back 1,000 steps, from any tab and on a later visit. So it brings back a piece that a link or **New piece** has replaced. A change forgets whatever had been undone, but never the saved piece.
-- Choices that are made one after another by keyboard, on Scale, Drift, Tempo or Linger for, are one step to undo for that control, however far apart they come.
-- A slider that's dragged away and back counts as a change. It clears Redo, and leaves a step to undo that changes nothing.
-- Until you change a link's piece, no Undo or Redo saves it. When one brings it back, it's shown with its link in the address, and the last of your own pieces that was shown stays saved. Other tabs go on showing that one, and a reload keeps this tab's place. **New piece** replaces a link's piece without making it yours. Once you've changed it, it's yours, even if you undo that change.
+- An alignment's round button, or its number on the dial, jumps straight there. Restart, or a jump to unison, goes to the opening.
+- A change of the pattern's length starts the alignment again. In mid-slip it goes back to the lock just left, and if the alignment has gone it goes to the opening.
+- **New piece** has an empty grid, a surprise and four presets. An empty grid or a surprise keeps your settings, and that includes the Ending. The presets go round.
+- A tab in the background keeps its place, even if the browser lets it sleep or freezes it. The steps that it slept through are passed over, and never played late. After a stall in a tab that's in front, the music goes on from where it stopped. Neither rule depends on Mute or the volume.
+
+### Tunes and groups
+
+- Every alignment has a card, where **High**, **Low** or **Doubled** gives that tune to the bell. The bell rests during a slip.
+- A note is high if it's at least halfway from the pattern's lowest note to its highest, counted in rows of the grid. The high tune is each step's top note where that's high, and the low tune is its bottom note where that's low.
+- The bell only doubles notes that are sounding, which means that they're struck together. It may ring for longer, since it takes 5.6 steps to fall silent and a generator's note takes 3.5.
+- Alignments that make the same combined pattern are grouped together. The brief doesn't define "the same". Here it means the same notes in the same order, whichever generator plays them, and wherever the loop starts. So 3 ahead is grouped with 9 ahead, out of 12. A note that both play isn't the same as that note from just one.
+
+### Linger and Skip
+
+- A lock lasts for two loops, unless **Linger** is ticked. Then it follows **Linger for**, or has its own number of loops, from 3 to 16, chosen from the list beside the tick. The list's first choice goes back to following. Unticking Linger remembers the number.
+- Any alignment but unison can be ticked to **Skip**, which strikes it out on its card and on the dial. An added step's alignment isn't skipped.
+- A slip heads for the next alignment that isn't skipped. However far that is, it takes the steps that **Drift** gives it, rounded up to whole loops.
+- Skip only counts as a slip begins. One that's under way keeps its goal, and a lock at a skipped alignment plays as usual.
+- A lock that has outstayed its number of loops slips at the end of the loop that it's on. A jump, a late Hold or a change of length can cut a lock or a slip short.
+
+### Hold
+
+- **Hold** keeps the lock that its label names, whenever you press it. Once the label reads **Hold next lock**, the slip that's shown goes on to the next lock.
+- If the slip out of that lock can still be called off as you let go of the button, no note moves.
+- Otherwise it's a late Hold, and both generators start the lock again from the top of the pattern, even if the piece has ended during the press. That lock has had its loops, so once Hold is off it slips at the end of the loop that it's on, unless you've since asked to linger there for longer.
+
+### Ending
+
+- **Ending** is **Go round** or **End at unison**. With the second, a unison that a slip led to is the closing lock. It has unison's loops and tune, and ends where it would have slipped. The last notes then ring out, and the page waits at the opening.
+- A pause, a late Hold or a change of length in the closing lock leaves it the closing lock.
+- Until its last step has been heard, Hold, Go round or more loops keep the generators going. If they had already stopped, there's a short gap.
+- End at unison can be chosen for as long as that lock is in the ear. If the slip out of it has begun by then, the generators stop at once.
+
+### Mute
+
+- **Mute** silences one generator's notes, apart from those that have begun, and fades out its hum. The generator keeps its place, and comes back just where it would have been. A note that's placed while the page is paused still sounds.
+- The bell leaves out a note of its tune that only a muted generator has, and rests if both are muted. A doubled note rings while either is heard. The grid's trace, and the line that says what the bell plays, leave out the same notes. The cards and the three tunes' buttons go on showing the whole piece.
+- Like the volume, Mute isn't part of the piece. It isn't saved, shared with other tabs, linked, undone or written to MIDI, and it lasts until it's pressed again or the page is reloaded.
+
+### Saving and links
+
+- The browser saves one piece, and a change in one tab shows in the others. **Copy link** puts a whole piece in an address, which is the way to keep another.
+- A link's piece isn't saved until you change it, whether you've just opened it or Undo or Redo has brought it back. It's shown with its link in the address, and a reload keeps this tab's place. The last of your own pieces that was shown stays saved, and other tabs go on showing that one.
+- Once you've changed a link's piece it's yours, even if you undo that change. **New piece** replaces it without making it yours.
+
+### Undo
+
+- **Undo** goes back through 1,000 changes, from any tab and on a later visit. So it brings back a piece that a link or New piece has replaced.
+- A change forgets whatever had been undone, but never the saved piece.
+- A drag of a slider is one change. That's so even if it's dragged away and back, which clears Redo and leaves an Undo that changes nothing.
+- Choices that are made one after another by keyboard, on Scale, Drift, Tempo or Linger for, are one change for that control, however far apart they come.
+
+### MIDI
+
+- **Save MIDI** downloads the time that's shown above the cards. That's one lap from the opening, or through to the end. The file depends on the piece alone, and has exactly the notes that the page plays when it's left alone and unmuted.
+- Its tracks are Steady, Drifting and Bell, on channels 1 to 3, after one for the tempo. A step is a sixteenth note, a loop is a bar, and D4 is note 62.
+- A note lasts until its instrument's next step, even if that's a rest. The generators' velocity is 100, and the bell's swells from 30 to 100.
+
+### Keys, presses and phones
+
+- **P** plays or pauses, **H** holds or lets go, and **R** restarts. They never change your piece. They work while a list, such as Scale or Drift, is closed and has the focus, and the arrow keys still choose from it. While a list is open the keys are the browser's, and a letter picks an option. Shift+R isn't Restart, so on the closed Scale list it picks Rain.
+- A press on Hold, on Play or Pause, or on a tune, Linger or Skip beside the grid means what the page said as the mouse button, finger or Space went down, however long it stays down. It takes effect when you let go, and does nothing if you slide off or scroll. Enter acts once, as it goes down.
+- A pressed choice goes on showing its alignment, and does nothing if that alignment has been removed. The list of loops beside the grid closes when the page moves on.
+- A swipe that scrolls the page changes nothing, even if it begins on a slider. A finger sets a slider when it lifts, or as it goes, once it has gone 20 px along it.
+- From 320 px up, the volume slider is at least 60 px wide, and the controls in its bar keep still while the page plays. Below 360 px, Restart shows just its icon.
 
 ## Known limits
 
 - If two tabs save within a few milliseconds, one change may be lost without a word.
 - A browser that crashes or is killed can lose its last minute of saves.
-- Undo steps that were saved before the page marked links all count as your own, so Undo or Redo saves one even if it came from a link.
-- While the page is paused, a second change of length forgets the first, and can put the machines back where they were before it.
+- Pieces that were on Undo's list before the page marked links all count as your own, so Undo or Redo saves one even if it came from a link.
+- While the page is paused, a second change of length forgets the first, and can put the generators back where they were before it.
 - Once it has played, a paused page keeps its audio running, which takes about 10% of a core.
 - A tab in the background keeps its place by the audio clock. If the device stops that, as for a call, the piece waits too.
 - P, H and R do nothing on a keyboard layout that isn't Latin.
 - In a light high-contrast theme, the generators' pegs and names can't be seen, and the chosen tune is faint.
 
-## The rules that it keeps
+## What's proved and what's tested
 
-The page works out each step's notes, and *books* them with the speakers a little ahead of time. After a change, it takes back the steps that haven't begun, and books them again. The proofs are about what's worked out. That the controls ask for it, and that the speakers and the screen follow it, is only tested.
+The page works out each step's notes, and *books* them with the speakers a little ahead of time. After a change, it takes back the steps that haven't begun, and books them again. The proofs cover what's worked out, unless a call panics or never ends. That the controls ask for it, and that the speakers and the screen follow it, is only tested.
 
-**At each lock, the machines are a whole number of steps apart, with no accumulated drift** (phase.stet, score.stet, schedule.stet, proofs/score.stet).
-- Proved: at a lock, both generators strike exactly on the beat, and the drifting one is a whole number of steps ahead. A slip gains exactly the steps to its goal, at one even pace right up to the lock.
-- Proved: through any number of locks and slips of one pattern, each generator has its notes in order, and never skips or repeats one.
-- Proved: no step is lost or repeated, however often steps are taken back. The exception is a change of length in mid-play, which restarts the alignment, or unison if that alignment has gone.
-- Proved: passing over the steps that a hidden tab slept through leaves the machines at the very step and time that playing them would have. It goes up to the present, or to the end, and passes none that's 50 ms or more away. Those steps keep their places but aren't heard.
-- Proved: a step lasts as long as the tempo says, and starts as the one before it ends, unless it's already overdue, as after a stall. Each note that isn't muted is made once, and notes that are struck together get the very same time.
-- Only tested: a note's frequency, and its time in seconds within its step, since the proofs count in exact fractions of a step. So is keeping the place after a stall, a pause or an Undo, and restarting both machines after a jump or a late Hold.
-- A change of length while the page is paused isn't proved.
+**Timing** (phase, score, schedule)
+- Proved: at a lock, both generators strike exactly on the beat, a whole number of steps apart. A slip gains exactly the steps to its goal, at one even pace.
+- Proved: through any run of locks and slips, neither generator skips or repeats a note. No step is lost or repeated when steps are taken back, except that a change of length in mid-play restarts the alignment. Such a change while paused isn't proved.
+- Proved: a step lasts as long as the tempo says, and starts as the one before it ends, unless it's overdue. Each unmuted note is made once, and notes that are struck together get the same time.
+- Proved: passing over a hidden tab's missed steps reaches the very step and time that playing them would have. It goes up to the present or the end, and passes none that's 50 ms or more away.
+- Only tested: a note's frequency and its time in seconds within its step, the step that a change is heard from, restarting after a jump, and keeping the place after a stall, a pause or an Undo. So are noticing a hidden tab, passing its steps by the right piece, and counting frozen time.
 
-**The listener chooses where to go, how long to stay, and whether to end** (phase.stet, piece.stet, schedule.stet).
-- Proved: a lock lasts for two loops, or where Linger is ticked, for its own number or else that of Linger for. A held lock never slips, and one that has outstayed its limit slips at the end of its loop.
-- Proved: a slip sets out for the next alignment that isn't skipped, and unison can't be skipped. It takes its Drift's steps, rounded up to whole loops, and keeps its goal, whatever is done to Linger, Hold, Drift or Skip on the way.
-- A jump, a late Hold or a change of length can still cut a lock or a slip short.
-- Proved: with End at unison, the steps stop just where a slip would leave the closing lock. They never stop in mid-loop, at the opening, on Hold or with Go round. A late Hold or a change of length in the closing lock leaves it the closing lock.
-- Only tested: that the page stops once the last step has been heard and waits at the opening, that it stops for an ending that's chosen late, and that a pause keeps the closing lock.
-- Proved: Hold calls for a restart exactly when it's too late, which is when the booked steps have left the lock that it's asked to keep. The restart is at the top of that lock, with its loops counted. While Hold is on, the steps never get past one lock.
-- Only tested: that the button and H ask for the lock that the label named as they went down, and make that restart, even after a pause or the end.
-- Only tested: that a change is heard from the steady generator's next step that's at least 50 ms away, even if that was already booked.
+**Linger, Skip, Hold and Ending** (phase, piece, schedule)
+- Proved: left to run, locks and slips have the lengths and goals that the rules give, and a slip keeps its own whatever is done to Linger, Hold, Drift or Skip. Unison can't be skipped, and held steps never get past one lock.
+- Proved: the steps stop just where a slip would leave the closing lock, and never in mid-loop, at the opening, on Hold or with Go round. A late Hold or a change of length keeps the closing lock.
+- Proved: Hold calls for a restart exactly when the booked steps have left its lock, or it's told that the piece has ended. The restart is at the top of that lock, with its loops counted.
+- Only tested: that Hold asks for the lock that its label named and makes that restart, that the page stops at the end or for an ending that's chosen late, and that a pause keeps the closing lock.
 
-**A highlighted tune uses only notes that are really sounding then** (tunes.stet, score.stet, muting.stet).
-- Proved: the high tune is exactly each step's top note where that's high, the low tune its bottom note where that's low, and the doubled tune the notes that both play.
-- Proved: a note is high if it's at least halfway from the pattern's lowest note to its highest, counted in rows of the grid. So a pattern with two or more pitches always has both a high and a low tune.
-- Proved: the bell only strikes a pitch that an unmuted generator strikes at the same instant. At a lock it plays each such note of the chosen tune once, and in a slip it rests. No generator's note is made quieter than the others.
-- Checked by the compiler: only two things send notes to the speakers. One is the player, and the other is the preview of a note that's being placed, which is proved never to use the bell.
-- Only tested: that the player sends just the notes that were worked out, even when it takes some back and replaces them, that the grid's trace and "The bell plays…" agree with them, and how loud the bell is.
-- What counts is that they're struck together. The bell may ring longer than the note that it doubles, and takes 5.6 steps to fall silent, against 3.5.
+**Tunes, groups and Mute** (tunes, groups, score, muting, schedule)
+- Proved: each tune has exactly the notes that the rules give it, and a pattern with two pitches always has a high and a low tune.
+- Proved: every alignment is listed once, and two share a group exactly when their combined patterns are the same.
+- Proved: the bell only strikes a pitch that an unmuted generator strikes at the same instant. At a lock it plays each such note of the chosen tune once, and in a slip it rests. No generator's note is turned down.
+- Proved: in any one step, a muted generator has no notes, and an unmuted one has all of its own, unmoved. With neither muted, nothing is left out. Muting one leaves the other's mute alone.
+- Checked by the compiler: only the player and the preview of a placed note send notes to the speakers. The preview is proved never to use the bell.
+- Only tested: that the player sends just the notes that were worked out, and that the drawings and captions agree with them. So are the bell's loudness, the hums, that steps stay on time under a mute or at any volume, and that a mute stays out of the piece.
 
-**Muting never moves a generator's notes, and with neither muted nothing is left out** (muting.stet, schedule.stet).
-- Proved: in any one step, a muted generator has no notes, and one that isn't muted has all of its own, at the times and pitches that they'd have had anyway. With neither muted, the step has every note, bell and all. Muting or unmuting one machine leaves the other's mute alone.
-- Only tested: that the steps themselves stay on time under a mute or at any volume. That includes noticing that the tab was hidden, passing its steps by the piece that was playing then, and counting the time that it was frozen.
-- Only tested: that a press is heard from the right step, that the hums fade and begun notes ring out, and that a mute stays out of the piece, its link, Undo, other tabs and the MIDI file.
+**MIDI** (performance, midi)
+- Proved: the file's list of steps is the one that the page would play if left alone, and the time above the cards counts the same steps.
+- Proved: in any one step, each note becomes one MIDI note, for the same instrument and note of the scale. Notes that are struck together start together, and rounding moves a start by less than 2 ms.
+- Only tested: putting the file together, with its tempo, tracks and bars, and the notes' numbers, lengths and velocities. So is showing the time to the nearest second.
 
-**Alignments that produce the same combined pattern are grouped together** (groups.stet). The brief doesn't define "the same". Here it means the same notes in the same order, whichever machine plays them, and wherever the loop starts. So 3 ahead is grouped with 9 ahead, out of 12. A note that both play isn't the same as that note from just one.
-- Proved: the list of groups has every alignment exactly once, and two alignments share a group exactly when their combined patterns are the same.
-- Only tested: that the page draws that list, and the captions on it.
+**Editing and Undo** (piece, history)
+- Proved: placing a note, making a choice for an alignment, or adding or removing a step leaves the rest of the piece alone.
+- Proved: Undo and Redo each move by one piece along their list, and lose none. Nor does opening a link. A change forgets only what had been undone or is over 1,000 back, and keeps the saved piece unless that's 1,000 back.
+- Proved: the list never says to save a piece that's marked as a link's, and only an edit takes a mark off. It says to save each of your own as Undo or Redo reaches it. It splits into the parts that are stored, and comes back the same.
+- Only tested: that a piece reads back as it was written. Every change is saved as a line of text and read back, so those three proofs rest on this, as links do.
+- Only tested: that the page marks each link, tells an edit from a new piece, lists a piece before replacing it, saves what the list says, and keeps the address right.
 
-**The MIDI file holds exactly the notes that the page plays when left alone and unmuted, and lasts as long as the page says** (performance.stet, midi.stet, and their lemmas in proofs/).
-- Proved: the list of steps for the file is the one that the page would play, from the opening to the end of the lap or of the piece. The time above the cards counts the same number of steps.
-- Proved: in any one step, each note becomes one MIDI note, for the same instrument and the same note of the scale. Notes that are struck together start together. Rounding a note's start and the tempo moves it by less than 2 ms.
-- Only tested: putting the file together from those parts, so that it has every step's notes and the right tempo. So are the notes' numbers, lengths and velocities, the tracks and the bars, and showing the time to the nearest second.
+### The main tests
 
-**The listener's work is kept** (piece.stet, history.stet).
-- Proved: placing a note, choosing an alignment's Linger, loops, tune or Skip, or adding or removing a step, leaves the rest of the piece alone.
-- Proved: Undo and Redo each move by one piece along the list of earlier and undone ones, and lose none. Nor does opening a link. A change forgets only what had been undone, and any steps before the last 1,000. It keeps the piece that was saved, unless that's 1,000 steps back.
-- Proved: a piece that's marked as a link's is never the one that the list says to save. Undo and Redo say to save each of your own as they reach it, and only an edit takes a mark off. The list splits into the parts that are stored, and comes back with the same pieces and marks.
-- Only tested: that a piece reads back as it was written. Every change, even one note, is saved as a line of text and read back before it's shown, so both of those rules rest on this, as links do.
-- Only tested: that the page marks each link and tells an edit from a new piece, adds each piece to the list before it replaces it, saves what the list says for every tab, and puts a link in the address.
-- Only tested: that a swipe changes nothing, and that a slow press changes the alignment that it began on.
-
-### Where the proofs stop
-
-They say nothing about a call that panics or never ends. The controls, the keys, the player's timing, the synth, the drawings, saving, links and the MIDI file's bytes are only tested.
-
-- meddling.tests presses the page's controls in mid-play, in drawn orders, at drawn times and with a drawn lag of up to 2 s: edits, skips, own loops, settings, the ending, presets, quick and slow Holds, Mute, Pause, jumps, Undo and Redo. It compares every note's pitch and time, which machines hum, and the hum's speed, with plain_player.tests, a simple model that books nothing ahead. Its speakers are fake, but cancel by the same rule as the synth. It has no stalls, which are drawn in schedule.tests, without the player, and tried once in player.tests.
-- studio.tests edits, undoes, reloads and opens links in two tabs, in drawn orders, and then undoes it all from a third. It checks what's saved after every move.
-- background.tests lets a hidden tab sleep for drawn times while another changes the piece, and compares it with the plain player. test/frozen.py freezes a real one. slow/background.py leaves real ones in the background for over three minutes, so the gate doesn't run it: `stet build && slow/background.py site/tmp/site`.
-- midi.tests reads files back with a reader of its own, and compares them with the plain player, for drawn pieces and for the longest. saving_midi.tests compares a download with what the page books. No music program has yet opened one.
-- pressing.tests keeps the mouse, a finger or a key down on a control while the music moves on. swiping.tests swipes from each kind of control, and transport.tests measures the bar at 33 widths. Their touch is Chromium's emulation, and no real phone has been tried.
-- keys.tests presses P, H and R on every control that the Tab key reaches, and checks that each does its job and leaves the piece alone.
-- Other page tests read back the drawings and the booked notes, and compare them with answers that were worked out separately.
-- test/sound.py records the real synth in Chromium, and measures its pitches, the bell, the silence after Pause, the ring and the silence after an ending, and that two very loud pieces don't clip. After one edit, one Hold and one jump in mid-play, the sound has to match a recording in which what they canceled was never booked, and a late Hold has to sound like a jump to its lock. Each generator is recorded alone, and the two have to add up to the sound of both. A mute or an unmute in mid-play has to match those recordings before and after it. The sound has been measured, but nobody has yet judged it by ear.
+- meddling.tests presses the controls in mid-play, in drawn orders and with a drawn lag of up to 2 s. It compares every note and hum with the plain player, a simple model that books nothing ahead. Stalls are left to schedule.tests and player.tests.
+- undo.tests edits, undoes, reloads and opens links in two tabs, and checks what's saved after every move. test/longest_undo.py undoes 1,000 changes in the built page.
+- background.tests compares a sleeping tab with the plain player, and test/frozen.py freezes a real one. Real background tabs take over three minutes, so try them by hand with `stet build && slow/background.py site/tmp/site`.
+- midi.tests reads files back and compares them with the plain player. No music program has yet opened one.
+- pressing.tests, swiping.tests, keys.tests and transport.tests try slow presses, swipes, the keys and 33 widths. Their touch is Chromium's emulation, and no real phone has been tried.
+- test/sound.py records the real synth, and measures its pitches, its silences, its peaks, and what's heard after a change in mid-play. Nobody has yet judged it by ear.
 
 ## The code
 
-It's all in site/src.
+The page is in site/src.
 
 | Part | Files |
 |-|-|
 | Rules, with no vars or views | pattern, tunes, groups, phase, scales, piece, score, muting, schedule, performance, midi, notation, history, presets, invention, and the lemmas in proofs/ |
-| State | studio (the piece), player (playing it), sharing, keys |
+| State | studio (the piece that a tab shows, with its saving, its address and Undo), player (playing it), hidden_tab, sharing, keys |
 | Sound | speakers (a port, which tests fake), browser_speakers, synth |
-| Reading a press or a swipe | pressable, slider |
+| Reading a press or a swipe | pressable, long_touch, slider |
 | Views and their helpers | app, and the rest |
+| Tests | The .tests files, each named for a module or a subject |
+| What the tests share | helpers/, which has the fake speakers, the models (plain_player, plain_history and midi_reader), and ways to open, edit and read the page |
+
+The scripts in test/ and slow/ drive the built page through test/driving/chromium.py. The spec functions and the models repeat the rules on purpose, so never merge one with the code that it checks.
 
 The page uses Stet's look, icons, dialog, menus, toasts, tooltips, shortcuts and list_keys. It leaves extra/undo, whose steps can't be saved, extra/data_table, since the alignments are pictures with nothing to sort or filter, and tabs, since an alignment's three tunes are meant to be seen together and none need be chosen. It leaves widgets/range_slider, which has two thumbs, and extra/gestures, which takes scrolling away from the browser. Its lists are plain selects, since their options need no markup.

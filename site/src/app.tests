@@ -1,8 +1,38 @@
 import test_tabs { css, open_tab }
-import ./helpers/fake_speakers { FakeSpeakers }
+import ./helpers/editing { choose_new_piece }
+import ./helpers/fake_speakers { FakeSpeakers, listen, played }
 import ./helpers/opening { start_playing }
+import ./helpers/readings { saved_line }
+import ./score { Voice }
 
 with test_tabs, Speakers = FakeSpeakers {}
+
+test "the example in README.md runs as it's shown" {
+  set_time_limit(120s)
+  tab = open_tab("/")
+  tab.set_frame_rate(2)
+  choose_new_piece(tab, "Empty grid")
+  for _ in 0..8 { tab.click("Remove a step") }
+  expect tab.is_visible("4 steps")
+  for step, note in ["D4", "A4", "F4", "C5"] { tab.click("{note} on step {step + 1}") }
+
+  for target in ["Hold this lock", css("#alignment-1 .high"), "Listen at 1 ahead"] {
+    tab.click(target)
+  }
+
+  listen(3s, slice: 500ms)
+  expect tab.is_visible("Locked 1 step apart") and tab.is_visible("The bell plays A4 A4 C5 C5.")
+  expect Voice.all.map(voice => played(Speakers.notes, voice, 0.05))
+    == ["1425", "4251", "4455"].map(notes => notes.repeat(3))
+
+  tab.click("Hold this lock")
+  listen(2s, slice: 500ms)
+  expect tab.is_visible("Slipping toward 2 ahead")
+
+  tab.click("Copy link")
+  expect tab.address() == "/#1425_nhnn_dusk_gentle_300_4"
+  expect saved_line(tab) == "1425_nhnn_dusk_gentle_300_4"
+}
 
 test "the keys do what the guide says" {
   tab = open_tab("/")
